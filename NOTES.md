@@ -1,0 +1,15 @@
+# Notes
+
+## Open questions about the spec
+- **How long is "astronomical"?** A length is an Int, so the longest piece has 2^63 - 1 items.
+- **What are a piece's "ends"?** They're taken to be its first and last few items, which is what it takes to count a pattern across a join.
+- **How short is a "short pattern"?** No length is refused. A pattern that's too long for the recorded ends is just slower to count.
+- **Do overlapping matches count?** Yes: `aa` is in `aaa` twice.
+
+## Rules that must always hold
+1. Every item, length, slice, fold and count is the one that I'd get from the fully expanded list.
+2. A piece that's too long is refused when I build it, and no other is refused for its length. A refusal changes nothing.
+3. A piece never changes once I've built it, and its name never comes to mean another piece.
+4. A slice reuses every piece that lies wholly inside it, and makes new ones only along its two edges.
+5. The path for a position leads to that very position.
+6. Nothing is expanded: a call's time and memory depend on the pieces that I built, and not on how long they are. Deep nesting doesn't crash it.
