@@ -1,0 +1,138 @@
+// The pieces of a container, and how each one is made from earlier ones.
+//
+// Pieces can nest as deeply as memory allows, so nothing that walks them may recurse.
+
+// Refers to a piece. Nothing ties it to one container, so use it only with the one that it came
+// from, or with a later copy of that.
+pub type Piece { pub readonly index: Size }
+
+// A part of a concatenation, which fills the positions start..end of it.
+pub data Part { piece: Piece, start: Int, end: Int }
+
+pub type Shape<T: Owned> = literal(List<T>) | concat(List<Part>)
+
+// The expansion is the piece's whole list. Only proofs see it, and it's never worked out.
+pub data Node<T: Owned> { shape: Shape<T>, length: Int, expansion: ProofOnly<List<T>> }
+
+pub type Graph<T: Owned + Copy> { pub readonly nodes: List<Node<T>> }
+  claim every index, node in @nodes { follows_shape(node, @nodes, index) }
+
+pub fn Graph.new() -> Graph<T> {
+  claim result.nodes.size == 0
+
+  Graph { nodes: [] }
+}
+
+pub fn Graph.has(self, piece: Piece) -> Bool { piece.index < @nodes.size }
+
+pub fn Graph.length(self, piece: Piece) -> Int {
+  claim result == @expanded(piece).size
+
+  @nodes[piece.index].length
+}
+
+pub fn Graph.literal(edit self, take items: List<T>) -> Piece {
+  claim @added(result, old self) and identical(@expanded(result), items)
+
+  length = items.size
+  expansion: ProofOnly<List<T>> = proof_only(items)
+  @add(Node { shape: :literal(items), length, expansion })
+}
+
+// Returns none if the length would overflow.
+pub fn Graph.concat(edit self, pieces: [Piece]) -> Piece? {
+  require pieces.all(piece => @has(piece))
+
+  spec joined = (old self).joined(pieces)
+  claim (result is none) == (joined.size > Int.max_value())
+  claim if result is some(made) {
+    @added(made, old self) and identical(@expanded(made), joined)
+  } else {
+    identical(self, old self)
+  }
+
+  var parts = List<Part>(), length = 0
+  for at, piece in pieces {
+    invariant length == @joined(pieces[..at]).size
+    invariant are_parts_of(parts, @joined(pieces[..at]), @nodes, @nodes.size)
+
+    end = try length.checked_add(@length(piece))
+    parts.push(Part { piece, start: length, end })
+    length = end
+  }
+
+  @add(Node { shape: :concat(parts), length, expansion: proof_only(joined) })
+}
+
+fn Graph.add(edit self, take node: Node<T>) -> Piece {
+  proved require follows_shape(node, @nodes, @nodes.size)
+  claim @added(result, old self) and identical(@expanded(result), node.expansion)
+
+  @nodes.push(node)
+  Piece { index: @nodes.size - 1 }
+}
+
+pub fn Graph.item(self, piece: Piece, position: Int) -> T {
+  require @has(piece), 0 <= position < @length(piece)
+  claim identical(result, @expanded(piece)[position])
+
+  var inner = piece, at = position
+  loop {
+    invariant @has(inner) and 0 <= at < @expanded(inner).size
+    invariant identical(@expanded(inner)[at], @expanded(piece)[position])
+    decreases inner.index
+
+    match @nodes[inner.index].shape {
+      :literal(items) => return items[at]
+      :concat(parts) => {
+        part = parts[part_at(parts, at)]
+        (inner, at) = (part.piece, at - part.start)
+      }
+    }
+  }
+}
+
+// Finds the part that holds a position, which is never an empty one.
+pub fn part_at(parts: [Part], position: Int) -> Size {
+  parts.partition_point(part => part.end <= position)
+}
+
+// The claims above are written in terms of these definitions, which are never compiled.
+
+pub spec fn Graph.expanded(self, piece: Piece) -> [T] {
+  if piece.index < @nodes.size { @nodes[piece.index].expansion } else { [] }
+}
+
+pub spec fn Graph.joined(self, pieces: [Piece]) -> [T] {
+  pieces.flat_map(piece => @expanded(piece))
+}
+
+// Whether every piece of an earlier graph is still here, just as it was.
+pub spec fn Graph.extends(self, earlier: Graph<T>) -> Bool { earlier.nodes.is_prefix_of(@nodes) }
+
+// Whether this is an earlier graph with just one more piece.
+pub spec fn Graph.added(self, piece: Piece, earlier: Graph<T>) -> Bool {
+  @extends(earlier) and piece.index == earlier.nodes.size and @nodes.size == piece.index + 1
+}
+
+// Whether a node's expansion is what its shape makes out of the first `count` nodes.
+spec fn follows_shape<T: Owned>(node: Node<T>, nodes: [Node<T>], count: Int) -> Bool {
+  node.length == node.expansion.size and match node.shape {
+    :literal(items) => identical(node.expansion, items)
+    :concat(parts) => are_parts_of(parts, node.expansion, nodes, count)
+  }
+}
+
+spec fn are_parts_of<T: Owned>(parts: [Part], whole: [T], nodes: [Node<T>], count: Int) -> Bool {
+  (if parts.size == 0 {
+    whole.size == 0
+  } else {
+    parts[0].start == 0 and parts[parts.size - 1].end == whole.size
+  })
+    and (every at in 1..parts.size { parts[at - 1].end == parts[at].start })
+    and every part in parts {
+      part.piece.index < count <= nodes.size
+        and 0 <= part.start <= part.end <= whole.size
+        and identical(whole[part.start..part.end], nodes[part.piece.index].expansion)
+    }
+}
