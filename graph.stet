@@ -2,6 +2,8 @@
 //
 // Pieces can nest as deeply as memory allows, so nothing that walks them may recurse.
 
+import ./lists { item_of_repeat, repeated }
+
 // Refers to a piece. Nothing ties it to one container, so use it only with the one that it came
 // from, or with a later copy of that.
 pub type Piece { pub readonly index: Size }
@@ -9,7 +11,11 @@ pub type Piece { pub readonly index: Size }
 // A part of a concatenation, which fills the positions start..end of it.
 pub data Part { piece: Piece, start: Int, end: Int }
 
-pub type Shape<T: Owned> = literal(List<T>) | concat(List<Part>)
+pub type Shape<T: Owned> =
+  | literal(List<T>)
+  | concat(List<Part>)
+  | repeat(Piece, Int)
+  | reversal(Piece)
 
 // The expansion is the piece's whole list. Only proofs see it, and it's never worked out.
 pub data Node<T: Owned> { shape: Shape<T>, length: Int, expansion: ProofOnly<List<T>> }
@@ -64,6 +70,31 @@ pub fn Graph.concat(edit self, pieces: [Piece]) -> Piece? {
   @add(Node { shape: :concat(parts), length, expansion: proof_only(joined) })
 }
 
+// Returns none if the length would overflow.
+pub fn Graph.repeat(edit self, unit: Piece, times: Int) -> Piece? {
+  require @has(unit), times >= 0
+
+  spec copies = repeated((old self).expanded(unit), times)
+  claim (result is none) == (copies.size > Int.max_value())
+  claim if result is some(made) {
+    @added(made, old self) and identical(@expanded(made), copies)
+  } else {
+    identical(self, old self)
+  }
+
+  length = try @length(unit).checked_mul(times)
+  @add(Node { shape: :repeat(unit, times), length, expansion: proof_only(copies) })
+}
+
+pub fn Graph.reversal(edit self, piece: Piece) -> Piece {
+  require @has(piece)
+
+  spec backward = (old self).expanded(piece).reversed()
+  claim @added(result, old self) and identical(@expanded(result), backward)
+
+  @add(Node { shape: :reversal(piece), length: @length(piece), expansion: proof_only(backward) })
+}
+
 fn Graph.add(edit self, take node: Node<T>) -> Piece {
   proved require follows_shape(node, @nodes, @nodes.size)
   claim @added(result, old self) and identical(@expanded(result), node.expansion)
@@ -88,6 +119,11 @@ pub fn Graph.item(self, piece: Piece, position: Int) -> T {
         part = parts[part_at(parts, at)]
         (inner, at) = (part.piece, at - part.start)
       }
+      :repeat(unit, times) => {
+        proof item_of_repeat(@expanded(unit), times, at)
+        (inner, at) = (unit, at % @length(unit))
+      }
+      :reversal(original) => (inner, at) = (original, @length(original) - 1 - at)
     }
   }
 }
@@ -120,6 +156,11 @@ spec fn follows_shape<T: Owned>(node: Node<T>, nodes: [Node<T>], count: Int) -> 
   node.length == node.expansion.size and match node.shape {
     :literal(items) => identical(node.expansion, items)
     :concat(parts) => are_parts_of(parts, node.expansion, nodes, count)
+    :repeat(unit, times) => unit.index < count <= nodes.size
+      and times >= 0
+      and identical(node.expansion, repeated(nodes[unit.index].expansion, times))
+    :reversal(original) => original.index < count <= nodes.size
+      and identical(node.expansion, nodes[original.index].expansion.reversed())
   }
 }
 

@@ -4,16 +4,18 @@
 pub module
 
 import ./graph { Graph }
+import ./lists { repeated }
 
 pub type Piece = graph.Piece
 
 // A call that's refused changes nothing.
-pub type Refusal = too_long
+pub type Refusal = too_long | negative_times(Int)
 
 Refusal is Shown {
   fn text(self) -> Text {
     match self {
       :too_long => "a piece can't have more than {Int.max_value().with_commas()} items"
+      :negative_times(times) => "a piece can't be repeated {times} times"
     }
   }
 }
@@ -41,6 +43,27 @@ pub fn Pieces.concat(edit self, parts: [Piece]) -> Piece fails Refusal {
   claim if fails { identical(self, old self) }
 
   @graph.concat(parts) else fail :too_long
+}
+
+// Builds a piece out of some copies of another. With 0 copies, it's empty.
+pub fn Pieces.repeat(edit self, unit: Piece, times: Int) -> Piece fails Refusal {
+  require @has(unit)
+
+  spec copies = repeated((old self).expanded(unit), times)
+  claim fails == (times < 0 or copies.size > Int.max_value())
+  claim if succeeds { @has(result) and identical(@expanded(result), copies) }
+  claim if fails { identical(self, old self) }
+
+  if times < 0 { fail :negative_times(times) }
+  @graph.repeat(unit, times) else fail :too_long
+}
+
+// Builds a piece that has another's items from last to first.
+pub fn Pieces.reverse(edit self, piece: Piece) -> Piece {
+  require @has(piece)
+  claim @has(result) and identical(@expanded(result), (old self).expanded(piece).reversed())
+
+  @graph.reversal(piece)
 }
 
 // How many pieces have been built.

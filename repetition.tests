@@ -21,3 +21,29 @@ test "a concatenation may reach the greatest length, but not pass it" {
   expect pieces.concat([longest, powers[0]]) fails :too_long
   expect pieces.piece_count() == count
 }
+
+test "a repeat of a repeat is read at its far end, from either direction" {
+  var pieces = Pieces<Char>.new()
+  row = pieces.repeat(pieces.literal(['a', 'b', 'c']), 1_000_000_000)
+  chart = pieces.repeat(row, 1_000_000_000)
+  backward = pieces.reverse(chart)
+  expect pieces.length(backward) == 3_000_000_000_000_000_000
+  expect pieces.get(chart, 2_999_999_999_999_999_998) == 'b'
+  expect pieces.get(backward, 0) == 'c' and pieces.get(backward, 2_999_999_999_999_999_999) == 'a'
+}
+
+test "a repeat may reach the greatest length, but not pass it" {
+  var pieces = Pieces<Int>.new()
+  week = pieces.literal([1, 2, 3, 4, 5, 6, 7])
+  most = Int.max_value() / 7
+  expect pieces.get(pieces.repeat(week, most), Int.max_value() - 1) == 7
+  expect pieces.repeat(week, each(most + 1, Int.max_value())) fails :too_long
+  expect pieces.repeat(week, -1) fails :negative_times(-1)
+  expect pieces.piece_count() == 2
+}
+
+test "an empty piece can be repeated any number of times" {
+  var pieces = Pieces<Int>.new()
+  empty = pieces.repeat(pieces.repeat(pieces.literal([1]), 0), Int.max_value())
+  expect pieces.length(empty) == 0 and pieces.get(empty, 0) is none
+}

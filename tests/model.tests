@@ -1,0 +1,49 @@
+// Builds the same pieces twice: in a container, and as plain lists that are fully expanded.
+import repetition { Piece, Pieces }
+
+// With so few letters, a pattern often matches.
+pub type Letter = a | b | c
+
+pub type Word = List<Letter> where it.size <= 5
+pub type Picks = List<u8> where it.size <= 4
+pub type Times = Int where 0 <= it <= 7
+
+// A u8 picks one of the earlier pieces, counting back from the newest, so that pieces nest.
+pub type Build = literal(Word) | concat(Picks) | repeat(u8, Times) | reverse(u8)
+
+pub type Builds = List<Build> where it.size <= 16
+
+pub data Built { piece: Piece, list: List<Letter> }
+pub data Model { pieces: Pieces<Letter>, built: List<Built> }
+
+// A step whose list would be longer than this is left out, since the model has to expand it.
+const longest_list = 300
+
+pub fn build_all(builds: Builds) -> Model {
+  var model = Model { pieces: Pieces<Letter>.new(), built: [] }
+  model.build(:literal([:a, :a, :b, :c]))
+  for build in builds { model.build(build) }
+  model
+}
+
+pub fn Model.pick(self, pick: u8) -> Built { @built[@built.size - 1 - Int(pick) % @built.size] }
+
+fn Model.build(edit self, build: Build) {
+  list: List<Letter> = match build {
+    :literal(word) => word
+    :concat(picks) => picks.flat_map(pick => @pick(pick).list)
+    :repeat(pick, times) => List.filled(times, @pick(pick).list).flat_map(unit => unit)
+    :reverse(pick) => @pick(pick).list.reversed()
+  }
+
+  if list.size > longest_list { return }
+
+  piece = match build {
+    :literal(word) => @pieces.literal(word)
+    :concat(picks) => @pieces.concat(picks.map(pick => @pick(pick).piece))
+    :repeat(pick, times) => @pieces.repeat(@pick(pick).piece, times)
+    :reverse(pick) => @pieces.reverse(@pick(pick).piece)
+  }
+
+  @built.push(Built { piece, list })
+}
