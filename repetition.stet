@@ -9,62 +9,104 @@ import ./lists { repeated }
 pub type Piece = graph.Piece
 
 // A call that's refused changes nothing.
-pub type Refusal = too_long | negative_times(Int)
+pub type Refusal = too_long | negative_times(Int) | name_taken(Text)
 
 Refusal is Shown {
   fn text(self) -> Text {
     match self {
       :too_long => "a piece can't have more than {Int.max_value().with_commas()} items"
       :negative_times(times) => "a piece can't be repeated {times} times"
+      :name_taken(name) => "there's already a piece named {name}"
     }
   }
 }
 
-// A container of pieces, each of which is built from earlier ones and never changes.
-pub type Pieces<T: Owned + Copy> { graph: Graph<T> }
+// A container of pieces, each of which is built from earlier ones and never changes. Each call that
+// builds a piece can give it a name, which has to be new.
+pub type Pieces<T: Owned + Copy> {
+  graph: Graph<T>,
+  named: Map<Text, Piece>,
+  names: Map<Piece, Text>,
+}
+  claim every name, piece in @named { @graph.has(piece) and @names.get(piece) == name }
+  claim every piece, name in @names { @named.get(name) == piece }
   claim every pub method { @keeps_pieces_of(old self) }
 
-pub fn Pieces.new() -> Pieces<T> { Pieces { graph: Graph<T>.new() } }
+pub fn Pieces.new() -> Pieces<T> { Pieces { graph: Graph<T>.new(), named: Map(), names: Map() } }
 
 // Builds a piece that has just these items.
-pub fn Pieces.literal(edit self, take items: List<T>) -> Piece {
-  claim @has(result) and identical(@expanded(result), items)
+pub fn Pieces.literal(edit self, take items: List<T>, name: Str? = none) -> Piece fails Refusal {
+  claim fails == (old self).is_taken(name)
+  claim if succeeds { @holds(result, items, name) } else { identical(self, old self) }
 
-  @graph.literal(items)
+  @check_free(name)
+  piece = @graph.literal(items)
+  @give_name(piece, name)
 }
 
 // Builds a piece out of others, one after another.
-pub fn Pieces.concat(edit self, parts: [Piece]) -> Piece fails Refusal {
+pub fn Pieces.concat(edit self, parts: [Piece], name: Str? = none) -> Piece fails Refusal {
   require parts.all(part => @has(part))
 
   spec joined = parts.flat_map(part => (old self).expanded(part))
-  claim fails == (joined.size > Int.max_value())
-  claim if succeeds { @has(result) and identical(@expanded(result), joined) }
-  claim if fails { identical(self, old self) }
+  claim fails == ((old self).is_taken(name) or joined.size > Int.max_value())
+  claim if succeeds { @holds(result, joined, name) } else { identical(self, old self) }
 
-  @graph.concat(parts) else fail :too_long
+  @check_free(name)
+  piece = @graph.concat(parts) else fail :too_long
+  @give_name(piece, name)
 }
 
 // Builds a piece out of some copies of another. With 0 copies, it's empty.
-pub fn Pieces.repeat(edit self, unit: Piece, times: Int) -> Piece fails Refusal {
+pub fn Pieces.repeat(edit self, unit: Piece, times: Int, name: Str? = none) -> Piece fails Refusal {
   require @has(unit)
 
   spec copies = repeated((old self).expanded(unit), times)
-  claim fails == (times < 0 or copies.size > Int.max_value())
-  claim if succeeds { @has(result) and identical(@expanded(result), copies) }
-  claim if fails { identical(self, old self) }
+  claim fails == ((old self).is_taken(name) or times < 0 or copies.size > Int.max_value())
+  claim if succeeds { @holds(result, copies, name) } else { identical(self, old self) }
 
+  @check_free(name)
   if times < 0 { fail :negative_times(times) }
-  @graph.repeat(unit, times) else fail :too_long
+  piece = @graph.repeat(unit, times) else fail :too_long
+  @give_name(piece, name)
 }
 
 // Builds a piece that has another's items from last to first.
-pub fn Pieces.reverse(edit self, piece: Piece) -> Piece {
-  require @has(piece)
-  claim @has(result) and identical(@expanded(result), (old self).expanded(piece).reversed())
+pub fn Pieces.reverse(edit self, original: Piece, name: Str? = none) -> Piece fails Refusal {
+  require @has(original)
 
-  @graph.reversal(piece)
+  spec backward = (old self).expanded(original).reversed()
+  claim fails == (old self).is_taken(name)
+  claim if succeeds { @holds(result, backward, name) } else { identical(self, old self) }
+
+  @check_free(name)
+  piece = @graph.reversal(original)
+  @give_name(piece, name)
 }
+
+fn Pieces.check_free(self, name: Str?) fails Refusal {
+  if name is some(text) and @named.has(text) { fail :name_taken(text) }
+}
+
+fn Pieces.give_name(edit self, piece: Piece, name: Str?) -> Piece {
+  proved require name is none or (@has(piece) and not @names.has(piece) and not @is_taken(name))
+
+  if name is some(text) {
+    @named[text] = piece
+    @names[piece] = text
+  }
+
+  piece
+}
+
+// Returns the piece that has this name.
+pub fn Pieces.find(self, name: Str) -> Piece? {
+  claim if result is some(piece) { @has(piece) and @name_of(piece) == name }
+
+  @named.get(name)
+}
+
+pub fn Pieces.name_of(self, piece: Piece) -> Str? { try @names.get(piece) }
 
 // How many pieces have been built.
 pub fn Pieces.piece_count(self) -> Size { @graph.nodes.size }
@@ -93,10 +135,22 @@ pub fn Pieces.get(self, piece: Piece, position: Int) -> T? {
 // The fully expanded list. Each builder's claim says what this is for the piece that it returns.
 pub spec fn Pieces.expanded(self, piece: Piece) -> [T] { @graph.expanded(piece) }
 
+// Whether a piece stands for this list, and is found by its name if it was given one.
+pub spec fn Pieces.holds(self, piece: Piece, list: [T], name: Str?) -> Bool {
+  @has(piece)
+    and identical(@expanded(piece), list)
+    and if name is some(text) { @find(text) == piece } else { true }
+}
+
+pub spec fn Pieces.is_taken(self, name: Str?) -> Bool { name is some(text) and @named.has(text) }
+
+// Whether each piece of an earlier container still has the same items and the same name.
 pub spec fn Pieces.keeps_pieces_of(self, earlier: Pieces<T>) -> Bool {
   every piece: Piece {
     if earlier.has(piece) {
-      @has(piece) and identical(@expanded(piece), earlier.expanded(piece))
+      @has(piece)
+        and identical(@expanded(piece), earlier.expanded(piece))
+        and @name_of(piece) == earlier.name_of(piece)
     }
   }
 }

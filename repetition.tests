@@ -47,3 +47,27 @@ test "an empty piece can be repeated any number of times" {
   empty = pieces.repeat(pieces.repeat(pieces.literal([1]), 0), Int.max_value())
   expect pieces.length(empty) == 0 and pieces.get(empty, 0) is none
 }
+
+test "a piece is found by its name, and a name is given only once" {
+  var pieces = Pieces<Int>.new()
+  rib = pieces.literal([1, 2], name: "rib")
+  row = pieces.repeat(rib, 3, name: "row")
+  unnamed = pieces.reverse(row)
+  expect pieces.find("rib") == rib and pieces.find("row") == row and pieces.find("Row") is none
+  expect pieces.name_of(row) == "row" and pieces.name_of(unnamed) is none
+
+  expect pieces.literal([3], name: "rib") fails :name_taken("rib")
+  expect pieces.concat([row], name: "rib") fails :name_taken("rib")
+  expect pieces.repeat(row, 2, name: "rib") fails :name_taken("rib")
+  expect pieces.reverse(row, name: "rib") fails :name_taken("rib")
+  expect pieces.piece_count() == 3 and pieces.find("rib") == rib
+}
+
+test "a refused piece doesn't use up its name" {
+  var pieces = Pieces<Int>.new()
+  rib = pieces.literal([1, 2])
+  expect pieces.repeat(rib, Int.max_value(), name: "row") fails :too_long
+  expect pieces.find("row") is none
+  row = pieces.repeat(rib, 3, name: "row")
+  expect pieces.find("row") == row
+}
