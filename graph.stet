@@ -2,6 +2,7 @@
 //
 // Pieces can nest as deeply as memory allows, so nothing that walks them may recurse.
 
+import ./ends { Ends }
 import ./lists { item_of_repeat, repeated }
 
 // Refers to a piece. Nothing ties it to one container, so use it only with the one that it came
@@ -20,13 +21,18 @@ pub type Shape<T: Owned> =
 // The expansion is the piece's whole list. Only proofs see it, and it's never worked out.
 pub data Node<T: Owned> { shape: Shape<T>, length: Int, expansion: ProofOnly<List<T>> }
 
-pub type Graph<T: Owned + Copy> { pub readonly nodes: List<Node<T>> }
+pub type Graph<T: Owned + Copy> {
+  pub readonly nodes: List<Node<T>>,
+  pub readonly end_size: Size,
+  pub readonly ends: List<Ends<T>>,
+}
   claim every index, node in @nodes { follows_shape(node, @nodes, index) }
+  claim @ends.size == @nodes.size and are_ends_of(@ends, @nodes, @end_size)
 
-pub fn Graph.new() -> Graph<T> {
-  claim result.nodes.size == 0
+pub fn Graph.new(end_size: Size) -> Graph<T> {
+  claim result.nodes.size == 0 and result.end_size == end_size
 
-  Graph { nodes: [] }
+  Graph { nodes: [], end_size, ends: [] }
 }
 
 pub fn Graph.has(self, piece: Piece) -> Bool { piece.index < @nodes.size }
@@ -99,8 +105,37 @@ fn Graph.add(edit self, take node: Node<T>) -> Piece {
   proved require follows_shape(node, @nodes, @nodes.size)
   claim @added(result, old self) and identical(@expanded(result), node.expansion)
 
+  ends = next_ends(node, @nodes, @ends, @end_size)
   @nodes.push(node)
+  @ends.push(ends)
   Piece { index: @nodes.size - 1 }
+}
+
+// Works out a node's ends from those of the nodes before it.
+fn next_ends<T: Owned + Copy>(
+  node: Node<T>,
+  nodes: [Node<T>],
+  earlier: [Ends<T>],
+  width: Size,
+) -> Ends<T> {
+  proved require are_ends_of(earlier, nodes, width) and follows_shape(node, nodes, earlier.size)
+  claim result.describe(node.expansion, width)
+
+  match node.shape {
+    :literal(items) => Ends<T>.of(items, width)
+    :concat(parts) => {
+      var ends = Ends<T> {}
+      for at, part in parts {
+        invariant ends.describe(node.expansion[..end_of(parts, at)], width)
+
+        ends.append(earlier[part.piece.index], width)
+      }
+
+      ends
+    }
+    :repeat(unit, times) => earlier[unit.index].repeat(times, width, nodes[unit.index].expansion)
+    :reversal(original) => earlier[original.index].reversed()
+  }
 }
 
 pub fn Graph.item(self, piece: Piece, position: Int) -> T {
@@ -144,7 +179,9 @@ pub spec fn Graph.joined(self, pieces: [Piece]) -> [T] {
 }
 
 // Whether every piece of an earlier graph is still here, just as it was.
-pub spec fn Graph.extends(self, earlier: Graph<T>) -> Bool { earlier.nodes.is_prefix_of(@nodes) }
+pub spec fn Graph.extends(self, earlier: Graph<T>) -> Bool {
+  earlier.nodes.is_prefix_of(@nodes) and @end_size == earlier.end_size
+}
 
 // Whether this is an earlier graph with just one more piece.
 pub spec fn Graph.added(self, piece: Piece, earlier: Graph<T>) -> Bool {
@@ -176,4 +213,15 @@ spec fn are_parts_of<T: Owned>(parts: [Part], whole: [T], nodes: [Node<T>], coun
         and 0 <= part.start <= part.end <= whole.size
         and identical(whole[part.start..part.end], nodes[part.piece.index].expansion)
     }
+}
+
+// Where the first few parts end.
+pub spec fn end_of(parts: [Part], count: Int) -> Int {
+  if 0 < count <= parts.size { parts[count - 1].end } else { 0 }
+}
+
+// Whether a table has the ends of the first few nodes.
+pub spec fn are_ends_of<T: Owned + Copy>(table: [Ends<T>], nodes: [Node<T>], width: Int) -> Bool {
+  table.size <= nodes.size
+    and every index, ends in table { ends.describe(nodes[index].expansion, width) }
 }

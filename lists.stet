@@ -1,5 +1,13 @@
 // What the claims say about plain lists. None of this is compiled.
 
+pub spec fn first_of<T: Exact>(list: [T], count: Int) -> [T] {
+  list[..min(max(count, 0), list.size)]
+}
+
+pub spec fn last_of<T: Exact>(list: [T], count: Int) -> [T] {
+  list[list.size - min(max(count, 0), list.size)..]
+}
+
 // Some copies of a list, one after another.
 pub spec fn repeated<T: Exact>(unit: [T], times: Int) -> [T] {
   claim result.size == unit.size * max(times, 0)

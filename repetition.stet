@@ -4,7 +4,7 @@
 pub module
 
 import ./graph { Graph }
-import ./lists { repeated }
+import ./lists { first_of, last_of, repeated }
 
 pub type Piece = graph.Piece
 
@@ -30,9 +30,16 @@ pub type Pieces<T: Owned + Copy> {
 }
   claim every name, piece in @named { @graph.has(piece) and @names.get(piece) == name }
   claim every piece, name in @names { @named.get(name) == piece }
-  claim every pub method { @keeps_pieces_of(old self) }
+  claim every pub method {
+    @keeps_pieces_of(old self) and @end_size() == (old self).end_size()
+  }
 
-pub fn Pieces.new() -> Pieces<T> { Pieces { graph: Graph<T>.new(), named: Map(), names: Map() } }
+// The container records `end_size` items from each end of each piece.
+pub fn Pieces.new(end_size: Size = 8) -> Pieces<T> {
+  claim result.piece_count() == 0 and result.end_size() == end_size
+
+  Pieces { graph: Graph<T>.new(end_size), named: Map(), names: Map() }
+}
 
 // Builds a piece that has just these items.
 pub fn Pieces.literal(edit self, take items: List<T>, name: Str? = none) -> Piece fails Refusal {
@@ -120,6 +127,24 @@ pub fn Pieces.length(self, piece: Piece) -> Int {
   claim result == @expanded(piece).size
 
   @graph.length(piece)
+}
+
+pub fn Pieces.end_size(self) -> Size { @graph.end_size }
+
+// Returns a piece's first `end_size` items, or all of them if it has fewer.
+pub fn Pieces.head(self, piece: Piece) -> [T] {
+  require @has(piece)
+  claim identical(result, first_of(@expanded(piece), @end_size()))
+
+  @graph.ends[piece.index].head
+}
+
+// Returns a piece's last `end_size` items, or all of them if it has fewer.
+pub fn Pieces.tail(self, piece: Piece) -> [T] {
+  require @has(piece)
+  claim identical(result, last_of(@expanded(piece), @end_size()))
+
+  @graph.ends[piece.index].tail
 }
 
 // Returns the item at a position, counting from 0, or none if the piece has no such position.

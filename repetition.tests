@@ -71,3 +71,9 @@ test "a refused piece doesn't use up its name" {
   row = pieces.repeat(rib, 3, name: "row")
   expect pieces.find("row") == row
 }
+
+test "the ends of a huge piece are recorded without visiting each copy" {
+  var pieces = Pieces<Int>.new(end_size: 3)
+  huge = pieces.reverse(pieces.repeat(pieces.literal([1, 2]), 1 << 61))
+  expect pieces.head(huge) == [2, 1, 2] and pieces.tail(huge) == [1, 2, 1]
+}

@@ -7,6 +7,7 @@ pub type Letter = a | b | c
 pub type Word = List<Letter> where it.size <= 5
 pub type Picks = List<u8> where it.size <= 4
 pub type Times = Int where 0 <= it <= 7
+pub type EndSize = Int where 0 <= it <= 6
 
 // A u8 picks one of the earlier pieces, counting back from the newest, so that pieces nest.
 pub type Build = literal(Word) | concat(Picks) | repeat(u8, Times) | reverse(u8)
@@ -19,8 +20,8 @@ pub data Model { pieces: Pieces<Letter>, built: List<Built> }
 // A step whose list would be longer than this is left out, since the model has to expand it.
 const longest_list = 300
 
-pub fn build_all(builds: Builds) -> Model {
-  var model = Model { pieces: Pieces<Letter>.new(), built: [] }
+pub fn build_all(builds: Builds, end_size: EndSize = 2) -> Model {
+  var model = Model { pieces: Pieces<Letter>.new(end_size), built: [] }
   model.build(:literal([:a, :a, :b, :c]))
   for build in builds { model.build(build) }
   model

@@ -1,4 +1,4 @@
-import ./model { Builds, build_all }
+import ./model { Builds, EndSize, build_all }
 
 test "every length and item is the expanded list's" (builds: Builds) {
   model = build_all(builds)
@@ -7,5 +7,13 @@ test "every length and item is the expanded list's" (builds: Builds) {
     for position in -1..=built.list.size {
       expect model.pieces.get(built.piece, position) == built.list.get(position)
     }
+  }
+}
+
+test "the recorded ends are the expanded list's" (builds: Builds, end_size: EndSize) {
+  model = build_all(builds, end_size)
+  for built in model.built {
+    expect model.pieces.head(built.piece) == built.list.first_items(end_size)
+    expect model.pieces.tail(built.piece) == built.list.last_items(end_size)
   }
 }
