@@ -3,7 +3,7 @@
 // Pieces can nest as deeply as memory allows, so nothing that walks them may recurse.
 
 import ./ends { Ends }
-import ./lists { item_of_repeat, repeated }
+import ./lists { repeated }
 
 // Refers to a piece. Nothing ties it to one container, so use it only with the one that it came
 // from, or with a later copy of that.
@@ -135,31 +135,6 @@ fn next_ends<T: Owned + Copy>(
     }
     :repeat(unit, times) => earlier[unit.index].repeat(times, width, nodes[unit.index].expansion)
     :reversal(original) => earlier[original.index].reversed()
-  }
-}
-
-pub fn Graph.item(self, piece: Piece, position: Int) -> T {
-  require @has(piece), 0 <= position < @length(piece)
-  claim identical(result, @expanded(piece)[position])
-
-  var inner = piece, at = position
-  loop {
-    invariant @has(inner) and 0 <= at < @expanded(inner).size
-    invariant identical(@expanded(inner)[at], @expanded(piece)[position])
-    decreases inner.index
-
-    match @nodes[inner.index].shape {
-      :literal(items) => return items[at]
-      :concat(parts) => {
-        part = parts[part_at(parts, at)]
-        (inner, at) = (part.piece, at - part.start)
-      }
-      :repeat(unit, times) => {
-        proof item_of_repeat(@expanded(unit), times, at)
-        (inner, at) = (unit, at % @length(unit))
-      }
-      :reversal(original) => (inner, at) = (original, @length(original) - 1 - at)
-    }
   }
 }
 

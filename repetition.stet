@@ -5,8 +5,11 @@ pub module
 
 import ./graph { Graph }
 import ./lists { first_of, last_of, repeated }
+import ./paths
 
 pub type Piece = graph.Piece
+pub type Step = paths.Step
+pub type Turn = paths.Turn
 
 // A call that's refused changes nothing.
 pub type Refusal = too_long | negative_times(Int) | name_taken(Text)
@@ -152,7 +155,25 @@ pub fn Pieces.get(self, piece: Piece, position: Int) -> T? {
   require @has(piece)
   claim identical(result, @expanded(piece).get(position))
 
-  if 0 <= position < @length(piece) { @graph.item(piece, position) } else { none }
+  if 0 <= position < @length(piece) { paths.item_at(@graph, piece, position) } else { none }
+}
+
+// Returns the path from a piece down to the literal that holds a position, or none if the piece has
+// no such position.
+pub fn Pieces.explain(self, piece: Piece, position: Int) -> List<Step>? {
+  require @has(piece)
+  claim (result is not none) == (0 <= position < @expanded(piece).size)
+  claim if result is some(steps) { paths.is_path_to(@graph, steps, piece, position) }
+
+  if 0 <= position < @length(piece) { paths.path_to(@graph, piece, position) } else { none }
+}
+
+// Returns the same path for a person to read, counting from 1, as in: the 2nd item of "rib", which
+// is the 3rd repeat of the 2nd part of "row".
+pub fn Pieces.describe(self, piece: Piece, position: Int) -> Text? {
+  require @has(piece)
+
+  paths.in_words(try @explain(piece, position), @names)
 }
 
 // The claims above are written in terms of these definitions, which are never compiled.

@@ -14,7 +14,8 @@ pub type Build = literal(Word) | concat(Picks) | repeat(u8, Times) | reverse(u8)
 
 pub type Builds = List<Build> where it.size <= 16
 
-pub data Built { piece: Piece, list: List<Letter> }
+// The inner pieces are those that this one was built from, in order.
+pub data Built { piece: Piece, list: List<Letter>, build: Build, inner: List<Piece> }
 pub data Model { pieces: Pieces<Letter>, built: List<Built> }
 
 // A step whose list would be longer than this is left out, since the model has to expand it.
@@ -39,12 +40,18 @@ fn Model.build(edit self, build: Build) {
 
   if list.size > longest_list { return }
 
-  piece = match build {
-    :literal(word) => @pieces.literal(word)
-    :concat(picks) => @pieces.concat(picks.map(pick => @pick(pick).piece))
-    :repeat(pick, times) => @pieces.repeat(@pick(pick).piece, times)
-    :reverse(pick) => @pieces.reverse(@pick(pick).piece)
+  inner: List<Piece> = match build {
+    :literal(_) => []
+    :concat(picks) => picks.map(pick => @pick(pick).piece)
+    :repeat(pick, _) | :reverse(pick) => [@pick(pick).piece]
   }
 
-  @built.push(Built { piece, list })
+  piece = match build {
+    :literal(word) => @pieces.literal(word)
+    :concat(_) => @pieces.concat(inner)
+    :repeat(_, times) => @pieces.repeat(inner[0], times)
+    :reverse(_) => @pieces.reverse(inner[0])
+  }
+
+  @built.push(Built { piece, list, build, inner })
 }

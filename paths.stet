@@ -1,0 +1,177 @@
+// Follows a position down through the pieces that hold it, to an item of a literal.
+import ./graph { Graph, Piece, part_at }
+import ./lists { item_of_repeat }
+
+// Where a path goes from a piece. Parts and repeats are counted from 0, in the order that the piece
+// was built in, even if a reversal further up reads it backward.
+pub type Turn =
+  // The piece is a literal, so the path ends, and the step's position says which item it is.
+  | item
+  | part(Int)
+  | repeat(Int)
+  | reversal
+
+// A piece that a path passes through, the position within that piece, and where the path goes next.
+pub data Step { piece: Piece, position: Int, turn: Turn }
+
+pub fn item_at<T: Owned + Copy>(graph: Graph<T>, piece: Piece, position: Int) -> T {
+  require graph.has(piece), 0 <= position < graph.length(piece)
+  claim identical(result, graph.expanded(piece)[position])
+
+  var here = piece, at = position
+  while step_in(graph, here, at) is some((_, inner, inner_at)) {
+    invariant is_same_item(graph, here, at, piece, position)
+    decreases here.index
+
+    (here, at) = (inner, inner_at)
+  }
+
+  :literal(items) = graph.nodes[here.index].shape else never
+  items[at]
+}
+
+// Lists the steps from a piece down to a literal.
+pub fn path_to<T: Owned + Copy>(graph: Graph<T>, piece: Piece, position: Int) -> List<Step> {
+  require graph.has(piece), 0 <= position < graph.length(piece)
+  claim is_path_to(graph, result, piece, position)
+
+  var steps = List<Step>(), here = piece, at = position
+  while step_in(graph, here, at) is some((turn, inner, inner_at)) {
+    invariant is_same_item(graph, here, at, piece, position)
+    invariant every step in steps {
+      is_same_item(graph, step.piece, step.position, piece, position)
+    }
+
+    invariant every n in 1..steps.size {
+      leads_to(graph, steps[n - 1], steps[n].piece, steps[n].position)
+    }
+
+    invariant if steps.last() is some(last) {
+      leads_to(graph, last, here, at) and steps[0].piece == piece and steps[0].position == position
+    } else {
+      here == piece and at == position
+    }
+
+    decreases here.index
+
+    steps.push(Step { piece: here, position: at, turn })
+    (here, at) = (inner, inner_at)
+  }
+
+  steps.push(Step { piece: here, position: at, turn: :item })
+  steps
+}
+
+// Goes down one level, and returns the turn, the inner piece and the position within that. Returns
+// none for a literal.
+fn step_in<T: Owned + Copy>(graph: Graph<T>, piece: Piece, position: Int) -> (Turn, Piece, Int)? {
+  proved require graph.has(piece), 0 <= position < graph.expanded(piece).size
+  claim if result is some((turn, inner, at)) {
+    inner.index < piece.index
+      and leads_to(graph, Step { piece, position, turn }, inner, at)
+      and is_same_item(graph, inner, at, piece, position)
+  } else {
+    graph.nodes[piece.index].shape is :literal(_)
+  }
+
+  match graph.nodes[piece.index].shape {
+    :literal(_) => none
+    :concat(parts) => {
+      n = part_at(parts, position)
+      (:part(n), parts[n].piece, position - parts[n].start)
+    }
+    :repeat(unit, times) => {
+      proof item_of_repeat(graph.expanded(unit), times, position)
+      (:repeat(position / graph.length(unit)), unit, position % graph.length(unit))
+    }
+    :reversal(original) => (:reversal, original, graph.length(original) - 1 - position)
+  }
+}
+
+// Puts a path in words, from the item outward.
+pub fn in_words(steps: [Step], names: Map<Piece, Text>) -> Text {
+  var words = ""
+  for depth, step in reverse steps {
+    words.add(match step.turn {
+      :item => "the {ordinal(step.position)} item of "
+      :part(n) => "the {ordinal(n)} part of "
+      :repeat(n) => "the {ordinal(n)} repeat of "
+      :reversal => "the reverse of "
+    })
+
+    if names.get(step.piece) is some(name) {
+      words.add(if depth == 0 { "\"{name}\"" } else { "\"{name}\", which is " })
+    } else if depth == 0 {
+      words.add("the piece")
+    }
+  }
+
+  words
+}
+
+// An index of 0 is the "1st".
+fn ordinal(index: Int) -> Text {
+  number = index + 1
+  suffix = match if number / 10 % 10 == 1 { 0 } else { number % 10 } {
+    1 => "st"
+    2 => "nd"
+    3 => "rd"
+    else => "th"
+  }
+
+  "{number.with_commas()}{suffix}"
+}
+
+// The claims above are written in terms of these definitions, which are never compiled.
+
+// Whether some steps start at a position, each lead to the next, and end at that position's item.
+pub spec fn is_path_to<T: Owned + Copy>(
+  graph: Graph<T>,
+  steps: [Step],
+  piece: Piece,
+  position: Int,
+) -> Bool {
+  steps.first() is some(first)
+    and first.piece == piece
+    and first.position == position
+    and (every n in 1..steps.size {
+      leads_to(graph, steps[n - 1], steps[n].piece, steps[n].position)
+    })
+    and (every step in steps {
+      is_same_item(graph, step.piece, step.position, piece, position)
+    })
+    and steps.last() is some(last)
+    and last.turn is :item
+    and graph.nodes.get(last.piece.index)?.shape is some(:literal(_))
+}
+
+// Whether a step's turn goes to an inner piece, and puts a position of that at the step's own.
+spec fn leads_to<T: Owned + Copy>(graph: Graph<T>, step: Step, inner: Piece, at: Int) -> Bool {
+  node = graph.nodes.get(step.piece.index) else return false
+  size = graph.expanded(inner).size
+  match step.turn {
+    :item => false
+    :part(n) => node.shape is :concat(parts)
+      and parts.get(n) is some(part)
+      and part.piece == inner
+      and step.position == part.start + at
+    :repeat(n) => node.shape is :repeat(unit, times)
+      and unit == inner
+      and 0 <= n < times
+      and step.position == n * size + at
+    :reversal =>
+      node.shape is :reversal(original) and original == inner and step.position == size - 1 - at
+  }
+}
+
+spec fn is_same_item<T: Owned + Copy>(
+  graph: Graph<T>,
+  a: Piece,
+  a_at: Int,
+  b: Piece,
+  b_at: Int,
+) -> Bool {
+  0 <= a_at < graph.expanded(a).size
+    and 0 <= b_at < graph.expanded(b).size
+    and identical(graph.expanded(a)[a_at], graph.expanded(b)[b_at])
+}

@@ -1,0 +1,44 @@
+import repetition { Piece, Step }
+import ./model { Builds, Built, Model, build_all }
+
+fn find_built(model: Model, piece: Piece) -> Built {
+  model.built.first_where(built => built.piece == piece) else panic("the model built each piece")
+}
+
+// Expands a piece into a list that has each item's path in place of the item.
+fn all_paths(model: Model, piece: Piece) -> List<List<Step>> {
+  built = find_built(model, piece)
+  var paths = List<List<Step>>()
+  match built.build {
+    :literal(word) => for position in 0..word.size {
+      paths.push([Step { piece, position, turn: :item }])
+    }
+    :concat(_) => for n, part in built.inner {
+      for path in all_paths(model, part) {
+        paths.push([Step { piece, position: paths.size, turn: :part(n) }] + path)
+      }
+    }
+    :repeat(_, times) => {
+      unit_paths = all_paths(model, built.inner[0])
+      for n in 0..times {
+        for path in unit_paths {
+          paths.push([Step { piece, position: paths.size, turn: :repeat(n) }] + path)
+        }
+      }
+    }
+    :reverse(_) => for path in all_paths(model, built.inner[0]).reversed() {
+      paths.push([Step { piece, position: paths.size, turn: :reversal }] + path)
+    }
+  }
+
+  paths
+}
+
+test "a position's path is the one that its item took in the expansion" (builds: Builds) {
+  model = build_all(builds)
+  for built in model.built {
+    for position, path in all_paths(model, built.piece) {
+      expect model.pieces.explain(built.piece, position) == path
+    }
+  }
+}
