@@ -176,7 +176,12 @@ spec fn follows_shape<T: Owned>(node: Node<T>, nodes: [Node<T>], count: Int) -> 
   }
 }
 
-spec fn are_parts_of<T: Owned>(parts: [Part], whole: [T], nodes: [Node<T>], count: Int) -> Bool {
+pub spec fn are_parts_of<T: Owned>(
+  parts: [Part],
+  whole: [T],
+  nodes: [Node<T>],
+  count: Int,
+) -> Bool {
   (if parts.size == 0 {
     whole.size == 0
   } else {

@@ -28,3 +28,28 @@ pub proof fn item_of_repeat<T: Exact>(unit: [T], times: Int, at: Int) {
 
   repeats_add(unit, at / unit.size + 1, times - at / unit.size - 1)
 }
+
+// A range of a repeat lies within one copy, or else it's the end of a copy, some whole copies and
+// the start of another.
+pub proof fn slice_of_repeat<T: Exact>(unit: [T], times: Int, from: Int, to: Int) {
+  require unit.size > 0, 0 <= from < to <= unit.size * times
+
+  spec copies = to / unit.size - from.ceil_div(unit.size)
+  spec start = from % unit.size
+  spec end = to % unit.size
+  claim if copies < 0 {
+    start < end and identical(repeated(unit, times)[from..to], unit[start..end])
+  } else {
+    identical(
+      repeated(unit, times)[from..to],
+      (if start > 0 { unit[start..] } else { [] }) + repeated(unit, copies) + unit[..end],
+    )
+  }
+
+  first = from.ceil_div(unit.size)
+  last = to / unit.size
+  if start > 0 { repeats_add(unit, first, times - first) }
+  if end > 0 { repeats_add(unit, last + 1, times - last - 1) }
+  repeats_add(unit, last, times - last)
+  if copies >= 0 { repeats_add(unit, first, copies) }
+}

@@ -6,13 +6,17 @@ pub module
 import ./graph { Graph }
 import ./lists { first_of, last_of, repeated }
 import ./paths
+import ./slices
 
 pub type Piece = graph.Piece
 pub type Step = paths.Step
 pub type Turn = paths.Turn
 
 // A call that's refused changes nothing.
-pub type Refusal = too_long | negative_times(Int) | name_taken(Text)
+pub type Refusal = too_long | negative_times(Int) | name_taken(Text) | out_of_range(Bounds)
+
+// The positions from..to that were asked for, and the length of the piece.
+pub data Bounds { from: Int, to: Int, length: Int }
 
 Refusal is Shown {
   fn text(self) -> Text {
@@ -20,6 +24,7 @@ Refusal is Shown {
       :too_long => "a piece can't have more than {Int.max_value().with_commas()} items"
       :negative_times(times) => "a piece can't be repeated {times} times"
       :name_taken(name) => "there's already a piece named {name}"
+      :out_of_range(b) => "{b.from}..{b.to} isn't a range within 0..{b.length}"
     }
   }
 }
@@ -94,6 +99,31 @@ pub fn Pieces.reverse(edit self, original: Piece, name: Str? = none) -> Piece fa
   @give_name(piece, name)
 }
 
+// Returns a piece that has the positions from..to of another. It reuses every piece that lies
+// wholly inside that range, and builds new ones only along its two edges.
+pub fn Pieces.slice(edit self, whole: Piece, from: Int, to: Int, name: Str? = none) -> Piece
+    fails Refusal {
+  require @has(whole)
+
+  spec list = (old self).expanded(whole)
+  claim fails == ((old self).is_taken(name) or not 0 <= from <= to <= list.size)
+  claim if succeeds { @holds(result, list[from..to], name) } else { identical(self, old self) }
+
+  @check_free(name)
+  @check_range(whole, from, to)
+  first_new = @piece_count()
+  piece = slices.slice(edit @graph, whole, from, to)
+  if name is none or piece.index >= first_new { return @give_name(piece, name) }
+
+  // The range is exactly an earlier piece. That can't be renamed, so the name goes to a wrapper.
+  @concat([piece], name)
+}
+
+fn Pieces.check_range(self, piece: Piece, from: Int, to: Int) fails Refusal {
+  length = @length(piece)
+  if not 0 <= from <= to <= length { fail :out_of_range(Bounds { from, to, length }) }
+}
+
 fn Pieces.check_free(self, name: Str?) fails Refusal {
   if name is some(text) and @named.has(text) { fail :name_taken(text) }
 }
@@ -156,6 +186,18 @@ pub fn Pieces.get(self, piece: Piece, position: Int) -> T? {
   claim identical(result, @expanded(piece).get(position))
 
   if 0 <= position < @length(piece) { paths.item_at(@graph, piece, position) } else { none }
+}
+
+// Returns the items at positions from..to as a plain list, so keep that range small.
+pub fn Pieces.items(self, piece: Piece, from: Int, to: Int) -> List<T> fails Refusal {
+  require @has(piece)
+  claim fails == not 0 <= from <= to <= @expanded(piece).size
+  claim if succeeds { identical(result, @expanded(piece)[from..to]) }
+
+  @check_range(piece, from, to)
+  var items = List<T>()
+  for position in from..to { items.push(paths.item_at(@graph, piece, position)) }
+  items
 }
 
 // Returns the path from a piece down to the literal that holds a position, or none if the piece has

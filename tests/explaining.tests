@@ -29,13 +29,14 @@ fn all_paths(model: Model, piece: Piece) -> List<List<Step>> {
     :reverse(_) => for path in all_paths(model, built.inner[0]).reversed() {
       paths.push([Step { piece, position: paths.size, turn: :reversal }] + path)
     }
+    :slice(_, _, _) => panic("slicing.tests checks the paths of slices")
   }
 
   paths
 }
 
 test "a position's path is the one that its item took in the expansion" (builds: Builds) {
-  model = build_all(builds)
+  model = build_all(builds.filter(build => build is not :slice(_, _, _)))
   for built in model.built {
     for position, path in all_paths(model, built.piece) {
       expect model.pieces.explain(built.piece, position) == path

@@ -10,7 +10,12 @@ pub type Times = Int where 0 <= it <= 7
 pub type EndSize = Int where 0 <= it <= 6
 
 // A u8 picks one of the earlier pieces, counting back from the newest, so that pieces nest.
-pub type Build = literal(Word) | concat(Picks) | repeat(u8, Times) | reverse(u8)
+pub type Build =
+  | literal(Word)
+  | concat(Picks)
+  | repeat(u8, Times)
+  | reverse(u8)
+  | slice(u8, u16, u16)
 
 pub type Builds = List<Build> where it.size <= 16
 
@@ -30,12 +35,22 @@ pub fn build_all(builds: Builds, end_size: EndSize = 2) -> Model {
 
 pub fn Model.pick(self, pick: u8) -> Built { @built[@built.size - 1 - Int(pick) % @built.size] }
 
+// Makes a range of this piece out of any two numbers, which say how much to drop from each end.
+pub fn Built.range(self, a: u16, b: u16) -> (Int, Int) {
+  from = Int(a) % (@list.size + 1)
+  (from, @list.size - Int(b) % (@list.size - from + 1))
+}
+
 fn Model.build(edit self, build: Build) {
   list: List<Letter> = match build {
     :literal(word) => word
     :concat(picks) => picks.flat_map(pick => @pick(pick).list)
     :repeat(pick, times) => List.filled(times, @pick(pick).list).flat_map(unit => unit)
     :reverse(pick) => @pick(pick).list.reversed()
+    :slice(pick, a, b) => {
+      (from, to) = @pick(pick).range(a, b)
+      copy @pick(pick).list[from..to]
+    }
   }
 
   if list.size > longest_list { return }
@@ -43,7 +58,7 @@ fn Model.build(edit self, build: Build) {
   inner: List<Piece> = match build {
     :literal(_) => []
     :concat(picks) => picks.map(pick => @pick(pick).piece)
-    :repeat(pick, _) | :reverse(pick) => [@pick(pick).piece]
+    :repeat(pick, _) | :reverse(pick) | :slice(pick, _, _) => [@pick(pick).piece]
   }
 
   piece = match build {
@@ -51,6 +66,10 @@ fn Model.build(edit self, build: Build) {
     :concat(_) => @pieces.concat(inner)
     :repeat(_, times) => @pieces.repeat(inner[0], times)
     :reverse(_) => @pieces.reverse(inner[0])
+    :slice(pick, a, b) => {
+      (from, to) = @pick(pick).range(a, b)
+      @pieces.slice(inner[0], from, to)
+    }
   }
 
   @built.push(Built { piece, list, build, inner })

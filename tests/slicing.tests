@@ -1,0 +1,82 @@
+import repetition { Piece, Pieces, Step }
+import ./model { Builds, Letter, build_all }
+
+// The steps of a position's path, split where it first enters a piece that's wholly inside a range.
+data SplitPath { cut: List<Step>, inside: List<Step> }
+
+fn split_path(
+  pieces: Pieces<Letter>,
+  piece: Piece,
+  position: Int,
+  from: Int,
+  to: Int,
+) -> SplitPath {
+  steps = pieces.explain(piece, position) else panic("the position is in the piece")
+  var is_backward = false
+  for depth, step in steps {
+    length = pieces.length(step.piece)
+    start = position - if is_backward { length - 1 - step.position } else { step.position }
+    if from <= start and start + length <= to {
+      return SplitPath { cut: copy steps[..depth], inside: copy steps[depth..] }
+    }
+
+    if step.turn is :reversal { is_backward = not is_backward }
+  }
+
+  SplitPath { cut: steps, inside: [] }
+}
+
+fn check_slice(earlier: Pieces<Letter>, piece: Piece, list: [Letter], from: Int, to: Int) {
+  var pieces = earlier
+  slice = pieces.slice(piece, from, to)
+  expect pieces.length(slice) == to - from
+  expect pieces.items(slice, 0, to - from) == list[from..to]
+
+  new_count = pieces.piece_count() - earlier.piece_count()
+  if from == to {
+    expect new_count <= 1
+    return
+  }
+
+  // Each position is reached through new pieces only until its path gets to a piece that was wholly
+  // inside the range. From there on, it's the very same path as before.
+  for position in from..to {
+    steps = pieces.explain(slice, position - from) else panic("the position is in the slice")
+    reused = steps.filter(step => earlier.has(step.piece))
+    expect reused == split_path(earlier, piece, position, from, to).inside
+  }
+
+  // A piece that an edge passes through takes one new piece, or two if it's a repeat.
+  edges = [from, to - 1].flat_map(position => split_path(earlier, piece, position, from, to).cut)
+  expect new_count <= edges.size + edges.count(step => step.turn is :repeat(_))
+}
+
+test "a slice reuses what's inside it, and builds only along its edges" (
+  builds: Builds,
+  a: u16,
+  b: u16,
+) {
+  model = build_all(builds)
+  for built in model.built {
+    (from, to) = built.range(a, b)
+    check_slice(model.pieces, built.piece, built.list, from, to)
+  }
+}
+
+test "so does every slice of a piece that has each kind of nesting" {
+  model = build_all([
+    :concat([]),
+    :slice(1, 1, 1),
+    :reverse(2),
+    :repeat(1, 3),
+    :concat([1, 3, 0, 2]),
+    :reverse(0),
+    :repeat(0, 3),
+  ])
+
+  built = model.pick(0)
+  expect built.list.size == 36
+  for to in 0..=built.list.size {
+    for from in 0..=to { check_slice(model.pieces, built.piece, built.list, from, to) }
+  }
+}
