@@ -15,6 +15,29 @@ pub spec fn repeated<T: Exact>(unit: [T], times: Int) -> [T] {
   if times <= 0 { [] } else { repeated(unit, times - 1) + unit }
 }
 
+// Combines the values of a list's items, one at a time from the left.
+pub spec fn folded<T: Exact, R: Owned>(
+  list: [T],
+  of_item: fn(T) -> R,
+  combine: fn(R, R) -> R,
+) -> R? {
+  claim (result is none) == (list.size == 0)
+
+  last = list.last() else return none
+  before = folded(list[..list.size - 1], of_item, combine) else return of_item(last)
+  combine(before, of_item(last))
+}
+
+pub spec fn is_associative<R: Owned>(combine: fn(R, R) -> R) -> Bool {
+  every a: R {
+    every b: R {
+      every c: R {
+        identical(combine(combine(a, b), c), combine(a, combine(b, c)))
+      }
+    }
+  }
+}
+
 pub proof fn repeats_add<T: Exact>(unit: [T], a: Int, b: Int) {
   require a >= 0, b >= 0
   claim identical(repeated(unit, a + b), repeated(unit, a) + repeated(unit, b))
@@ -52,4 +75,28 @@ pub proof fn slice_of_repeat<T: Exact>(unit: [T], times: Int, from: Int, to: Int
   if end > 0 { repeats_add(unit, last + 1, times - last - 1) }
   repeats_add(unit, last, times - last)
   if copies >= 0 { repeats_add(unit, first, copies) }
+}
+
+pub proof fn reversed_repeat<T: Exact>(unit: [T], times: Int) {
+  claim identical(repeated(unit, times).reversed(), repeated(unit.reversed(), times))
+
+  if times > 0 {
+    reversed_repeat(unit, times - 1)
+    repeats_add(unit, 1, times - 1)
+  }
+}
+
+pub proof fn folds_join<T: Exact, R: Owned>(
+  a: [T],
+  b: [T],
+  of_item: fn(T) -> R,
+  combine: fn(R, R) -> R,
+) {
+  require is_associative(combine)
+  claim if folded(a, of_item, combine) is some(left)
+      and folded(b, of_item, combine) is some(right) {
+    identical(folded(a + b, of_item, combine), some(combine(left, right)))
+  }
+
+  if b.size > 1 { folds_join(a, b[..b.size - 1], of_item, combine) }
 }

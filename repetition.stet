@@ -3,8 +3,9 @@
 
 pub module
 
+import ./folds
 import ./graph { Graph }
-import ./lists { first_of, last_of, repeated }
+import ./lists { first_of, folded, is_associative, last_of, repeated }
 import ./paths
 import ./slices
 
@@ -198,6 +199,25 @@ pub fn Pieces.items(self, piece: Piece, from: Int, to: Int) -> List<T> fails Ref
   var items = List<T>()
   for position in from..to { items.push(paths.item_at(@graph, piece, position)) }
   items
+}
+
+// Turns each item into a value, and combines those in order. Returns none for an empty piece.
+//
+// `combine` has to be associative, but needn't be commutative. A piece that's used many times is
+// folded once, so neither function should rely on how often it's called. Each call of `combine` is
+// for two stretches that really are side by side in the sequence.
+pub fn Pieces.fold<T: Owned + Copy, R: Owned + Copy, E>(
+  self,
+  piece: Piece,
+  of_item: fn(T) -> R fails E,
+  combine: fn(R, R) -> R fails E,
+) -> R? fails E {
+  require @has(piece)
+  claim if succeeds and is_associative(combine) {
+    identical(result, folded(@expanded(piece), of_item, combine))
+  }
+
+  folds.fold(@graph, piece, of_item, combine)
 }
 
 // Returns the path from a piece down to the literal that holds a position, or none if the piece has
