@@ -111,6 +111,21 @@ fn Graph.add(edit self, take node: Node<T>) -> Piece {
   Piece { index: @nodes.size - 1 }
 }
 
+// Works out ends of another width, for a piece and all those that were built before it.
+pub fn Graph.ends_up_to(self, piece: Piece, width: Size) -> List<Ends<T>> {
+  require @has(piece)
+  claim result.size == piece.index + 1 and are_ends_of(result, @nodes, width)
+
+  var table = List<Ends<T>>()
+  for index in 0..piece.index + 1 {
+    invariant table.size == index and are_ends_of(table, @nodes, width)
+
+    table.push(next_ends(@nodes[index], @nodes, table, width))
+  }
+
+  table
+}
+
 // Works out a node's ends from those of the nodes before it.
 fn next_ends<T: Owned + Copy>(
   node: Node<T>,

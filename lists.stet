@@ -38,6 +38,14 @@ pub spec fn is_associative<R: Owned>(combine: fn(R, R) -> R) -> Bool {
   }
 }
 
+// How many positions a pattern ends at, so matches may overlap.
+pub spec fn occurrences<T: Exact + Equal>(list: [T], pattern: [T]) -> Int {
+  claim 0 <= result <= list.size
+
+  if list.size == 0 or list.size < pattern.size { return 0 }
+  occurrences(list[..list.size - 1], pattern) + Int(last_of(list, pattern.size) == pattern)
+}
+
 pub proof fn repeats_add<T: Exact>(unit: [T], a: Int, b: Int) {
   require a >= 0, b >= 0
   claim identical(repeated(unit, a + b), repeated(unit, a) + repeated(unit, b))
@@ -99,4 +107,49 @@ pub proof fn folds_join<T: Exact, R: Owned>(
   }
 
   if b.size > 1 { folds_join(a, b[..b.size - 1], of_item, combine) }
+}
+
+// A match is on one side of a join, or else within `pattern.size - 1` items of it.
+pub proof fn occurrences_join<T: Exact + Equal>(a: [T], b: [T], pattern: [T]) {
+  require pattern.size > 0
+
+  spec around = last_of(a, pattern.size - 1) + first_of(b, pattern.size - 1)
+  claim occurrences(a + b, pattern)
+    == occurrences(a, pattern) + occurrences(b, pattern) + occurrences(around, pattern)
+
+  if b.size > 0 { occurrences_join(a, b[..b.size - 1], pattern) }
+}
+
+pub proof fn occurrences_reversed<T: Exact + Equal>(list: [T], pattern: [T]) {
+  require pattern.size > 0
+  claim occurrences(list.reversed(), pattern) == occurrences(list, pattern.reversed())
+
+  if list.size >= pattern.size {
+    rest = list[..list.size - 1]
+    occurrences_reversed(rest, pattern)
+    prove identical(list.reversed(), [list[list.size - 1]] + rest.reversed())
+    occurrences_join([list[list.size - 1]], rest.reversed(), pattern)
+  }
+}
+
+// Once there are enough copies to hold all but one item of the pattern, each further copy adds the
+// same number of matches.
+pub proof fn occurrences_of_repeat<T: Exact + Equal>(
+  unit: [T],
+  enough: Int,
+  times: Int,
+  pattern: [T],
+) {
+  require 0 <= enough <= times, 0 < pattern.size <= repeated(unit, enough).size + 1
+
+  spec around = last_of(repeated(unit, enough), pattern.size - 1) + first_of(unit, pattern.size - 1)
+  claim occurrences(repeated(unit, times), pattern)
+    == occurrences(repeated(unit, enough), pattern)
+      + (times - enough) * (occurrences(unit, pattern) + occurrences(around, pattern))
+
+  if times > enough {
+    occurrences_of_repeat(unit, enough, times - 1, pattern)
+    repeats_add(unit, times - 1 - enough, enough)
+    occurrences_join(repeated(unit, times - 1), unit, pattern)
+  }
 }

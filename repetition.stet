@@ -3,9 +3,10 @@
 
 pub module
 
+import ./counts
 import ./folds
 import ./graph { Graph }
-import ./lists { first_of, folded, is_associative, last_of, repeated }
+import ./lists { first_of, folded, is_associative, last_of, occurrences, repeated }
 import ./paths
 import ./slices
 
@@ -14,7 +15,12 @@ pub type Step = paths.Step
 pub type Turn = paths.Turn
 
 // A call that's refused changes nothing.
-pub type Refusal = too_long | negative_times(Int) | name_taken(Text) | out_of_range(Bounds)
+pub type Refusal =
+  | too_long
+  | negative_times(Int)
+  | name_taken(Text)
+  | out_of_range(Bounds)
+  | empty_pattern
 
 // The positions from..to that were asked for, and the length of the piece.
 pub data Bounds { from: Int, to: Int, length: Int }
@@ -26,6 +32,7 @@ Refusal is Shown {
       :negative_times(times) => "a piece can't be repeated {times} times"
       :name_taken(name) => "there's already a piece named {name}"
       :out_of_range(b) => "{b.from}..{b.to} isn't a range within 0..{b.length}"
+      :empty_pattern => "a pattern needs at least one item"
     }
   }
 }
@@ -218,6 +225,21 @@ pub fn Pieces.fold<T: Owned + Copy, R: Owned + Copy, E>(
   }
 
   folds.fold(@graph, piece, of_item, combine)
+}
+
+// Counts the positions at which a pattern starts, so matches may overlap.
+//
+// A pattern of up to `end_size + 1` items is counted from the recorded ends. For a longer one, each
+// call first works out wider ends, for this piece and all that were built before it.
+pub fn Pieces.count<T: Owned + Copy + Equal>(self, piece: Piece, pattern: [T]) -> Int
+    fails Refusal {
+  require @has(piece)
+  claim fails == (pattern.size == 0)
+  claim if succeeds { result == occurrences(@expanded(piece), pattern) }
+
+  // An empty pattern would match once more than there are items, which needn't fit in an Int.
+  if pattern.is_empty() { fail :empty_pattern }
+  counts.count(@graph, piece, pattern)
 }
 
 // Returns the path from a piece down to the literal that holds a position, or none if the piece has

@@ -1,0 +1,61 @@
+import repetition { Pieces }
+import ./model { Builds, EndSize, Letter, Word, build_all }
+
+fn count_in(list: [Letter], pattern: [Letter]) -> Int {
+  var total = 0
+  for start in 0..list.size {
+    if list[start..].starts_with(pattern) { total += 1 }
+  }
+
+  total
+}
+
+test "any pattern is counted as in the expanded list" (
+  builds: Builds,
+  end_size: EndSize,
+  first: Letter,
+  rest: Word,
+) {
+  model = build_all(builds, end_size)
+  pattern = [first].list() + rest
+  for built in model.built {
+    expect model.pieces.count(built.piece, pattern) == count_in(built.list, pattern)
+  }
+}
+
+// A long pattern seldom matches by chance, so these are taken from the list itself.
+test "so is a stretch of the list" (builds: Builds, end_size: EndSize, a: u16, b: u16) {
+  model = build_all(builds, end_size)
+  for built in model.built {
+    (from, to) = built.range(a, b)
+    if from == to { continue }
+    for size in [2, end_size + 1, end_size + 2, to - from] {
+      pattern = built.list[from..to].first_items(size)
+      expect model.pieces.count(built.piece, pattern) == count_in(built.list, pattern)
+    }
+  }
+}
+
+test "a match can span many joins, up to the greatest length" {
+  var pieces = Pieces<Int>.new()
+  zeros = pieces.repeat(pieces.literal([0]), Int.max_value())
+  size = each(1, 2, 9, 10, 100)
+  expect pieces.count(zeros, List.filled(size, 0)) == Int.max_value() - size + 1
+  expect pieces.count(zeros, List.filled(size, 0) + [1]) == 0
+}
+
+test "a reversal matches the reversed pattern" {
+  var pieces = Pieces<Char>.new()
+  out = pieces.repeat(pieces.literal("abc".char_list()), 1 << 60)
+  out_and_back = pieces.concat([out, pieces.reverse(out)])
+  expect pieces.count(out, "cba".char_list()) == 0
+  expect pieces.count(out_and_back, "cba".char_list()) == 1 << 60
+  expect pieces.count(out_and_back, "cab".char_list()) == (1 << 60) - 1
+  expect pieces.count(out_and_back, "bccb".char_list()) == 1
+}
+
+test "an empty pattern is refused" {
+  var pieces = Pieces<Int>.new()
+  piece = pieces.literal([1])
+  expect pieces.count(piece, []) fails :empty_pattern
+}
