@@ -23,14 +23,15 @@ pub fn Ends.append(edit self, next: Ends<T>, width: Size) {
 }
 
 pub fn Ends.repeat(self, times: Int, width: Size, list: ProofOnly<List<T>>) -> Ends<T> {
-  proved require times >= 0 and @describe(list, width)
-  claim result.describe(repeated(list, times), width)
+  require times >= 0
+  claim if @describe(list, width) { result.describe(repeated(list, times), width) }
 
   // Once the ends are full, more copies don't change them.
   var ends = Ends<T> {}, copies = 0
   if @head.is_empty() { return ends }
   while copies < times and ends.head.size < width {
-    invariant 0 <= copies <= times and ends.describe(repeated(list, copies), width)
+    invariant 0 <= copies <= times
+    invariant if @describe(list, width) { ends.describe(repeated(list, copies), width) }
     decreases times - copies
 
     ends.append(self, width)

@@ -38,6 +38,7 @@ pub fn Graph.new(end_size: Size) -> Graph<T> {
 pub fn Graph.has(self, piece: Piece) -> Bool { piece.index < @nodes.size }
 
 pub fn Graph.length(self, piece: Piece) -> Int {
+  require @has(piece)
   claim result == @expanded(piece).size
 
   @nodes[piece.index].length
@@ -53,8 +54,6 @@ pub fn Graph.literal(edit self, take items: List<T>) -> Piece {
 
 // Returns none if the length would overflow.
 pub fn Graph.concat(edit self, pieces: [Piece]) -> Piece? {
-  require pieces.all(piece => @has(piece))
-
   spec joined = (old self).joined(pieces)
   claim (result is none) == (joined.size > Int.max_value())
   claim if result is some(made) {

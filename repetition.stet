@@ -69,8 +69,6 @@ pub fn Pieces.literal(edit self, take items: List<T>, name: Str? = none) -> Piec
 
 // Builds a piece out of others, one after another.
 pub fn Pieces.concat(edit self, parts: [Piece], name: Str? = none) -> Piece fails Refusal {
-  require parts.all(part => @has(part))
-
   spec joined = parts.flat_map(part => (old self).expanded(part))
   claim fails == ((old self).is_taken(name) or joined.size > Int.max_value())
   claim if succeeds { @holds(result, joined, name) } else { identical(self, old self) }
