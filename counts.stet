@@ -3,8 +3,8 @@
 import ./ends { Ends }
 import ./graph { Graph, Piece, are_ends_of, end_of }
 import ./lists {
-  first_of, last_of, occurrences, occurrences_join, occurrences_of_repeat, occurrences_reversed,
-  repeated,
+  Expansion, first_of, last_of, occurrences, occurrences_join, occurrences_of_repeat,
+  occurrences_reversed, repeated,
 }
 import ./views { View }
 
@@ -33,21 +33,12 @@ fn count_by_ends<T: Owned + Copy + Equal>(
   proved require 0 < pattern.size <= width + 1 and are_ends_of(ends, graph.nodes, width)
   claim result == occurrences(graph.expanded(piece), pattern)
 
-  // Looking for a pattern in a backward view is looking for its reverse in the piece itself.
   backward = pattern.reversed()
   var counts = Map<View, Int>()
   for view in views.needed_for(graph, piece) {
     invariant are_counts(graph, counts, pattern)
 
-    counts[view] = count_view(
-      graph,
-      view,
-      if view.is_backward { backward[..] } else { pattern },
-      counts,
-      ends,
-      width,
-      proof_only(pattern),
-    )
+    counts[view] = count_view(graph, view, pattern, backward, counts, ends, width)
   }
 
   counts[View { piece }]
@@ -56,18 +47,20 @@ fn count_by_ends<T: Owned + Copy + Equal>(
 fn count_view<T: Owned + Copy + Equal>(
   graph: Graph<T>,
   view: View,
-  pattern: [T],
+  forward: [T],
+  backward: [T],
   counts: Map<View, Int>,
   ends: [Ends<T>],
   width: Size,
-  forward: ProofOnly<List<T>>,
 ) -> Int {
-  proved require 0 < pattern.size <= width + 1 and are_ends_of(ends, graph.nodes, width)
+  proved require 0 < forward.size <= width + 1 and are_ends_of(ends, graph.nodes, width)
   proved require graph.has(view.piece) and graph.expanded(view.piece).size > 0
-  proved require identical(pattern, facing(view, forward)) and are_counts(graph, counts, forward)
+  proved require identical(backward, forward.reversed()) and are_counts(graph, counts, forward)
   spec list = graph.expanded(view.piece)
-  claim result == occurrences(list, pattern)
+  claim result == occurrences(list, facing(view, forward))
 
+  // Looking for a pattern in a backward view is looking for its reverse in the piece itself.
+  pattern = if view.is_backward { backward } else { forward }
   reach = pattern.size - 1
   match graph.nodes[view.piece.index].shape {
     :literal(items) => scan(items, pattern)
@@ -93,7 +86,7 @@ fn count_view<T: Owned + Copy + Equal>(
       times,
       pattern,
       width,
-      proof_only(graph.expanded(unit)),
+      graph.nodes[unit.index].expansion,
     )
     :reversal(original) => {
       proof {
@@ -113,8 +106,9 @@ fn count_copies<T: Owned + Copy + Equal>(
   times: Int,
   pattern: [T],
   width: Size,
-  unit: ProofOnly<List<T>>,
+  expansion: ProofOnly<Expansion<T>>,
 ) -> Int {
+  spec unit = expansion.items
   proved require 0 < pattern.size <= width + 1 and ends.describe(unit, width)
   proved require times > 0 and unit.size > 0 and once == occurrences(unit, pattern)
   claim result == occurrences(repeated(unit, times), pattern)
@@ -163,7 +157,7 @@ fn scan<T: Owned + Copy + Equal>(items: [T], pattern: [T]) -> Int {
 
 // The claims above are written in terms of these definitions, which are never compiled.
 
-spec fn facing<T: Exact>(view: View, pattern: [T]) -> [T] {
+spec fn facing<T: Owned>(view: View, pattern: [T]) -> [T] {
   if view.is_backward { pattern.reversed() } else { pattern }
 }
 

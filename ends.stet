@@ -1,5 +1,5 @@
 // The first and last few items of a list, which are all that's needed to look across a join.
-import ./lists { first_of, last_of, repeated, repeats_add }
+import ./lists { Expansion, first_of, last_of, repeated, repeats_add }
 
 // Each end has `width` items, or the whole list if that's shorter. The width is passed to each
 // call, since a table of these has just one.
@@ -22,8 +22,10 @@ pub fn Ends.append(edit self, next: Ends<T>, width: Size) {
   @tail.remove_range(0, max(@tail.size - width, 0))
 }
 
-pub fn Ends.repeat(self, times: Int, width: Size, list: ProofOnly<List<T>>) -> Ends<T> {
+pub fn Ends.repeat(self, times: Int, width: Size, unit: ProofOnly<Expansion<T>>) -> Ends<T> {
   require times >= 0
+
+  spec list = unit.items
   claim if @describe(list, width) { result.describe(repeated(list, times), width) }
 
   // Once the ends are full, more copies don't change them.

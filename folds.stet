@@ -1,6 +1,8 @@
 // Folds a piece with an associative function, by folding each piece inside it once.
 import ./graph { Graph, Piece, end_of }
-import ./lists { folded, folds_join, is_associative, repeated, repeats_add, reversed_repeat }
+import ./lists {
+  Expansion, folded, folds_join, is_associative, repeated, repeats_add, reversed_repeat,
+}
 import ./views { View }
 
 // Returns none for an empty piece.
@@ -75,9 +77,9 @@ fn fold_view<T: Owned + Copy, R: Owned + Copy, E>(
       total else never
     }
     :repeat(unit, times) => {
-      spec unit_list = list_of(graph, view.of(unit))
+      spec expansion = Expansion { items: list_of(graph, view.of(unit)) }
       proof reversed_repeat(graph.expanded(unit), times)
-      fold_copies(totals[view.of(unit)], times, proof_only(unit_list), of_item, combine)
+      fold_copies(totals[view.of(unit)], times, proof_only(expansion), of_item, combine)
     }
     :reversal(original) => totals[view.of(original).reversed()]
   }
@@ -87,11 +89,13 @@ fn fold_view<T: Owned + Copy, R: Owned + Copy, E>(
 fn fold_copies<T: Owned + Copy, R: Owned + Copy, E>(
   once: R,
   times: Int,
-  unit: ProofOnly<List<T>>,
+  expansion: ProofOnly<Expansion<T>>,
   of_item: fn(T) -> R fails E,
   combine: fn(R, R) -> R fails E,
 ) -> R fails E {
   require times > 0
+
+  spec unit = expansion.items
   spec is_lawful = is_associative(combine) and identical(some(once), folded(unit, of_item, combine))
   claim if succeeds and is_lawful {
     identical(some(result), folded(repeated(unit, times), of_item, combine))

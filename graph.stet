@@ -3,7 +3,7 @@
 // Pieces can nest as deeply as memory allows, so nothing that walks them may recurse.
 
 import ./ends { Ends }
-import ./lists { repeated }
+import ./lists { Expansion, repeated }
 
 // Refers to a piece. Nothing ties it to one container, so use it only with the one that it came
 // from, or with a later copy of that.
@@ -19,7 +19,7 @@ pub type Shape<T: Owned> =
   | reversal(Piece)
 
 // The expansion is the piece's whole list. Only proofs see it, and it's never worked out.
-pub data Node<T: Owned> { shape: Shape<T>, length: Int, expansion: ProofOnly<List<T>> }
+pub data Node<T: Owned> { shape: Shape<T>, length: Int, expansion: ProofOnly<Expansion<T>> }
 
 pub type Graph<T: Owned + Copy> {
   pub readonly nodes: List<Node<T>>,
@@ -48,7 +48,7 @@ pub fn Graph.literal(edit self, take items: List<T>) -> Piece {
   claim @added(result, old self) and identical(@expanded(result), items)
 
   length = items.size
-  expansion: ProofOnly<List<T>> = proof_only(items)
+  expansion: ProofOnly<Expansion<T>> = proof_only(Expansion { items })
   @add(Node { shape: :literal(items), length, expansion })
 }
 
@@ -72,7 +72,7 @@ pub fn Graph.concat(edit self, pieces: [Piece]) -> Piece? {
     length = end
   }
 
-  @add(Node { shape: :concat(parts), length, expansion: proof_only(joined) })
+  @add(Node { shape: :concat(parts), length, expansion: proof_only(Expansion { items: joined }) })
 }
 
 // Returns none if the length would overflow.
@@ -88,7 +88,11 @@ pub fn Graph.repeat(edit self, unit: Piece, times: Int) -> Piece? {
   }
 
   length = try @length(unit).checked_mul(times)
-  @add(Node { shape: :repeat(unit, times), length, expansion: proof_only(copies) })
+  @add(Node {
+    shape: :repeat(unit, times),
+    length,
+    expansion: proof_only(Expansion { items: copies }),
+  })
 }
 
 pub fn Graph.reversal(edit self, piece: Piece) -> Piece {
@@ -97,12 +101,16 @@ pub fn Graph.reversal(edit self, piece: Piece) -> Piece {
   spec backward = (old self).expanded(piece).reversed()
   claim @added(result, old self) and identical(@expanded(result), backward)
 
-  @add(Node { shape: :reversal(piece), length: @length(piece), expansion: proof_only(backward) })
+  @add(Node {
+    shape: :reversal(piece),
+    length: @length(piece),
+    expansion: proof_only(Expansion { items: backward }),
+  })
 }
 
 fn Graph.add(edit self, take node: Node<T>) -> Piece {
   proved require follows_shape(node, @nodes, @nodes.size)
-  claim @added(result, old self) and identical(@expanded(result), node.expansion)
+  claim @added(result, old self) and identical(@expanded(result), node.expansion.items)
 
   ends = next_ends(node, @nodes, @ends, @end_size)
   @nodes.push(node)
@@ -133,14 +141,14 @@ fn next_ends<T: Owned + Copy>(
   width: Size,
 ) -> Ends<T> {
   proved require are_ends_of(earlier, nodes, width) and follows_shape(node, nodes, earlier.size)
-  claim result.describe(node.expansion, width)
+  claim result.describe(node.expansion.items, width)
 
   match node.shape {
     :literal(items) => Ends<T>.of(items, width)
     :concat(parts) => {
       var ends = Ends<T> {}
       for at, part in parts {
-        invariant ends.describe(node.expansion[..end_of(parts, at)], width)
+        invariant ends.describe(node.expansion.items[..end_of(parts, at)], width)
 
         ends.append(earlier[part.piece.index], width)
       }
@@ -160,7 +168,7 @@ pub fn part_at(parts: [Part], position: Int) -> Size {
 // The claims above are written in terms of these definitions, which are never compiled.
 
 pub spec fn Graph.expanded(self, piece: Piece) -> [T] {
-  if piece.index < @nodes.size { @nodes[piece.index].expansion } else { [] }
+  if piece.index < @nodes.size { @nodes[piece.index].expansion.items } else { [] }
 }
 
 pub spec fn Graph.joined(self, pieces: [Piece]) -> [T] {
@@ -179,14 +187,14 @@ pub spec fn Graph.added(self, piece: Piece, earlier: Graph<T>) -> Bool {
 
 // Whether a node's expansion is what its shape makes out of the first `count` nodes.
 spec fn follows_shape<T: Owned>(node: Node<T>, nodes: [Node<T>], count: Int) -> Bool {
-  node.length == node.expansion.size and match node.shape {
-    :literal(items) => identical(node.expansion, items)
-    :concat(parts) => are_parts_of(parts, node.expansion, nodes, count)
+  node.length == node.expansion.items.size and match node.shape {
+    :literal(items) => identical(node.expansion.items, items)
+    :concat(parts) => are_parts_of(parts, node.expansion.items, nodes, count)
     :repeat(unit, times) => unit.index < count <= nodes.size
       and times >= 0
-      and identical(node.expansion, repeated(nodes[unit.index].expansion, times))
+      and identical(node.expansion.items, repeated(nodes[unit.index].expansion.items, times))
     :reversal(original) => original.index < count <= nodes.size
-      and identical(node.expansion, nodes[original.index].expansion.reversed())
+      and identical(node.expansion.items, nodes[original.index].expansion.items.reversed())
   }
 }
 
@@ -205,7 +213,7 @@ pub spec fn are_parts_of<T: Owned>(
     and every part in parts {
       part.piece.index < count <= nodes.size
         and 0 <= part.start <= part.end <= whole.size
-        and identical(whole[part.start..part.end], nodes[part.piece.index].expansion)
+        and identical(whole[part.start..part.end], nodes[part.piece.index].expansion.items)
     }
 }
 
@@ -217,5 +225,5 @@ pub spec fn end_of(parts: [Part], count: Int) -> Int {
 // Whether a table has the ends of the first few nodes.
 pub spec fn are_ends_of<T: Owned + Copy>(table: [Ends<T>], nodes: [Node<T>], width: Int) -> Bool {
   table.size <= nodes.size
-    and every index, ends in table { ends.describe(nodes[index].expansion, width) }
+    and every index, ends in table { ends.describe(nodes[index].expansion.items, width) }
 }

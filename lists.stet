@@ -1,22 +1,26 @@
 // What the claims say about plain lists. None of this is compiled.
 
-pub spec fn first_of<T: Exact>(list: [T], count: Int) -> [T] {
+// A list of any length, for proofs. In a bare list the items would be unbounded too, and then
+// nothing could be proved for an item type such as Text.
+pub spec data Expansion<T: Owned> { items: List<T> }
+
+pub spec fn first_of<T: Owned>(list: [T], count: Int) -> [T] {
   list[..min(max(count, 0), list.size)]
 }
 
-pub spec fn last_of<T: Exact>(list: [T], count: Int) -> [T] {
+pub spec fn last_of<T: Owned>(list: [T], count: Int) -> [T] {
   list[list.size - min(max(count, 0), list.size)..]
 }
 
 // Some copies of a list, one after another.
-pub spec fn repeated<T: Exact>(unit: [T], times: Int) -> [T] {
+pub spec fn repeated<T: Owned>(unit: [T], times: Int) -> [T] {
   claim result.size == unit.size * max(times, 0)
 
   if times <= 0 { [] } else { repeated(unit, times - 1) + unit }
 }
 
 // Combines the values of a list's items, one at a time from the left.
-pub spec fn folded<T: Exact, R: Owned>(
+pub spec fn folded<T: Owned, R: Owned>(
   list: [T],
   of_item: fn(T) -> R,
   combine: fn(R, R) -> R,
@@ -39,21 +43,21 @@ pub spec fn is_associative<R: Owned>(combine: fn(R, R) -> R) -> Bool {
 }
 
 // How many positions a pattern ends at, so matches may overlap.
-pub spec fn occurrences<T: Exact + Equal>(list: [T], pattern: [T]) -> Int {
+pub spec fn occurrences<T: Owned + Equal>(list: [T], pattern: [T]) -> Int {
   claim 0 <= result <= list.size
 
   if list.size == 0 or list.size < pattern.size { return 0 }
   occurrences(list[..list.size - 1], pattern) + Int(last_of(list, pattern.size) == pattern)
 }
 
-pub proof fn repeats_add<T: Exact>(unit: [T], a: Int, b: Int) {
+pub proof fn repeats_add<T: Owned>(unit: [T], a: Int, b: Int) {
   require a >= 0, b >= 0
   claim identical(repeated(unit, a + b), repeated(unit, a) + repeated(unit, b))
 
   if b > 0 { repeats_add(unit, a, b - 1) }
 }
 
-pub proof fn item_of_repeat<T: Exact>(unit: [T], times: Int, at: Int) {
+pub proof fn item_of_repeat<T: Owned>(unit: [T], times: Int, at: Int) {
   require unit.size > 0, 0 <= at < unit.size * times
   claim identical(repeated(unit, times)[at], unit[at % unit.size])
 
@@ -62,7 +66,7 @@ pub proof fn item_of_repeat<T: Exact>(unit: [T], times: Int, at: Int) {
 
 // A range of a repeat lies within one copy, or else it's the end of a copy, some whole copies and
 // the start of another.
-pub proof fn slice_of_repeat<T: Exact>(unit: [T], times: Int, from: Int, to: Int) {
+pub proof fn slice_of_repeat<T: Owned>(unit: [T], times: Int, from: Int, to: Int) {
   require unit.size > 0, 0 <= from < to <= unit.size * times
 
   spec copies = to / unit.size - from.ceil_div(unit.size)
@@ -85,7 +89,7 @@ pub proof fn slice_of_repeat<T: Exact>(unit: [T], times: Int, from: Int, to: Int
   if copies >= 0 { repeats_add(unit, first, copies) }
 }
 
-pub proof fn reversed_repeat<T: Exact>(unit: [T], times: Int) {
+pub proof fn reversed_repeat<T: Owned>(unit: [T], times: Int) {
   claim identical(repeated(unit, times).reversed(), repeated(unit.reversed(), times))
 
   if times > 0 {
@@ -94,7 +98,7 @@ pub proof fn reversed_repeat<T: Exact>(unit: [T], times: Int) {
   }
 }
 
-pub proof fn folds_join<T: Exact, R: Owned>(
+pub proof fn folds_join<T: Owned, R: Owned>(
   a: [T],
   b: [T],
   of_item: fn(T) -> R,
@@ -110,7 +114,7 @@ pub proof fn folds_join<T: Exact, R: Owned>(
 }
 
 // A match is on one side of a join, or else within `pattern.size - 1` items of it.
-pub proof fn occurrences_join<T: Exact + Equal>(a: [T], b: [T], pattern: [T]) {
+pub proof fn occurrences_join<T: Owned + Equal>(a: [T], b: [T], pattern: [T]) {
   require pattern.size > 0
 
   spec around = last_of(a, pattern.size - 1) + first_of(b, pattern.size - 1)
@@ -120,21 +124,43 @@ pub proof fn occurrences_join<T: Exact + Equal>(a: [T], b: [T], pattern: [T]) {
   if b.size > 0 { occurrences_join(a, b[..b.size - 1], pattern) }
 }
 
-pub proof fn occurrences_reversed<T: Exact + Equal>(list: [T], pattern: [T]) {
+// Counting the positions that a pattern starts at gives the same answer.
+proof fn occurrences_from_front<T: Owned + Equal>(list: [T], pattern: [T]) {
+  require 0 < pattern.size <= list.size
+  claim occurrences(list, pattern)
+    == Int(list[..pattern.size] == pattern) + occurrences(list[1..], pattern)
+
+  if list.size > pattern.size {
+    rest = list[..list.size - 1]
+    occurrences_from_front(rest, pattern)
+    prove identical(rest[..pattern.size], list[..pattern.size])
+    prove identical(rest[1..], list[1..][..list.size - 2])
+    prove identical(last_of(list[1..], pattern.size), last_of(list, pattern.size))
+  }
+}
+
+proof fn reverses_match<T: Owned + Equal>(a: [T], b: [T]) {
+  claim (a.reversed() == b) == (a == b.reversed())
+}
+
+pub proof fn occurrences_reversed<T: Owned + Equal>(list: [T], pattern: [T]) {
   require pattern.size > 0
   claim occurrences(list.reversed(), pattern) == occurrences(list, pattern.reversed())
 
   if list.size >= pattern.size {
     rest = list[..list.size - 1]
+    window = last_of(list, pattern.size)
     occurrences_reversed(rest, pattern)
-    prove identical(list.reversed(), [list[list.size - 1]] + rest.reversed())
-    occurrences_join([list[list.size - 1]], rest.reversed(), pattern)
+    occurrences_from_front(list.reversed(), pattern)
+    prove identical(list.reversed()[1..], rest.reversed())
+    prove identical(list.reversed()[..pattern.size], window.reversed())
+    reverses_match(window, pattern)
   }
 }
 
 // Once there are enough copies to hold all but one item of the pattern, each further copy adds the
 // same number of matches.
-pub proof fn occurrences_of_repeat<T: Exact + Equal>(
+pub proof fn occurrences_of_repeat<T: Owned + Equal>(
   unit: [T],
   enough: Int,
   times: Int,

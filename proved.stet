@@ -1,6 +1,49 @@
-// This file is only here for its proofs. A generic function is proved for the types and functions
-// that it's called with, so this makes those calls.
+// This file is only here for its proofs. A generic function is proved for the types that it's
+// called with, so this makes each call for items of several types.
 import ./repetition { Piece, Pieces }
+
+pub type Stitch = knit | purl | cable(Int)
+
+pub fn for_ints(edit pieces: Pieces<Int>, piece: Piece, items: [Int], n: Int, name: Str?) {
+  make_each_call(edit pieces, piece, items, n, name)
+}
+
+pub fn for_texts(edit pieces: Pieces<Text>, piece: Piece, items: [Text], n: Int, name: Str?) {
+  make_each_call(edit pieces, piece, items, n, name)
+}
+
+pub fn for_variants(
+  edit pieces: Pieces<Stitch>,
+  piece: Piece,
+  items: [Stitch],
+  n: Int,
+  name: Str?,
+) {
+  make_each_call(edit pieces, piece, items, n, name)
+}
+
+fn make_each_call<T: Owned + Copy + Equal>(
+  edit pieces: Pieces<T>,
+  piece: Piece,
+  items: [T],
+  n: Int,
+  name: Str?,
+) {
+  _ = Pieces<T>.new()
+  _ = pieces.literal(copy items, name)
+  _ = pieces.concat([piece], name)
+  _ = pieces.repeat(piece, n, name)
+  _ = pieces.reverse(piece, name)
+  _ = pieces.slice(piece, 1, n, name)
+  _ = pieces.find(name else "")
+  _ = pieces.head(piece)
+  _ = pieces.tail(piece)
+  _ = pieces.get(piece, n)
+  _ = pieces.items(piece, 1, n)
+  _ = pieces.explain(piece, n)
+  _ = pieces.count(piece, items)
+  _ = pieces.fold(piece, item => item, (_, last) => last)
+}
 
 pub fn fold_any(
   pieces: Pieces<Int>,
@@ -8,7 +51,5 @@ pub fn fold_any(
   of_item: fn(Int) -> Int,
   combine: fn(Int, Int) -> Int,
 ) -> Int? {
-  require pieces.has(piece)
-
   pieces.fold(piece, of_item, combine)
 }
