@@ -1,2 +1,77 @@
 # repetition
-Sequences built from literals, concatenation, repetition and reversal, which can be indexed, sliced and counted at astronomical lengths without being expanded.
+Sequences built from literals, concatenation, repetition and reversal, which can be indexed, sliced and counted at astronomical lengths without being expanded. It suits knitting charts, test loads and machine programs, which are often a few short pieces repeated inside other repeats.
+
+Add it to a Stet program with `stet add PATH/TO/THIS/FOLDER local/repetition`. It needs no grants.
+
+```stet
+import local/repetition { Pieces }
+
+fn main() {
+  var chart = Pieces<Text>.new()
+  edge = chart.literal(["slip"])
+  rib = chart.literal(["knit", "purl"], name: "rib")
+  row = chart.concat([edge, chart.repeat(rib, 40)], name: "row")
+  scarf = chart.repeat(chart.concat([row, chart.reverse(row)]), 1_000_000_000_000)
+
+  Console.print("{chart.length(scarf)}")  // 162000000000000
+  Console.print("{chart.count(scarf, ["slip", "slip"])}")  // 999999999999, each across a join
+  Console.print("{chart.fold(scarf, stitch => Int(stitch == "purl"), (a, b) => a + b) else 0}")
+
+  swatch = chart.slice(scarf, 79, 100_000_000_000_000)
+  Console.print(chart.items(swatch, 0, 4).join(" "))  // knit purl purl knit
+
+  // the 2nd item of "rib", which is the 3rd repeat of the 2nd part of "row"
+  if chart.describe(row, 6) is some(path) { Console.print(path) }
+}
+```
+
+demo/main.stet is a longer example.
+
+## Calls
+A `Pieces<T>` holds the pieces, and a `Piece` is a small handle to one. Positions count from 0, a range leaves out its end, and a piece can have up to 2^63 - 1 items.
+
+| To build a piece | It has |
+|-|-|
+| `literal(items)` | These items |
+| `concat(parts)` | Some pieces, one after another |
+| `repeat(unit, times)` | Some copies of a piece |
+| `reverse(piece)` | A piece's items from last to first |
+| `slice(piece, from, to)` | A range of a piece. It reuses every piece that lies wholly inside the range, and builds new ones only along the two edges |
+
+Each of those also takes a `name:`. `find(name)` and `name_of(piece)` look names up, and `piece_count()` says how many pieces there are.
+
+| To ask | It returns | Its time grows with |
+|-|-|-|
+| `length(piece)` | The number of items | Nothing |
+| `head(piece)`, `tail(piece)` | The recorded ends, of up to `end_size` items each | Nothing |
+| `get(piece, position)` | An item, or none | How deeply the pieces nest |
+| `items(piece, from, to)` | A range as a plain list, so keep it small | One `get` for each item |
+| `explain(piece, position)` | The path to an item, as a list of `Step`s, or none | How deeply the pieces nest |
+| `describe(piece, position)` | That path in words, or none | How deeply the pieces nest |
+| `fold(piece, of_item, combine)` | The items' values combined in order, or none if there are no items | The distinct pieces inside, and their parts and literals |
+| `count(piece, pattern)` | The number of matches, which may overlap and cross joins | The same, and at worst the square of the pattern's size |
+
+A call that's refused fails with a `Refusal`, and changes nothing. It's one of `:too_long`, `:negative_times`, `:name_taken`, `:out_of_range` and `:empty_pattern`.
+
+- **`combine` has to be associative,** which isn't checked. It needn't be commutative. A total can overflow where the length doesn't, so either function may fail, and `fold` passes that on, as in the demo.
+- **Patterns of up to 9 items** are counted from the recorded ends. A longer one works too, but each such call first works out wider ends for the piece and all those built before it. If you count those often, record more, as in `Pieces<T>.new(end_size: 31)` for patterns of up to 32.
+- **A Piece belongs to its container.** Given to another, it panics or stands for one of that container's pieces. Pieces are never removed.
+
+With a million pieces, nested or side by side, a fold, a slice or a short count takes under a second (test/scale.stet).
+
+## What's proved
+- Each piece stands for the list that its builder describes. Its length, ends, items, slices and counts are that list's.
+- A fold gives what combining that list from left to right would, if `combine` is associative for all values and neither function can fail or panic.
+- A builder refuses exactly when the length would overflow, the name is taken, `times` is negative or the range isn't inside the piece. A refusal changes nothing.
+- Building a piece never changes an earlier piece's items or name, and a name finds the piece that it was given to.
+- A path starts at the position that you asked about and ends in a literal, at the same item. Each step's position is where its turn puts the next step's.
+
+The proofs are about calls that return. They're checked for items of Int, Text and a variant, and a fold's for any functions on Ints (proved.stet).
+
+## What's only tested
+- That a slice reuses every piece inside it, and builds at most two new ones each time an edge passes through a piece.
+- That a path numbers the parts as you gave them, and the wording of `describe`.
+- Which Refusal a call fails with, and folds whose functions can fail or overflow.
+- That calls finish without a panic, and without expanding anything, up to the greatest length and a million levels deep.
+
+The tests in tests/ also compare the answers with fully expanded lists, on generated pieces.

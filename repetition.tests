@@ -142,3 +142,11 @@ test "a range that isn't inside the piece is refused" {
   expect pieces.items(piece, from, to) fails :out_of_range(Bounds { from, to, length: 3 })
   expect pieces.piece_count() == 1
 }
+
+test "a refusal says what was wrong" {
+  expect "{Refusal.negative_times(-2)}" == "a piece can't be repeated -2 times"
+  expect "{Refusal.name_taken("rib")}" == "there's already a piece named rib"
+  expect "{Refusal.empty_pattern}" == "a pattern needs at least one item"
+  expect "{Refusal.out_of_range(Bounds { from: 2, to: 5, length: 3 })}"
+    == "2..5 isn't a range within 0..3"
+}
