@@ -15,7 +15,9 @@ fn main() {
 
   Console.print("{chart.length(scarf)}")  // 162000000000000
   Console.print("{chart.count(scarf, ["slip", "slip"])}")  // 999999999999, each across a join
-  Console.print("{chart.fold(scarf, stitch => Int(stitch == "purl"), (a, b) => a + b) else 0}")
+
+  purls = chart.fold(scarf, stitch => Int(stitch == "purl"), (a, b) => a + b) else 0
+  Console.print("{purls}")  // 80000000000000
 
   swatch = chart.slice(scarf, 79, 100_000_000_000_000)
   Console.print(chart.items(swatch, 0, 4).join(" "))  // knit purl purl knit

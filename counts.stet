@@ -36,6 +36,7 @@ fn count_by_ends<T: Owned + Copy + Equal>(
   backward = pattern.reversed()
   var counts = Map<View, Int>()
   for view in views.needed_for(graph, piece) {
+    // Each count is right because the counts that it's added up from are.
     invariant are_counts(graph, counts, pattern)
 
     counts[view] = count_view(graph, view, pattern, backward, counts, ends, width)

@@ -32,7 +32,6 @@ pub fn Ends.repeat(self, times: Int, width: Size, unit: ProofOnly<Expansion<T>>)
   var ends = Ends<T> {}, copies = 0
   if @head.is_empty() { return ends }
   while copies < times and ends.head.size < width {
-    invariant 0 <= copies <= times
     invariant if @describe(list, width) { ends.describe(repeated(list, copies), width) }
     decreases times - copies
 

@@ -103,7 +103,6 @@ fn fold_copies<T: Owned + Copy, R: Owned + Copy, E>(
 
   var total = once, below = times.bit_width() - 1
   while below > 0 {
-    invariant 0 <= below < 63 and (times >> below) > 0
     invariant if is_lawful {
       identical(some(total), folded(repeated(unit, times >> below), of_item, combine))
     }

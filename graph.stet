@@ -124,11 +124,7 @@ pub fn Graph.ends_up_to(self, piece: Piece, width: Size) -> List<Ends<T>> {
   claim result.size == piece.index + 1 and are_ends_of(result, @nodes, width)
 
   var table = List<Ends<T>>()
-  for index in 0..piece.index + 1 {
-    invariant table.size == index and are_ends_of(table, @nodes, width)
-
-    table.push(next_ends(@nodes[index], @nodes, table, width))
-  }
+  for index in 0..piece.index + 1 { table.push(next_ends(@nodes[index], @nodes, table, width)) }
 
   table
 }

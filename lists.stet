@@ -60,8 +60,6 @@ pub proof fn repeats_add<T: Owned>(unit: [T], a: Int, b: Int) {
 pub proof fn item_of_repeat<T: Owned>(unit: [T], times: Int, at: Int) {
   require unit.size > 0, 0 <= at < unit.size * times
   claim identical(repeated(unit, times)[at], unit[at % unit.size])
-
-  repeats_add(unit, at / unit.size + 1, times - at / unit.size - 1)
 }
 
 // A range of a repeat lies within one copy, or else it's the end of a copy, some whole copies and
@@ -82,10 +80,6 @@ pub proof fn slice_of_repeat<T: Owned>(unit: [T], times: Int, from: Int, to: Int
   }
 
   first = from.ceil_div(unit.size)
-  last = to / unit.size
-  if start > 0 { repeats_add(unit, first, times - first) }
-  if end > 0 { repeats_add(unit, last + 1, times - last - 1) }
-  repeats_add(unit, last, times - last)
   if copies >= 0 { repeats_add(unit, first, copies) }
 }
 
@@ -133,14 +127,7 @@ proof fn occurrences_from_front<T: Owned + Equal>(list: [T], pattern: [T]) {
   if list.size > pattern.size {
     rest = list[..list.size - 1]
     occurrences_from_front(rest, pattern)
-    prove identical(rest[..pattern.size], list[..pattern.size])
-    prove identical(rest[1..], list[1..][..list.size - 2])
-    prove identical(last_of(list[1..], pattern.size), last_of(list, pattern.size))
   }
-}
-
-proof fn reverses_match<T: Owned + Equal>(a: [T], b: [T]) {
-  claim (a.reversed() == b) == (a == b.reversed())
 }
 
 pub proof fn occurrences_reversed<T: Owned + Equal>(list: [T], pattern: [T]) {
@@ -149,12 +136,9 @@ pub proof fn occurrences_reversed<T: Owned + Equal>(list: [T], pattern: [T]) {
 
   if list.size >= pattern.size {
     rest = list[..list.size - 1]
-    window = last_of(list, pattern.size)
     occurrences_reversed(rest, pattern)
     occurrences_from_front(list.reversed(), pattern)
     prove identical(list.reversed()[1..], rest.reversed())
-    prove identical(list.reversed()[..pattern.size], window.reversed())
-    reverses_match(window, pattern)
   }
 }
 

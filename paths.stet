@@ -37,6 +37,7 @@ pub fn path_to<T: Owned + Copy>(graph: Graph<T>, piece: Piece, position: Int) ->
 
   var steps = List<Step>(), here = piece, at = position
   while step_in(graph, here, at) is some((turn, inner, inner_at)) {
+    // The steps so far are a path to the same item, which leads on to here.
     invariant is_same_item(graph, here, at, piece, position)
     invariant every step in steps {
       is_same_item(graph, step.piece, step.position, piece, position)

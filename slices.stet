@@ -74,13 +74,9 @@ fn plan_concat<T: Owned + Copy>(graph: Graph<T>, cut: Cut, parts: [Part]) -> Lis
   (first, last) = (part_at(parts, cut.from), part_at(parts, cut.to - 1))
   prove first < parts.size and parts[first].start <= cut.from < parts[first].end
   prove last < parts.size and parts[last].start < cut.to <= parts[last].end
-  prove first <= last by {
-    if last < first { parts_ascend(parts, last, first) }
-  }
 
   var plan = List<Segment>()
   for at in first..last + 1 {
-    invariant every segment in plan { segment.fits(graph) }
     invariant identical(
       joined(graph, plan),
       list[cut.from..max(cut.from, min(cut.to, end_of(parts, at)))],
@@ -99,7 +95,6 @@ fn plan_concat<T: Owned + Copy>(graph: Graph<T>, cut: Cut, parts: [Part]) -> Lis
       if at < last { parts_ascend(parts, at, last) }
     }
 
-    prove segment.fits(graph)
     prove identical(segment.list(graph), list[from..to])
     plan.push(segment)
   }
@@ -230,8 +225,6 @@ spec fn are_made<T: Owned + Copy>(graph: Graph<T>, made: Map<Cut, Piece>) -> Boo
 proof fn plan_is_kept<T: Owned + Copy>(earlier: Graph<T>, later: Graph<T>, plan: [Segment]) {
   require later.extends(earlier), every segment in plan { segment.fits(earlier) }
   claim identical(joined(later, plan), joined(earlier, plan))
-
-  flat_map_same(plan, segment => segment.list(later), plan, segment => segment.list(earlier))
 }
 
 proof fn parts_ascend(parts: [Part], earlier: Int, later: Int) {
