@@ -36,10 +36,40 @@ fn all_paths(model: Model, piece: Piece) -> List<List<Step>> {
 }
 
 test "a position's path is the one that its item took in the expansion" (builds: Builds) {
-  model = build_all(builds.filter(build => build is not :slice(_, _, _)))
+  model = build_all(builds.filter(call => call.build is not :slice(_, _, _)))
   for built in model.built {
     for position, path in all_paths(model, built.piece) {
       expect model.pieces.explain(built.piece, position) == path
     }
   }
+}
+
+test "a description gives the path's numbers and names, from the item outward" (builds: Builds) {
+  model = build_all(builds.filter(call => call.build is not :slice(_, _, _)))
+  for built in model.built {
+    for position, path in all_paths(model, built.piece) {
+      expect model.pieces.describe(built.piece, position) == in_words(model, path)
+    }
+  }
+}
+
+// The model's pieces have at most 7 items, parts or repeats.
+const ordinals: List<Text> = ["1st", "2nd", "3rd", "4th", "5th", "6th", "7th"]
+
+fn in_words(model: Model, path: [Step]) -> Text {
+  var words = find_built(model, path[0].piece).name.map(name => "\"{name}\"") else "the piece"
+  for depth, step in path {
+    if depth > 0 and find_built(model, step.piece).name is some(name) {
+      words = "\"{name}\", which is {words}"
+    }
+
+    words = match step.turn {
+      :item => "the {ordinals[step.position]} item of {words}"
+      :part(n) => "the {ordinals[n]} part of {words}"
+      :repeat(n) => "the {ordinals[n]} repeat of {words}"
+      :reversal => "the reverse of {words}"
+    }
+  }
+
+  words
 }

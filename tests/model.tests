@@ -17,10 +17,15 @@ pub type Build =
   | reverse(u8)
   | slice(u8, u16, u16)
 
-pub type Builds = List<Build> where it.size <= 16
+// There are few names, so that a call often asks for one that's taken.
+pub const names: List<Text> = ["row", "Row", "row ", "", "rib", "\"é\""]
+
+pub type NameNumber = Int where 0 <= it < 6
+pub data Call { build: Build, name: NameNumber? = none }
+pub type Builds = List<Call> where it.size <= 16
 
 // The inner pieces are those that this one was built from, in order.
-pub data Built { piece: Piece, list: List<Letter>, build: Build, inner: List<Piece> }
+pub data Built { piece: Piece, list: List<Letter>, build: Build, inner: List<Piece>, name: Text? }
 pub data Model { pieces: Pieces<Letter>, built: List<Built> }
 
 // A step whose list would be longer than this is left out, since the model has to expand it.
@@ -28,8 +33,11 @@ const longest_list = 300
 
 pub fn build_all(builds: Builds, end_size: EndSize = 2) -> Model {
   var model = Model { pieces: Pieces<Letter>.new(end_size), built: [] }
-  model.build(:literal([:a, :a, :b, :c]))
-  for build in builds { model.build(build) }
+  model.build(:literal([:a, :a, :b, :c]), none)
+  for call in builds {
+    model.build(call.build, call.name.map(number => names[number]))
+  }
+
   model
 }
 
@@ -41,7 +49,8 @@ pub fn Built.range(self, a: u16, b: u16) -> (Int, Int) {
   (from, @list.size - Int(b) % (@list.size - from + 1))
 }
 
-fn Model.build(edit self, build: Build) {
+// If the name is taken, the call has to be refused, and is then made again with no name.
+fn Model.build(edit self, build: Build, name: Text?) {
   list: List<Letter> = match build {
     :literal(word) => word
     :concat(picks) => picks.flat_map(pick => @pick(pick).list)
@@ -61,16 +70,27 @@ fn Model.build(edit self, build: Build) {
     :repeat(pick, _) | :reverse(pick) | :slice(pick, _, _) => [@pick(pick).piece]
   }
 
-  piece = match build {
-    :literal(word) => @pieces.literal(word)
-    :concat(_) => @pieces.concat(inner)
-    :repeat(_, times) => @pieces.repeat(inner[0], times)
-    :reverse(_) => @pieces.reverse(inner[0])
-    :slice(pick, a, b) => {
-      (from, to) = @pick(pick).range(a, b)
-      @pieces.slice(inner[0], from, to)
-    }
+  var free_name = name
+  if name is some(text) and @built.any(built => built.name == text) {
+    count = @pieces.piece_count()
+    expect @call(build, inner, name) fails :name_taken(text)
+    expect @pieces.piece_count() == count
+    free_name = none
   }
 
-  @built.push(Built { piece, list, build, inner })
+  piece = @call(build, inner, free_name)
+  @built.push(Built { piece, list, build, inner, name: free_name })
+}
+
+fn Model.call(edit self, build: Build, inner: [Piece], name: Str?) -> Piece {
+  match build {
+    :literal(word) => @pieces.literal(word, name)
+    :concat(_) => @pieces.concat(inner, name)
+    :repeat(_, times) => @pieces.repeat(inner[0], times, name)
+    :reverse(_) => @pieces.reverse(inner[0], name)
+    :slice(pick, a, b) => {
+      (from, to) = @pick(pick).range(a, b)
+      @pieces.slice(inner[0], from, to, name)
+    }
+  }
 }

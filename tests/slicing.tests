@@ -1,5 +1,5 @@
 import repetition { Piece, Pieces, Step }
-import ./model { Builds, Letter, build_all }
+import ./model { Build, Builds, Call, Letter, build_all }
 
 // The steps of a position's path, split where it first enters a piece that's wholly inside a range.
 data SplitPath { cut: List<Step>, inside: List<Step> }
@@ -27,16 +27,34 @@ fn split_path(
 }
 
 fn check_slice(earlier: Pieces<Letter>, piece: Piece, list: [Letter], from: Int, to: Int) {
+  unnamed_count = check_reuse(earlier, piece, list, from, to, none)
+  named_count = check_reuse(earlier, piece, list, from, to, "swatch")
+
+  // A piece that an edge passes through takes one new piece, or two if it's a repeat.
+  if from == to {
+    expect unnamed_count <= 1
+  } else {
+    edges = [from, to - 1].flat_map(position => split_path(earlier, piece, position, from, to).cut)
+    expect unnamed_count <= edges.size + edges.count(step => step.turn is :repeat(_))
+  }
+
+  // A name only takes a piece of its own if there was no new one to give it to.
+  expect named_count == max(unnamed_count, 1)
+}
+
+// Takes a slice in a copy of the container, and returns how many pieces that built.
+fn check_reuse(
+  earlier: Pieces<Letter>,
+  piece: Piece,
+  list: [Letter],
+  from: Int,
+  to: Int,
+  name: Str?,
+) -> Int {
   var pieces = earlier
-  slice = pieces.slice(piece, from, to)
+  slice = pieces.slice(piece, from, to, name)
   expect pieces.length(slice) == to - from
   expect pieces.items(slice, 0, to - from) == list[from..to]
-
-  new_count = pieces.piece_count() - earlier.piece_count()
-  if from == to {
-    expect new_count <= 1
-    return
-  }
 
   // Each position is reached through new pieces only until its path gets to a piece that was wholly
   // inside the range. From there on, it's the very same path as before.
@@ -46,9 +64,7 @@ fn check_slice(earlier: Pieces<Letter>, piece: Piece, list: [Letter], from: Int,
     expect reused == split_path(earlier, piece, position, from, to).inside
   }
 
-  // A piece that an edge passes through takes one new piece, or two if it's a repeat.
-  edges = [from, to - 1].flat_map(position => split_path(earlier, piece, position, from, to).cut)
-  expect new_count <= edges.size + edges.count(step => step.turn is :repeat(_))
+  pieces.piece_count() - earlier.piece_count()
 }
 
 test "a slice reuses what's inside it, and builds only along its edges" (
@@ -64,7 +80,7 @@ test "a slice reuses what's inside it, and builds only along its edges" (
 }
 
 test "so does every slice of a piece that has each kind of nesting" {
-  model = build_all([
+  builds: List<Build> = [
     :concat([]),
     :slice(1, 1, 1),
     :reverse(2),
@@ -72,8 +88,9 @@ test "so does every slice of a piece that has each kind of nesting" {
     :concat([1, 3, 0, 2]),
     :reverse(0),
     :repeat(0, 3),
-  ])
+  ]
 
+  model = build_all(builds.map(build => Call { build }))
   built = model.pick(0)
   expect built.list.size == 36
   for to in 0..=built.list.size {
