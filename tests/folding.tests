@@ -1,5 +1,5 @@
 import repetition { Pieces }
-import ./model { Builds, build_all }
+import ./model { Builds, Letter, build_all }
 
 // Joining lists keeps every item and its place, so any slip in a fold shows in this one.
 test "a fold that joins lists gives the expanded list" (builds: Builds) {
@@ -7,6 +7,90 @@ test "a fold that joins lists gives the expanded list" (builds: Builds) {
   for built in model.built {
     joined = model.pieces.fold(built.piece, letter => [letter].list(), (a, b) => a + b)
     expect joined == if built.list.is_empty() { none } else { some(built.list) }
+  }
+}
+
+fn is_stretch_of(stretch: [Letter], list: [Letter]) -> Bool {
+  for start in 0..list.size {
+    if list[start..].starts_with(stretch) { return true }
+  }
+
+  false
+}
+
+test "each call is for an item of the list, or two stretches that are side by side in it" (
+  builds: Builds,
+) {
+  model = build_all(builds)
+  for built in model.built {
+    _ = model.pieces.fold(
+      built.piece,
+      letter => {
+        expect built.list.has(letter)
+        [letter].list()
+      },
+      (left, right) => {
+        expect is_stretch_of(left + right, built.list)
+        left + right
+      },
+    )
+  }
+}
+
+data Overflow {}
+
+fn checked_sum(a: Int, b: Int) -> Int { a.checked_add(b) else fail Overflow {} }
+
+// The weights are scaled so that the first total to overflow is just beside this list's own.
+test "a total of weights overflows exactly when the list's does" (builds: Builds) {
+  model = build_all(builds)
+  for built in model.built {
+    total = built.list.sum(letter => Int(letter))
+    if total < 3 { continue }
+
+    scale = Int.max_value() / total
+    expect model.pieces.fold(built.piece, letter => Int(letter) * scale, checked_sum)
+      == total * scale
+
+    expect model.pieces.fold(
+      built.piece,
+      letter => Int(letter) * (scale + 1),
+      checked_sum,
+    ) fails Overflow {}
+  }
+}
+
+test "with both signs, whether a sum overflows on the way depends on how its pieces are grouped" {
+  var pieces = Pieces<Int>.new()
+  flat = pieces.literal([-1, Int.max_value(), 1])
+  grouped = pieces.concat([pieces.literal([-1]), pieces.literal([Int.max_value(), 1])])
+  expect pieces.fold(flat, item => item, checked_sum) == Int.max_value()
+  expect pieces.fold(grouped, item => item, checked_sum) fails Overflow {}
+}
+
+data GaveUp { call: Int }
+
+test "a failure in any call ends the fold, and is passed on" (builds: Builds, last_call: u8) {
+  model = build_all(builds)
+  for built in model.built {
+    var calls = 0
+    failure: GaveUp? = {
+      _ = model.pieces.fold(
+        built.piece,
+        letter => Int(letter),
+        (a, b) => {
+          calls += 1
+          if calls > last_call { fail GaveUp { call: calls } }
+          a + b
+        },
+      )
+      none
+    } catch gave_up {
+      gave_up
+    }
+
+    expect calls <= Int(last_call) + 1
+    expect failure == if calls > last_call { some(GaveUp { call: calls }) } else { none }
   }
 }
 
