@@ -1,14 +1,14 @@
 // Counts a pattern in a piece. A match is either inside one of the piece's parts, which are counted
 // first, or across a join, where it shows in the ends of the parts on either side.
 import ./ends { Ends }
-import ./graph { Graph, Piece, are_ends_of, end_of }
+import ./graph { Graph, PieceId, are_ends_of, end_of }
 import ./lists {
   Expansion, first_of, last_of, occurrences, occurrences_join, occurrences_of_repeat,
   occurrences_reversed, repeated,
 }
 import ./views { View }
 
-pub fn count<T: Owned + Copy + Equal>(graph: Graph<T>, piece: Piece, pattern: [T]) -> Int {
+pub fn count<T: Owned + Copy + Equal>(graph: Graph<T>, piece: PieceId, pattern: [T]) -> Int {
   require graph.has(piece), pattern.size > 0
   claim result == occurrences(graph.expanded(piece), pattern)
 
@@ -25,7 +25,7 @@ pub fn count<T: Owned + Copy + Equal>(graph: Graph<T>, piece: Piece, pattern: [T
 
 fn count_by_ends<T: Owned + Copy + Equal>(
   graph: Graph<T>,
-  piece: Piece,
+  piece: PieceId,
   pattern: [T],
   ends: [Ends<T>],
   width: Size,

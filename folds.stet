@@ -1,5 +1,5 @@
 // Folds a piece with an associative function, by folding each piece inside it once.
-import ./graph { Graph, Piece, end_of }
+import ./graph { Graph, PieceId, end_of }
 import ./lists {
   Expansion, folded, folds_join, is_associative, repeated, repeats_add, reversed_repeat,
 }
@@ -8,7 +8,7 @@ import ./views { View }
 // Returns none for an empty piece.
 pub fn fold<T: Owned + Copy, R: Owned + Copy, E>(
   graph: Graph<T>,
-  piece: Piece,
+  piece: PieceId,
   of_item: fn(T) -> R fails E,
   combine: fn(R, R) -> R fails E,
 ) -> R? fails E {

@@ -7,16 +7,16 @@ import ./lists { Expansion, repeated }
 
 // Refers to a piece. Nothing ties it to one container, so use it only with the one that it came
 // from, or with a later copy of that.
-pub type Piece { pub readonly index: Size }
+pub type PieceId { pub readonly index: Size }
 
 // A part of a concatenation, which fills the positions start..end of it.
-pub data Part { piece: Piece, start: Int, end: Int }
+pub data Part { piece: PieceId, start: Int, end: Int }
 
 pub type Shape<T: Owned> =
   | literal(List<T>)
   | concat(List<Part>)
-  | repeat(Piece, Int)
-  | reversal(Piece)
+  | repeat(PieceId, Int)
+  | reversal(PieceId)
 
 // The expansion is the piece's whole list. Only proofs see it, and it's never worked out.
 pub data Node<T: Owned> { shape: Shape<T>, length: Int, expansion: ProofOnly<Expansion<T>> }
@@ -35,16 +35,16 @@ pub fn Graph.new(end_size: Size) -> Graph<T> {
   Graph { nodes: [], end_size, ends: [] }
 }
 
-pub fn Graph.has(self, piece: Piece) -> Bool { piece.index < @nodes.size }
+pub fn Graph.has(self, piece: PieceId) -> Bool { piece.index < @nodes.size }
 
-pub fn Graph.length(self, piece: Piece) -> Int {
+pub fn Graph.length(self, piece: PieceId) -> Int {
   require @has(piece)
   claim result == @expanded(piece).size
 
   @nodes[piece.index].length
 }
 
-pub fn Graph.literal(edit self, take items: List<T>) -> Piece {
+pub fn Graph.literal(edit self, take items: List<T>) -> PieceId {
   claim @added(result, old self) and identical(@expanded(result), items)
 
   length = items.size
@@ -53,7 +53,7 @@ pub fn Graph.literal(edit self, take items: List<T>) -> Piece {
 }
 
 // Returns none if the length would overflow.
-pub fn Graph.concat(edit self, pieces: [Piece]) -> Piece? {
+pub fn Graph.concat(edit self, pieces: [PieceId]) -> PieceId? {
   spec joined = (old self).joined(pieces)
   claim (result is none) == (joined.size > Int.max_value())
   claim if result is some(made) {
@@ -76,7 +76,7 @@ pub fn Graph.concat(edit self, pieces: [Piece]) -> Piece? {
 }
 
 // Returns none if the length would overflow.
-pub fn Graph.repeat(edit self, unit: Piece, times: Int) -> Piece? {
+pub fn Graph.repeat(edit self, unit: PieceId, times: Int) -> PieceId? {
   require @has(unit), times >= 0
 
   spec copies = repeated((old self).expanded(unit), times)
@@ -95,7 +95,7 @@ pub fn Graph.repeat(edit self, unit: Piece, times: Int) -> Piece? {
   })
 }
 
-pub fn Graph.reversal(edit self, piece: Piece) -> Piece {
+pub fn Graph.reversal(edit self, piece: PieceId) -> PieceId {
   require @has(piece)
 
   spec backward = (old self).expanded(piece).reversed()
@@ -108,18 +108,18 @@ pub fn Graph.reversal(edit self, piece: Piece) -> Piece {
   })
 }
 
-fn Graph.add(edit self, take node: Node<T>) -> Piece {
+fn Graph.add(edit self, take node: Node<T>) -> PieceId {
   proved require follows_shape(node, @nodes, @nodes.size)
   claim @added(result, old self) and identical(@expanded(result), node.expansion.items)
 
   ends = next_ends(node, @nodes, @ends, @end_size)
   @nodes.push(node)
   @ends.push(ends)
-  Piece { index: @nodes.size - 1 }
+  PieceId { index: @nodes.size - 1 }
 }
 
 // Works out ends of another width, for a piece and all those that were built before it.
-pub fn Graph.ends_up_to(self, piece: Piece, width: Size) -> List<Ends<T>> {
+pub fn Graph.ends_up_to(self, piece: PieceId, width: Size) -> List<Ends<T>> {
   require @has(piece)
   claim result.size == piece.index + 1 and are_ends_of(result, @nodes, width)
 
@@ -163,11 +163,11 @@ pub fn part_at(parts: [Part], position: Int) -> Size {
 
 // The claims above are written in terms of these definitions, which are never compiled.
 
-pub spec fn Graph.expanded(self, piece: Piece) -> [T] {
+pub spec fn Graph.expanded(self, piece: PieceId) -> [T] {
   if piece.index < @nodes.size { @nodes[piece.index].expansion.items } else { [] }
 }
 
-pub spec fn Graph.joined(self, pieces: [Piece]) -> [T] {
+pub spec fn Graph.joined(self, pieces: [PieceId]) -> [T] {
   pieces.flat_map(piece => @expanded(piece))
 }
 
@@ -177,7 +177,7 @@ pub spec fn Graph.extends(self, earlier: Graph<T>) -> Bool {
 }
 
 // Whether this is an earlier graph with just one more piece.
-pub spec fn Graph.added(self, piece: Piece, earlier: Graph<T>) -> Bool {
+pub spec fn Graph.added(self, piece: PieceId, earlier: Graph<T>) -> Bool {
   @extends(earlier) and piece.index == earlier.nodes.size and @nodes.size == piece.index + 1
 }
 

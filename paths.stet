@@ -1,5 +1,5 @@
 // Follows a position down through the pieces that hold it, to an item of a literal.
-import ./graph { Graph, Piece, part_at }
+import ./graph { Graph, PieceId, part_at }
 import ./lists { item_of_repeat }
 
 // Where a path goes from a piece. Parts and repeats are counted from 0, in the order that the piece
@@ -12,9 +12,9 @@ pub type Turn =
   | reversal
 
 // A piece that a path passes through, the position within that piece, and where the path goes next.
-pub data Step { piece: Piece, position: Int, turn: Turn }
+pub data Step { piece: PieceId, position: Int, turn: Turn }
 
-pub fn item_at<T: Owned + Copy>(graph: Graph<T>, piece: Piece, position: Int) -> T {
+pub fn item_at<T: Owned + Copy>(graph: Graph<T>, piece: PieceId, position: Int) -> T {
   require graph.has(piece), 0 <= position < graph.length(piece)
   claim identical(result, graph.expanded(piece)[position])
 
@@ -31,7 +31,7 @@ pub fn item_at<T: Owned + Copy>(graph: Graph<T>, piece: Piece, position: Int) ->
 }
 
 // Lists the steps from a piece down to a literal.
-pub fn path_to<T: Owned + Copy>(graph: Graph<T>, piece: Piece, position: Int) -> List<Step> {
+pub fn path_to<T: Owned + Copy>(graph: Graph<T>, piece: PieceId, position: Int) -> List<Step> {
   require graph.has(piece), 0 <= position < graph.length(piece)
   claim is_path_to(graph, result, piece, position)
 
@@ -65,7 +65,11 @@ pub fn path_to<T: Owned + Copy>(graph: Graph<T>, piece: Piece, position: Int) ->
 
 // Goes down one level, and returns the turn, the inner piece and the position within that. Returns
 // none for a literal.
-fn step_in<T: Owned + Copy>(graph: Graph<T>, piece: Piece, position: Int) -> (Turn, Piece, Int)? {
+fn step_in<T: Owned + Copy>(
+  graph: Graph<T>,
+  piece: PieceId,
+  position: Int,
+) -> (Turn, PieceId, Int)? {
   proved require graph.has(piece), 0 <= position < graph.expanded(piece).size
   claim if result is some((turn, inner, at)) {
     inner.index < piece.index
@@ -90,7 +94,7 @@ fn step_in<T: Owned + Copy>(graph: Graph<T>, piece: Piece, position: Int) -> (Tu
 }
 
 // Puts a path in words, from the item outward.
-pub fn in_words(steps: [Step], names: Map<Piece, Text>) -> Text {
+pub fn in_words(steps: [Step], names: Map<PieceId, Text>) -> Text {
   var words = ""
   for depth, step in reverse steps {
     words.add(match step.turn {
@@ -129,7 +133,7 @@ fn ordinal(index: Int) -> Text {
 pub spec fn is_path_to<T: Owned + Copy>(
   graph: Graph<T>,
   steps: [Step],
-  piece: Piece,
+  piece: PieceId,
   position: Int,
 ) -> Bool {
   steps.first() is some(first)
@@ -147,7 +151,7 @@ pub spec fn is_path_to<T: Owned + Copy>(
 }
 
 // Whether a step's turn goes to an inner piece, and puts a position of that at the step's own.
-spec fn leads_to<T: Owned + Copy>(graph: Graph<T>, step: Step, inner: Piece, at: Int) -> Bool {
+spec fn leads_to<T: Owned + Copy>(graph: Graph<T>, step: Step, inner: PieceId, at: Int) -> Bool {
   node = graph.nodes.get(step.piece.index) else return false
   size = graph.expanded(inner).size
   match step.turn {
@@ -167,9 +171,9 @@ spec fn leads_to<T: Owned + Copy>(graph: Graph<T>, step: Step, inner: Piece, at:
 
 spec fn is_same_item<T: Owned + Copy>(
   graph: Graph<T>,
-  a: Piece,
+  a: PieceId,
   a_at: Int,
-  b: Piece,
+  b: PieceId,
   b_at: Int,
 ) -> Bool {
   0 <= a_at < graph.expanded(a).size

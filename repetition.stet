@@ -10,7 +10,7 @@ import ./lists { first_of, folded, is_associative, last_of, occurrences, repeate
 import ./paths
 import ./slices
 
-pub type Piece = graph.Piece
+pub type Piece = graph.PieceId
 pub type Step = paths.Step
 pub type Turn = paths.Turn
 

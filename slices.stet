@@ -1,20 +1,20 @@
 // Takes a slice by cutting only the pieces that its edges pass through, and reusing all the rest.
-import ./graph { Graph, Part, Piece, are_parts_of, end_of, part_at }
+import ./graph { Graph, Part, PieceId, are_parts_of, end_of, part_at }
 import ./lists { repeated, slice_of_repeat }
 
 // The positions from..to of a piece.
-data Cut { piece: Piece, from: Int, to: Int }
+data Cut { piece: PieceId, from: Int, to: Int }
 
 // What a cut is made of. Only the first and last segments of a cut can be cuts themselves, and
 // only if an edge of the slice passes through them.
 type Segment =
-  | whole(Piece)
-  | copies(Piece, Int)
+  | whole(PieceId)
+  | copies(PieceId, Int)
   | literal_items(Cut)
   | edge(Cut)
   | reversed_edge(Cut)
 
-pub fn slice<T: Owned + Copy>(edit graph: Graph<T>, piece: Piece, from: Int, to: Int) -> Piece {
+pub fn slice<T: Owned + Copy>(edit graph: Graph<T>, piece: PieceId, from: Int, to: Int) -> PieceId {
   require graph.has(piece), 0 <= from <= to <= graph.length(piece)
   claim graph.extends(old graph) and graph.has(result)
   claim identical(graph.expanded(result), (old graph).expanded(piece)[from..to])
@@ -40,7 +40,7 @@ pub fn slice<T: Owned + Copy>(edit graph: Graph<T>, piece: Piece, from: Int, to:
   }
 
   // Come back up, and build a piece for each cut.
-  var made = Map<Cut, Piece>()
+  var made = Map<Cut, PieceId>()
   for at, cut in reverse cuts {
     invariant graph.extends(old graph) and are_made(graph, made)
 
@@ -105,7 +105,7 @@ fn plan_concat<T: Owned + Copy>(graph: Graph<T>, cut: Cut, parts: [Part]) -> Lis
 fn plan_repeat<T: Owned + Copy>(
   graph: Graph<T>,
   cut: Cut,
-  unit: Piece,
+  unit: PieceId,
   times: Int,
 ) -> List<Segment> {
   proved require cut.fits(graph) and graph.has(unit)
@@ -131,13 +131,13 @@ fn plan_repeat<T: Owned + Copy>(
 fn build_plan<T: Owned + Copy>(
   edit graph: Graph<T>,
   plan: [Segment],
-  made: Map<Cut, Piece>,
-) -> Piece {
+  made: Map<Cut, PieceId>,
+) -> PieceId {
   proved require are_made(graph, made) and every segment in plan { segment.fits(graph) }
   claim graph.extends(old graph) and graph.has(result)
   claim identical(graph.expanded(result), joined(old graph, plan))
 
-  var parts = List<Piece>()
+  var parts = List<PieceId>()
   for at, segment in plan {
     invariant graph.extends(old graph) and every part in parts { graph.has(part) }
     invariant identical(graph.joined(parts), joined(old graph, plan[..at]))
@@ -160,8 +160,8 @@ fn build_plan<T: Owned + Copy>(
 fn build_segment<T: Owned + Copy>(
   edit graph: Graph<T>,
   segment: Segment,
-  made: Map<Cut, Piece>,
-) -> Piece {
+  made: Map<Cut, PieceId>,
+) -> PieceId {
   proved require are_made(graph, made) and segment.fits(graph)
   claim graph.extends(old graph) and graph.has(result)
   claim identical(graph.expanded(result), segment.list(old graph))
@@ -215,7 +215,7 @@ spec fn is_plan_for<T: Owned + Copy>(graph: Graph<T>, plan: [Segment], cut: Cut)
     and identical(joined(graph, plan), cut.list(graph))
 }
 
-spec fn are_made<T: Owned + Copy>(graph: Graph<T>, made: Map<Cut, Piece>) -> Bool {
+spec fn are_made<T: Owned + Copy>(graph: Graph<T>, made: Map<Cut, PieceId>) -> Bool {
   every cut, piece in made {
     cut.fits(graph) and graph.has(piece) and identical(graph.expanded(piece), cut.list(graph))
   }

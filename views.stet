@@ -1,11 +1,11 @@
 // Lists the pieces that a fold or a count has to visit, so that it can visit each just once.
-import ./graph { Graph, Piece }
+import ./graph { Graph, PieceId }
 
 // A piece, and the direction that it's read in. A piece may be needed in both, with a different
 // answer for each.
-pub data View { piece: Piece, is_backward: Bool = false }
+pub data View { piece: PieceId, is_backward: Bool = false }
 
-pub fn View.of(self, inner: Piece) -> View { View { piece: inner, is_backward: @is_backward } }
+pub fn View.of(self, inner: PieceId) -> View { View { piece: inner, is_backward: @is_backward } }
 
 pub fn View.reversed(self) -> View { View { piece: @piece, is_backward: not @is_backward } }
 
@@ -16,7 +16,7 @@ pub fn View.index(self, skipped: Int, count: Int) -> Int {
 
 // Returns each view that adds items to a piece, after all the views that it's made from. Empty
 // pieces are left out, and so is whatever only they use, such as the unit of 0 repeats.
-pub fn needed_for<T: Owned + Copy>(graph: Graph<T>, piece: Piece) -> List<View> {
+pub fn needed_for<T: Owned + Copy>(graph: Graph<T>, piece: PieceId) -> List<View> {
   require graph.has(piece)
   claim every view in result { graph.expanded(view.piece).size > 0 }
 
