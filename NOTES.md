@@ -5,6 +5,7 @@
 - **What are a piece's "ends"?** They're taken to be its first and last few items, which is what it takes to count a pattern across a join.
 - **How short is a "short pattern"?** No length is refused. A pattern that's too long for the recorded ends is just slower to count.
 - **Do overlapping matches count?** Yes: `aa` is in `aaa` twice.
+- **May the package need a grant?** It's assumed not to. So it can't draw a random id for each container, and the caller passes one. Without that, rule 7 misses two containers that differ only in their items or names, since items can be of any type and can't be hashed.
 
 ## Rules that must always hold
 1. Every item, length, slice, fold and count is the one that I'd get from the fully expanded list.
@@ -13,6 +14,7 @@
 4. A slice reuses every piece that lies wholly inside it, and makes new ones only along its two edges.
 5. The path for a position leads to that very position.
 6. Nothing is expanded: a call's time and memory depend on the pieces that I built, and not on how long they are. Deep nesting doesn't crash it.
+7. A piece from another container panics, and doesn't get an answer, if the two have different ids or had built different shapes by then.
 
 ## Other rules
 - A name is optional, and can be any text. Names are compared exactly, so "Row" isn't "row".

@@ -7,7 +7,7 @@ Add it to a Stet program with `stet add PATH/TO/THIS/FOLDER local/repetition`. I
 import local/repetition { Pieces }
 
 fn main() {
-  var chart = Pieces<Text>.new()
+  var chart = Pieces<Text>.new(id: Random.below(Int.max_value()))
   edge = chart.literal(["slip"])
   rib = chart.literal(["knit", "purl"], name: "rib")
   row = chart.concat([edge, chart.repeat(rib, 40)], name: "row")
@@ -57,7 +57,8 @@ A call that's refused fails with a `Refusal`, and changes nothing. It's one of `
 
 - **`combine` has to be associative,** which isn't checked. It needn't be commutative. A total can overflow where the length doesn't, so either function may fail, and `fold` passes that on, as in the demo.
 - **Patterns of up to 9 items** are counted from the recorded ends. A longer one works too, but each such call first works out wider ends for the piece and all those built before it. If you count those often, record more, as in `Pieces<T>.new(end_size: 31)` for patterns of up to 32.
-- **A Piece belongs to its container.** Given to another, it panics or stands for one of that container's pieces. Pieces are never removed.
+- **A Piece belongs to its container.** It also works with any later copy of that, and pieces are never removed. A call that's given another container's piece panics, and `has(piece)` tests for one.
+- **Give each container its own `id`,** as the example does, if your program has several. Containers with the same id, which includes two with none and two copies of one, are only told apart by the shapes that they've built. If they've made the same calls, with literals of the same sizes, a piece of one passes for the other's, whatever its items are.
 
 With a million pieces, nested or side by side, a fold, a slice or a short count takes under a second (test/scale.stet).
 

@@ -2,12 +2,20 @@
 //
 // Pieces can nest as deeply as memory allows, so nothing that walks them may recurse.
 
+import splitmix
 import ./ends { Ends }
 import ./lists { Expansion, repeated }
 
-// Refers to a piece. Nothing ties it to one container, so use it only with the one that it came
-// from, or with a later copy of that.
+// Refers to a piece from inside its container.
 pub type PieceId { pub readonly index: Size }
+
+// Refers to a piece from outside, so it also has what a container needs to tell if it's one of its
+// own. Use it only with the container that it came from, or with a later copy of that.
+pub type Piece { pub readonly index: Size, container_id: Int, stamp: u64 }
+
+pub Piece is Equal
+
+internal fn Piece.id(self) -> PieceId { PieceId { index: @index } }
 
 // A part of a concatenation, which fills the positions start..end of it.
 pub data Part { piece: PieceId, start: Int, end: Int }
@@ -25,17 +33,31 @@ pub type Graph<T: Owned + Copy> {
   pub readonly nodes: List<Node<T>>,
   pub readonly end_size: Size,
   pub readonly ends: List<Ends<T>>,
+  pub readonly id: Int,
+  stamps: List<u64>,
 }
+  claim @stamps.size == @nodes.size
   claim every index, node in @nodes { follows_shape(node, @nodes, index) }
   claim @ends.size == @nodes.size and are_ends_of(@ends, @nodes, @end_size)
 
-pub fn Graph.new(end_size: Size) -> Graph<T> {
-  claim result.nodes.size == 0 and result.end_size == end_size
+pub fn Graph.new(end_size: Size, id: Int) -> Graph<T> {
+  claim result.nodes.size == 0 and result.end_size == end_size and result.id == id
 
-  Graph { nodes: [], end_size, ends: [] }
+  Graph { nodes: [], end_size, ends: [], id, stamps: [] }
 }
 
 pub fn Graph.has(self, piece: PieceId) -> Bool { piece.index < @nodes.size }
+
+// Returns the Piece to give to a caller.
+pub fn Graph.handle(self, piece: PieceId) -> Piece {
+  require @has(piece)
+
+  Piece { index: piece.index, container_id: @id, stamp: @stamps[piece.index] }
+}
+
+pub fn Graph.owns(self, piece: Piece) -> Bool {
+  piece.index < @nodes.size and piece.container_id == @id and piece.stamp == @stamps[piece.index]
+}
 
 pub fn Graph.length(self, piece: PieceId) -> Int {
   require @has(piece)
@@ -113,10 +135,29 @@ fn Graph.add(edit self, take node: Node<T>) -> PieceId {
   claim @added(result, old self) and identical(@expanded(result), node.expansion.items)
 
   ends = next_ends(node, @nodes, @ends, @end_size)
+  @stamps.push(next_stamp(node.shape, @stamps.last() else 0))
   @nodes.push(node)
   @ends.push(ends)
   PieceId { index: @nodes.size - 1 }
 }
+
+// A piece's stamp is a hash of its shape and of those of all the pieces before it, so two
+// containers' stamps differ from the first call in which they differed. Items can be of any type,
+// so only their number is hashed.
+fn next_stamp<T: Owned>(shape: Shape<T>, previous: u64) -> u64 {
+  match shape {
+    :literal(items) => stirred(stirred(previous, 1), items.size)
+    :concat(parts) => {
+      var stamp = stirred(stirred(previous, 2), parts.size)
+      for part in parts { stamp = stirred(stamp, part.piece.index) }
+      stamp
+    }
+    :repeat(unit, times) => stirred(stirred(stirred(previous, 3), unit.index), times)
+    :reversal(original) => stirred(stirred(previous, 4), original.index)
+  }
+}
+
+fn stirred(stamp: u64, number: Int) -> u64 { splitmix.mix(stamp +% u64.wrap(number)) }
 
 // Works out ends of another width, for a piece and all those that were built before it.
 pub fn Graph.ends_up_to(self, piece: PieceId, width: Size) -> List<Ends<T>> {
@@ -173,7 +214,10 @@ pub spec fn Graph.joined(self, pieces: [PieceId]) -> [T] {
 
 // Whether every piece of an earlier graph is still here, just as it was.
 pub spec fn Graph.extends(self, earlier: Graph<T>) -> Bool {
-  earlier.nodes.is_prefix_of(@nodes) and @end_size == earlier.end_size
+  earlier.nodes.is_prefix_of(@nodes)
+    and earlier.stamps.is_prefix_of(@stamps)
+    and @end_size == earlier.end_size
+    and @id == earlier.id
 }
 
 // Whether this is an earlier graph with just one more piece.

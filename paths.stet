@@ -1,5 +1,5 @@
 // Follows a position down through the pieces that hold it, to an item of a literal.
-import ./graph { Graph, PieceId, part_at }
+import ./graph { Graph, Piece, PieceId, part_at }
 import ./lists { item_of_repeat }
 
 // Where a path goes from a piece. Parts and repeats are counted from 0, in the order that the piece
@@ -12,7 +12,7 @@ pub type Turn =
   | reversal
 
 // A piece that a path passes through, the position within that piece, and where the path goes next.
-pub data Step { piece: PieceId, position: Int, turn: Turn }
+pub data Step { piece: Piece, position: Int, turn: Turn }
 
 pub fn item_at<T: Owned + Copy>(graph: Graph<T>, piece: PieceId, position: Int) -> T {
   require graph.has(piece), 0 <= position < graph.length(piece)
@@ -40,26 +40,29 @@ pub fn path_to<T: Owned + Copy>(graph: Graph<T>, piece: PieceId, position: Int) 
     // The steps so far are a path to the same item, which leads on to here.
     invariant is_same_item(graph, here, at, piece, position)
     invariant every step in steps {
-      is_same_item(graph, step.piece, step.position, piece, position)
+      graph.owns(step.piece)
+        and is_same_item(graph, step.piece.id(), step.position, piece, position)
     }
 
     invariant every n in 1..steps.size {
-      leads_to(graph, steps[n - 1], steps[n].piece, steps[n].position)
+      leads_to(graph, steps[n - 1], steps[n].piece.id(), steps[n].position)
     }
 
     invariant if steps.last() is some(last) {
-      leads_to(graph, last, here, at) and steps[0].piece == piece and steps[0].position == position
+      leads_to(graph, last, here, at)
+        and steps[0].piece.id() == piece
+        and steps[0].position == position
     } else {
       here == piece and at == position
     }
 
     decreases here.index
 
-    steps.push(Step { piece: here, position: at, turn })
+    steps.push(Step { piece: graph.handle(here), position: at, turn })
     (here, at) = (inner, inner_at)
   }
 
-  steps.push(Step { piece: here, position: at, turn: :item })
+  steps.push(Step { piece: graph.handle(here), position: at, turn: :item })
   steps
 }
 
@@ -73,7 +76,7 @@ fn step_in<T: Owned + Copy>(
   proved require graph.has(piece), 0 <= position < graph.expanded(piece).size
   claim if result is some((turn, inner, at)) {
     inner.index < piece.index
-      and leads_to(graph, Step { piece, position, turn }, inner, at)
+      and leads_to(graph, Step { piece: graph.handle(piece), position, turn }, inner, at)
       and is_same_item(graph, inner, at, piece, position)
   } else {
     graph.nodes[piece.index].shape is :literal(_)
@@ -104,7 +107,7 @@ pub fn in_words(steps: [Step], names: Map<PieceId, Text>) -> Text {
       :reversal => "the reverse of "
     })
 
-    if names.get(step.piece) is some(name) {
+    if names.get(step.piece.id()) is some(name) {
       words.add(if depth == 0 { "\"{name}\"" } else { "\"{name}\", which is " })
     } else if depth == 0 {
       words.add("the piece")
@@ -137,13 +140,14 @@ pub spec fn is_path_to<T: Owned + Copy>(
   position: Int,
 ) -> Bool {
   steps.first() is some(first)
-    and first.piece == piece
+    and first.piece.id() == piece
     and first.position == position
     and (every n in 1..steps.size {
-      leads_to(graph, steps[n - 1], steps[n].piece, steps[n].position)
+      leads_to(graph, steps[n - 1], steps[n].piece.id(), steps[n].position)
     })
     and (every step in steps {
-      is_same_item(graph, step.piece, step.position, piece, position)
+      graph.owns(step.piece)
+        and is_same_item(graph, step.piece.id(), step.position, piece, position)
     })
     and steps.last() is some(last)
     and last.turn is :item

@@ -53,3 +53,8 @@ pub fn fold_any(
 ) -> Int? {
   pieces.fold(piece, of_item, combine)
 }
+
+pub proof fn no_piece_is_in_two_containers(a: Pieces<Text>, b: Pieces<Text>, piece: Piece) {
+  require a.id() != b.id()
+  claim not (a.has(piece) and b.has(piece))
+}

@@ -5,12 +5,12 @@ pub module
 
 import ./counts
 import ./folds
-import ./graph { Graph }
+import ./graph { Graph, PieceId }
 import ./lists { first_of, folded, is_associative, last_of, occurrences, repeated }
 import ./paths
 import ./slices
 
-pub type Piece = graph.PieceId
+pub type Piece = graph.Piece
 pub type Step = paths.Step
 pub type Turn = paths.Turn
 
@@ -41,20 +41,23 @@ Refusal is Shown {
 // builds a piece can give it a name, which has to be new.
 pub type Pieces<T: Owned + Copy> {
   graph: Graph<T>,
-  named: Map<Text, Piece>,
-  names: Map<Piece, Text>,
+  named: Map<Text, PieceId>,
+  names: Map<PieceId, Text>,
 }
   claim every name, piece in @named { @graph.has(piece) and @names.get(piece) == name }
   claim every piece, name in @names { @named.get(name) == piece }
   claim every pub method {
-    @keeps_pieces_of(old self) and @end_size() == (old self).end_size()
+    @keeps_pieces_of(old self) and @end_size() == (old self).end_size() and @id() == (old self).id()
   }
 
 // The container records `end_size` items from each end of each piece.
-pub fn Pieces.new(end_size: Size = 8) -> Pieces<T> {
-  claim result.piece_count() == 0 and result.end_size() == end_size
+//
+// Containers with different ids never accept each other's pieces, so if a program has several, give
+// each its own, such as a random number. The package can't draw one itself without a grant.
+pub fn Pieces.new(end_size: Size = 8, id: Int = 0) -> Pieces<T> {
+  claim result.piece_count() == 0 and result.end_size() == end_size and result.id() == id
 
-  Pieces { graph: Graph<T>.new(end_size), named: Map(), names: Map() }
+  Pieces { graph: Graph<T>.new(end_size, id), named: Map(), names: Map() }
 }
 
 // Builds a piece that has just these items.
@@ -68,13 +71,18 @@ pub fn Pieces.literal(edit self, take items: List<T>, name: Str? = none) -> Piec
 }
 
 // Builds a piece out of others, one after another.
+// allow(slow-guard): it goes through the parts anyway
 pub fn Pieces.concat(edit self, parts: [Piece], name: Str? = none) -> Piece fails Refusal {
+  require every part in parts { @has(part) }
+
   spec joined = parts.flat_map(part => (old self).expanded(part))
   claim fails == ((old self).is_taken(name) or joined.size > Int.max_value())
   claim if succeeds { @holds(result, joined, name) } else { identical(self, old self) }
 
   @check_free(name)
-  piece = @graph.concat(parts) else fail :too_long
+  ids = parts.map(part => part.id())
+  proof flat_map_same(parts, part => @expanded(part), ids, id => @graph.expanded(id))
+  piece = @graph.concat(ids) else fail :too_long
   @give_name(piece, name)
 }
 
@@ -88,7 +96,7 @@ pub fn Pieces.repeat(edit self, unit: Piece, times: Int, name: Str? = none) -> P
 
   @check_free(name)
   if times < 0 { fail :negative_times(times) }
-  piece = @graph.repeat(unit, times) else fail :too_long
+  piece = @graph.repeat(unit.id(), times) else fail :too_long
   @give_name(piece, name)
 }
 
@@ -101,7 +109,7 @@ pub fn Pieces.reverse(edit self, original: Piece, name: Str? = none) -> Piece fa
   claim if succeeds { @holds(result, backward, name) } else { identical(self, old self) }
 
   @check_free(name)
-  piece = @graph.reversal(original)
+  piece = @graph.reversal(original.id())
   @give_name(piece, name)
 }
 
@@ -118,11 +126,11 @@ pub fn Pieces.slice(edit self, whole: Piece, from: Int, to: Int, name: Str? = no
   @check_free(name)
   @check_range(whole, from, to)
   first_new = @piece_count()
-  piece = slices.slice(edit @graph, whole, from, to)
+  piece = slices.slice(edit @graph, whole.id(), from, to)
   if name is none or piece.index >= first_new { return @give_name(piece, name) }
 
   // The range is exactly an earlier piece. That can't be renamed, so the name goes to a wrapper.
-  @concat([piece], name)
+  @concat([@graph.handle(piece)], name)
 }
 
 fn Pieces.check_range(self, piece: Piece, from: Int, to: Int) fails Refusal {
@@ -134,38 +142,47 @@ fn Pieces.check_free(self, name: Str?) fails Refusal {
   if name is some(text) and @named.has(text) { fail :name_taken(text) }
 }
 
-fn Pieces.give_name(edit self, piece: Piece, name: Str?) -> Piece {
-  proved require name is none or (@has(piece) and not @names.has(piece) and not @is_taken(name))
+fn Pieces.give_name(edit self, piece: PieceId, name: Str?) -> Piece {
+  proved require @graph.has(piece)
+  proved require name is none or (not @names.has(piece) and not @is_taken(name))
 
   if name is some(text) {
     @named[text] = piece
     @names[piece] = text
   }
 
-  piece
+  @graph.handle(piece)
 }
 
 // Returns the piece that has this name.
 pub fn Pieces.find(self, name: Str) -> Piece? {
   claim if result is some(piece) { @has(piece) and @name_of(piece) == name }
 
-  @named.get(name)
+  @graph.handle(try @named.get(name))
 }
 
-pub fn Pieces.name_of(self, piece: Piece) -> Str? { try @names.get(piece) }
+pub fn Pieces.name_of(self, piece: Piece) -> Str? {
+  require @has(piece)
+
+  try @names.get(piece.id())
+}
 
 // How many pieces have been built.
 pub fn Pieces.piece_count(self) -> Size { @graph.nodes.size }
 
-// Every piece that's passed to a container has to meet this. A piece from another container may
-// meet it too, and then stands for one of this container's.
-pub fn Pieces.has(self, piece: Piece) -> Bool { @graph.has(piece) }
+// Whether a piece is one of this container's. Any other call panics if it's given one that isn't.
+//
+// A piece from another container only passes if that has the same id, and built the same shapes in
+// the same order up to that piece, whatever their items and names.
+pub fn Pieces.has(self, piece: Piece) -> Bool { @graph.owns(piece) }
+
+pub fn Pieces.id(self) -> Int { @graph.id }
 
 pub fn Pieces.length(self, piece: Piece) -> Int {
   require @has(piece)
   claim result == @expanded(piece).size
 
-  @graph.length(piece)
+  @graph.length(piece.id())
 }
 
 pub fn Pieces.end_size(self) -> Size { @graph.end_size }
@@ -191,7 +208,7 @@ pub fn Pieces.get(self, piece: Piece, position: Int) -> T? {
   require @has(piece)
   claim identical(result, @expanded(piece).get(position))
 
-  if 0 <= position < @length(piece) { paths.item_at(@graph, piece, position) } else { none }
+  if 0 <= position < @length(piece) { paths.item_at(@graph, piece.id(), position) } else { none }
 }
 
 // Returns the items at positions from..to as a plain list, so keep that range small.
@@ -202,7 +219,7 @@ pub fn Pieces.items(self, piece: Piece, from: Int, to: Int) -> List<T> fails Ref
 
   @check_range(piece, from, to)
   var items = List<T>()
-  for position in from..to { items.push(paths.item_at(@graph, piece, position)) }
+  for position in from..to { items.push(paths.item_at(@graph, piece.id(), position)) }
   items
 }
 
@@ -222,7 +239,7 @@ pub fn Pieces.fold<T: Owned + Copy, R: Owned + Copy, E>(
     identical(result, folded(@expanded(piece), of_item, combine))
   }
 
-  folds.fold(@graph, piece, of_item, combine)
+  folds.fold(@graph, piece.id(), of_item, combine)
 }
 
 // Counts the positions at which a pattern starts, so matches may overlap.
@@ -237,7 +254,7 @@ pub fn Pieces.count<T: Owned + Copy + Equal>(self, piece: Piece, pattern: [T]) -
 
   // An empty pattern would match once more than there are items, which needn't fit in an Int.
   if pattern.is_empty() { fail :empty_pattern }
-  counts.count(@graph, piece, pattern)
+  counts.count(@graph, piece.id(), pattern)
 }
 
 // Returns the path from a piece down to the literal that holds a position, or none if the piece has
@@ -245,9 +262,9 @@ pub fn Pieces.count<T: Owned + Copy + Equal>(self, piece: Piece, pattern: [T]) -
 pub fn Pieces.explain(self, piece: Piece, position: Int) -> List<Step>? {
   require @has(piece)
   claim (result is not none) == (0 <= position < @expanded(piece).size)
-  claim if result is some(steps) { paths.is_path_to(@graph, steps, piece, position) }
+  claim if result is some(steps) { paths.is_path_to(@graph, steps, piece.id(), position) }
 
-  if 0 <= position < @length(piece) { paths.path_to(@graph, piece, position) } else { none }
+  if 0 <= position < @length(piece) { paths.path_to(@graph, piece.id(), position) } else { none }
 }
 
 // Returns the same path for a person to read, counting from 1, as in: the 2nd item of "rib", which
@@ -261,7 +278,7 @@ pub fn Pieces.describe(self, piece: Piece, position: Int) -> Text? {
 // The claims above are written in terms of these definitions, which are never compiled.
 
 // The fully expanded list. Each builder's claim says what this is for the piece that it returns.
-pub spec fn Pieces.expanded(self, piece: Piece) -> [T] { @graph.expanded(piece) }
+pub spec fn Pieces.expanded(self, piece: Piece) -> [T] { @graph.expanded(piece.id()) }
 
 // Whether a piece stands for this list, and is found by its name if it was given one.
 pub spec fn Pieces.holds(self, piece: Piece, list: [T], name: Str?) -> Bool {

@@ -31,8 +31,8 @@ pub data Model { pieces: Pieces<Letter>, built: List<Built> }
 // A step whose list would be longer than this is left out, since the model has to expand it.
 const longest_list = 300
 
-pub fn build_all(builds: Builds, end_size: EndSize = 2) -> Model {
-  var model = Model { pieces: Pieces<Letter>.new(end_size), built: [] }
+pub fn build_all(builds: Builds, end_size: EndSize = 2, id: Int = 0) -> Model {
+  var model = Model { pieces: Pieces<Letter>.new(end_size, id), built: [] }
   model.build(:literal([:a, :a, :b, :c]), none)
   for call in builds {
     model.build(call.build, call.name.map(number => names[number]))

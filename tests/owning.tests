@@ -1,0 +1,92 @@
+import repetition { Piece, Pieces }
+import sim
+import tasks
+import ./model { Builds, build_all }
+
+type Use =
+  | length
+  | head
+  | tail
+  | get
+  | items
+  | fold
+  | count
+  | explain
+  | describe
+  | name_of
+  | concat
+  | repeat
+  | reverse
+  | slice
+
+fn panics(pieces: Pieces<Text>, own: Piece, piece: Piece, use: Use) -> Bool {
+  tasks.isolated(() => {
+    var chart = copy pieces
+    match use {
+      :length => _ = chart.length(piece)
+      :head => _ = chart.head(piece)
+      :tail => _ = chart.tail(piece)
+      :get => _ = chart.get(piece, 0)
+      :items => _ = chart.items(piece, 0, 1)
+      :fold => _ = chart.fold(piece, item => item, (a, _) => a)
+      :count => _ = chart.count(piece, ["slip"])
+      :explain => _ = chart.explain(piece, 0)
+      :describe => _ = chart.describe(piece, 0)
+      :name_of => _ = chart.name_of(piece)
+      :concat => _ = chart.concat([own, piece])
+      :repeat => _ = chart.repeat(piece, 2)
+      :reverse => _ = chart.reverse(piece)
+      :slice => _ = chart.slice(piece, 0, 1)
+    }
+
+    false
+  }) catch tasks.StopReport(_) {
+    true
+  }
+}
+
+test "each call panics if it's given another container's piece" {
+  var chart = Pieces<Text>.new(), other = Pieces<Text>.new()
+  edge = chart.literal(["slip"])
+  foreign = other.literal(["a", "b", "c"])
+  use = each(Use.all)
+  sim.allow_panics(1)
+  expect panics(chart, edge, foreign, use)
+  expect not panics(chart, edge, edge, use)
+}
+
+test "containers with different ids share no piece, even if they're built alike" (builds: Builds) {
+  (first, second) = (build_all(builds, id: 1), build_all(builds, id: 2))
+  for built in first.built {
+    expect first.pieces.has(built.piece) and not second.pieces.has(built.piece)
+  }
+}
+
+test "with the same id, a piece that passes for another's has that one's length and paths" (
+  shared_builds: Builds,
+  first_builds: Builds,
+  second_builds: Builds,
+) {
+  first = build_all(shared_builds.first_items(8) + first_builds.first_items(8))
+  second = build_all(shared_builds.first_items(8) + second_builds.first_items(8))
+  for built in first.built {
+    if not second.pieces.has(built.piece) { continue }
+    for position in 0..=built.list.size {
+      expect second.pieces.explain(built.piece, position)
+        == first.pieces.explain(built.piece, position)
+    }
+  }
+}
+
+test "a copy has the pieces from before it was made, and not those that differ afterward" {
+  var chart = Pieces<Text>.new()
+  rib = chart.literal(["knit", "purl"])
+  var draft = copy chart
+  twice = chart.repeat(rib, 2)
+  out_and_back = draft.concat([rib, draft.reverse(rib)])
+  expect draft.has(rib) and not draft.has(twice) and not chart.has(out_and_back)
+
+  // These two calls are alike, but what came before them isn't.
+  _ = chart.reverse(twice)
+  expect not draft.has(chart.reverse(rib)) and not chart.has(draft.reverse(rib))
+}
