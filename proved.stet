@@ -41,6 +41,7 @@ fn make_each_call<T: Owned + Copy + Equal>(
   _ = pieces.get(piece, n)
   _ = pieces.items(piece, 1, n)
   _ = pieces.explain(piece, n)
+  _ = pieces.describe(piece, n)
   _ = pieces.count(piece, items)
   _ = pieces.fold(piece, item => item, (_, last) => last)
 }

@@ -56,6 +56,7 @@ pub type Pieces<T: Owned + Copy> {
 // each its own, such as a random number. The package can't draw one itself without a grant.
 pub fn Pieces.new(end_size: Size = 8, id: Int = 0) -> Pieces<T> {
   claim result.piece_count() == 0 and result.end_size() == end_size and result.id() == id
+  claim every name: Text { result.find(name) is none }
 
   Pieces { graph: Graph<T>.new(end_size, id), named: Map(), names: Map() }
 }
@@ -63,7 +64,9 @@ pub fn Pieces.new(end_size: Size = 8, id: Int = 0) -> Pieces<T> {
 // Builds a piece that has just these items.
 pub fn Pieces.literal(edit self, take items: List<T>, name: Str? = none) -> Piece fails Refusal {
   claim fails == (old self).is_taken(name)
-  claim if succeeds { @holds(result, items, name) } else { identical(self, old self) }
+  claim if succeeds { @holds(result, items) } else { identical(self, old self) }
+  claim if succeeds { @adds_name(name, result, old self) }
+  claim if fails refusal { (old self).is_clash(refusal, name) }
 
   @check_free(name)
   piece = @graph.literal(items)
@@ -77,7 +80,11 @@ pub fn Pieces.concat(edit self, parts: [Piece], name: Str? = none) -> Piece fail
 
   spec joined = parts.flat_map(part => (old self).expanded(part))
   claim fails == ((old self).is_taken(name) or joined.size > Int.max_value())
-  claim if succeeds { @holds(result, joined, name) } else { identical(self, old self) }
+  claim if succeeds { @holds(result, joined) } else { identical(self, old self) }
+  claim if succeeds { @adds_name(name, result, old self) }
+  claim if fails refusal {
+    (old self).is_clash(refusal, name) or (refusal is :too_long and joined.size > Int.max_value())
+  }
 
   @check_free(name)
   ids = parts.map(part => part.id())
@@ -92,7 +99,13 @@ pub fn Pieces.repeat(edit self, unit: Piece, times: Int, name: Str? = none) -> P
 
   spec copies = repeated((old self).expanded(unit), times)
   claim fails == ((old self).is_taken(name) or times < 0 or copies.size > Int.max_value())
-  claim if succeeds { @holds(result, copies, name) } else { identical(self, old self) }
+  claim if succeeds { @holds(result, copies) } else { identical(self, old self) }
+  claim if succeeds { @adds_name(name, result, old self) }
+  claim if fails refusal {
+    (old self).is_clash(refusal, name)
+      or (refusal == :negative_times(times) and times < 0)
+      or (refusal is :too_long and copies.size > Int.max_value())
+  }
 
   @check_free(name)
   if times < 0 { fail :negative_times(times) }
@@ -106,7 +119,9 @@ pub fn Pieces.reverse(edit self, original: Piece, name: Str? = none) -> Piece fa
 
   spec backward = (old self).expanded(original).reversed()
   claim fails == (old self).is_taken(name)
-  claim if succeeds { @holds(result, backward, name) } else { identical(self, old self) }
+  claim if succeeds { @holds(result, backward) } else { identical(self, old self) }
+  claim if succeeds { @adds_name(name, result, old self) }
+  claim if fails refusal { (old self).is_clash(refusal, name) }
 
   @check_free(name)
   piece = @graph.reversal(original.id())
@@ -121,7 +136,11 @@ pub fn Pieces.slice(edit self, whole: Piece, from: Int, to: Int, name: Str? = no
 
   spec list = (old self).expanded(whole)
   claim fails == ((old self).is_taken(name) or not 0 <= from <= to <= list.size)
-  claim if succeeds { @holds(result, list[from..to], name) } else { identical(self, old self) }
+  claim if succeeds { @holds(result, list[from..to]) } else { identical(self, old self) }
+  claim if succeeds { @adds_name(name, result, old self) }
+  claim if fails refusal {
+    (old self).is_clash(refusal, name) or is_out_of_range(refusal, from, to, list.size)
+  }
 
   @check_free(name)
   @check_range(whole, from, to)
@@ -156,7 +175,9 @@ fn Pieces.give_name(edit self, piece: PieceId, name: Str?) -> Piece {
 
 // Returns the piece that has this name.
 pub fn Pieces.find(self, name: Str) -> Piece? {
-  claim if result is some(piece) { @has(piece) and @name_of(piece) == name }
+  claim every piece: Piece {
+    (result == piece) == (@has(piece) and @name_of(piece) == name)
+  }
 
   @graph.handle(try @named.get(name))
 }
@@ -216,6 +237,7 @@ pub fn Pieces.items(self, piece: Piece, from: Int, to: Int) -> List<T> fails Ref
   require @has(piece)
   claim fails == not 0 <= from <= to <= @expanded(piece).size
   claim if succeeds { identical(result, @expanded(piece)[from..to]) }
+  claim if fails refusal { is_out_of_range(refusal, from, to, @expanded(piece).size) }
 
   @check_range(piece, from, to)
   var items = List<T>()
@@ -249,7 +271,7 @@ pub fn Pieces.fold<T: Owned + Copy, R: Owned + Copy, E>(
 pub fn Pieces.count<T: Owned + Copy + Equal>(self, piece: Piece, pattern: [T]) -> Int
     fails Refusal {
   require @has(piece)
-  claim fails == (pattern.size == 0)
+  claim if pattern.size == 0 { fails :empty_pattern } else { succeeds }
   claim if succeeds { result == occurrences(@expanded(piece), pattern) }
 
   // An empty pattern would match once more than there are items, which needn't fit in an Int.
@@ -271,6 +293,7 @@ pub fn Pieces.explain(self, piece: Piece, position: Int) -> List<Step>? {
 // is the 3rd repeat of the 2nd part of "row".
 pub fn Pieces.describe(self, piece: Piece, position: Int) -> Text? {
   require @has(piece)
+  claim (result is not none) == (0 <= position < @expanded(piece).size)
 
   paths.in_words(try @explain(piece, position), @names)
 }
@@ -280,14 +303,34 @@ pub fn Pieces.describe(self, piece: Piece, position: Int) -> Text? {
 // The fully expanded list. Each builder's claim says what this is for the piece that it returns.
 pub spec fn Pieces.expanded(self, piece: Piece) -> [T] { @graph.expanded(piece.id()) }
 
-// Whether a piece stands for this list, and is found by its name if it was given one.
-pub spec fn Pieces.holds(self, piece: Piece, list: [T], name: Str?) -> Bool {
-  @has(piece)
-    and identical(@expanded(piece), list)
-    and if name is some(text) { @find(text) == piece } else { true }
+// Whether a piece stands for this list.
+pub spec fn Pieces.holds(self, piece: Piece, list: [T]) -> Bool {
+  @has(piece) and identical(@expanded(piece), list)
 }
 
-pub spec fn Pieces.is_taken(self, name: Str?) -> Bool { name is some(text) and @named.has(text) }
+pub spec fn Pieces.is_taken(self, name: Str?) -> Bool {
+  name is some(text) and @find(text) is not none
+}
+
+// Whether a name, if there is one, now finds this piece, and every other finds what it did before.
+pub spec fn Pieces.adds_name(self, name: Str?, piece: Piece, earlier: Pieces<T>) -> Bool {
+  (if name is some(text) { @find(text) == piece } else { true })
+    and every other: Text { name == other or @find(other) == earlier.find(other) }
+}
+
+// Whether a refusal says that this name is taken, and it is.
+pub spec fn Pieces.is_clash(self, refusal: Refusal, name: Str?) -> Bool {
+  refusal is :name_taken(text) and name == text and @is_taken(name)
+}
+
+// Whether a refusal says that this range isn't within this length, and it isn't.
+pub spec fn is_out_of_range(refusal: Refusal, from: Int, to: Int, length: Int) -> Bool {
+  refusal is :out_of_range(bounds)
+    and bounds.from == from
+    and bounds.to == to
+    and bounds.length == length
+    and not 0 <= from <= to <= length
+}
 
 // Whether each piece of an earlier container still has the same items and the same name.
 pub spec fn Pieces.keeps_pieces_of(self, earlier: Pieces<T>) -> Bool {
