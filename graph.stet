@@ -68,6 +68,7 @@ pub fn Graph.length(self, piece: PieceId) -> Int {
 
 pub fn Graph.literal(edit self, take items: List<T>) -> PieceId {
   claim @added(result, old self) and identical(@expanded(result), items)
+  claim @recipe(result) is :literal
 
   length = items.size
   expansion: ProofOnly<Expansion<T>> = proof_only(Expansion { items })
@@ -79,7 +80,9 @@ pub fn Graph.concat(edit self, pieces: [PieceId]) -> PieceId? {
   spec joined = (old self).joined(pieces)
   claim (result is none) == (joined.size > Int.max_value())
   claim if result is some(made) {
-    @added(made, old self) and identical(@expanded(made), joined)
+    @added(made, old self)
+      and identical(@expanded(made), joined)
+      and @recipe(made) == :concat(pieces)
   } else {
     identical(self, old self)
   }
@@ -88,6 +91,7 @@ pub fn Graph.concat(edit self, pieces: [PieceId]) -> PieceId? {
   for at, piece in pieces {
     invariant length == @joined(pieces[..at]).size
     invariant are_parts_of(parts, @joined(pieces[..at]), @nodes, @nodes.size)
+    invariant parts.map(part => part.piece) == pieces[..at]
 
     end = try length.checked_add(@length(piece))
     parts.push(Part { piece, start: length, end })
@@ -104,7 +108,9 @@ pub fn Graph.repeat(edit self, unit: PieceId, times: Int) -> PieceId? {
   spec copies = repeated((old self).expanded(unit), times)
   claim (result is none) == (copies.size > Int.max_value())
   claim if result is some(made) {
-    @added(made, old self) and identical(@expanded(made), copies)
+    @added(made, old self)
+      and identical(@expanded(made), copies)
+      and @recipe(made) == :repeat(unit, times)
   } else {
     identical(self, old self)
   }
@@ -122,6 +128,7 @@ pub fn Graph.reversal(edit self, piece: PieceId) -> PieceId {
 
   spec backward = (old self).expanded(piece).reversed()
   claim @added(result, old self) and identical(@expanded(result), backward)
+  claim @recipe(result) == :reversal(piece)
 
   @add(Node {
     shape: :reversal(piece),
@@ -132,7 +139,7 @@ pub fn Graph.reversal(edit self, piece: PieceId) -> PieceId {
 
 fn Graph.add(edit self, take node: Node<T>) -> PieceId {
   proved require follows_shape(node, @nodes, @nodes.size)
-  claim @added(result, old self) and identical(@expanded(result), node.expansion.items)
+  claim @added(result, old self) and identical(@nodes[result.index], node)
 
   ends = next_ends(node, @nodes, @ends, @end_size)
   @stamps.push(next_stamp(node.shape, @stamps.last() else 0))
@@ -212,6 +219,19 @@ pub spec fn Graph.joined(self, pieces: [PieceId]) -> [T] {
   pieces.flat_map(piece => @expanded(piece))
 }
 
+// What a builder was given, apart from a literal's items.
+pub spec type Recipe = literal | concat([PieceId]) | repeat(PieceId, Int) | reversal(PieceId)
+
+pub spec fn Graph.recipe(self, piece: PieceId) -> Recipe {
+  node = @nodes.get(piece.index) else return :literal
+  match node.shape {
+    :literal(_) => :literal
+    :concat(parts) => :concat(parts.map(part => part.piece))
+    :repeat(unit, times) => :repeat(unit, times)
+    :reversal(original) => :reversal(original)
+  }
+}
+
 // Whether every piece of an earlier graph is still here, just as it was.
 pub spec fn Graph.extends(self, earlier: Graph<T>) -> Bool {
   earlier.nodes.is_prefix_of(@nodes)
@@ -266,4 +286,12 @@ pub spec fn end_of(parts: [Part], count: Int) -> Int {
 pub spec fn are_ends_of<T: Owned + Copy>(table: [Ends<T>], nodes: [Node<T>], width: Int) -> Bool {
   table.size <= nodes.size
     and every index, ends in table { ends.describe(nodes[index].expansion.items, width) }
+}
+
+// The first few parts of a concatenation end where their items do.
+pub proof fn parts_add_up<T: Owned + Copy>(graph: Graph<T>, parts: [Part], whole: [T], count: Int) {
+  require are_parts_of(parts, whole, graph.nodes, graph.nodes.size), 0 <= count <= parts.size
+  claim graph.joined(parts.map(part => part.piece)[..count]).size == end_of(parts, count)
+
+  if count > 0 { parts_add_up(graph, parts, whole, count - 1) }
 }

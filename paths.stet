@@ -1,5 +1,5 @@
 // Follows a position down through the pieces that hold it, to an item of a literal.
-import ./graph { Graph, Piece, PieceId, part_at }
+import ./graph { Graph, Piece, PieceId, part_at, parts_add_up }
 import ./lists { item_of_repeat }
 
 // Where a path goes from a piece. Parts and repeats are counted from 0, in the order that the piece
@@ -86,6 +86,7 @@ fn step_in<T: Owned + Copy>(
     :literal(_) => none
     :concat(parts) => {
       n = part_at(parts, position)
+      proof parts_add_up(graph, parts, graph.expanded(piece), n)
       (:part(n), parts[n].piece, position - parts[n].start)
     }
     :repeat(unit, times) => {
@@ -151,25 +152,24 @@ pub spec fn is_path_to<T: Owned + Copy>(
     })
     and steps.last() is some(last)
     and last.turn is :item
-    and graph.nodes.get(last.piece.index)?.shape is some(:literal(_))
+    and graph.recipe(last.piece.id()) is :literal
 }
 
 // Whether a step's turn goes to an inner piece, and puts a position of that at the step's own.
 spec fn leads_to<T: Owned + Copy>(graph: Graph<T>, step: Step, inner: PieceId, at: Int) -> Bool {
-  node = graph.nodes.get(step.piece.index) else return false
+  recipe = graph.recipe(step.piece.id())
   size = graph.expanded(inner).size
   match step.turn {
     :item => false
-    :part(n) => node.shape is :concat(parts)
-      and parts.get(n) is some(part)
-      and part.piece == inner
-      and step.position == part.start + at
-    :repeat(n) => node.shape is :repeat(unit, times)
+    :part(n) => recipe is :concat(parts)
+      and parts.get(n) == inner
+      and step.position == graph.joined(parts[..n]).size + at
+    :repeat(n) => recipe is :repeat(unit, times)
       and unit == inner
       and 0 <= n < times
       and step.position == n * size + at
     :reversal =>
-      node.shape is :reversal(original) and original == inner and step.position == size - 1 - at
+      recipe is :reversal(original) and original == inner and step.position == size - 1 - at
   }
 }
 

@@ -1,6 +1,6 @@
 // This file is only here for its proofs. A generic function is proved for the types that it's
 // called with, so this makes each call for items of several types.
-import ./repetition { Piece, Pieces }
+import ./repetition { Piece, Pieces, Step }
 
 pub type Stitch = knit | purl | cable(Int)
 
@@ -58,4 +58,19 @@ pub fn fold_any(
 pub proof fn no_piece_is_in_two_containers(a: Pieces<Text>, b: Pieces<Text>, piece: Piece) {
   require a.id() != b.id()
   claim not (a.has(piece) and b.has(piece))
+}
+
+// A path's first turn has the number that the part had in the list which `concat` was given.
+pub fn numbers_parts_as_given(
+  edit pieces: Pieces<Int>,
+  parts: [Piece],
+  position: Int,
+) -> List<Step>? {
+  require every part in parts { pieces.has(part) }
+  claim if succeeds and result is some(steps) {
+    steps.size > 1 and steps[0].turn is :part(n) and parts.get(n) == steps[1].piece
+  }
+
+  whole = pieces.concat(parts)
+  pieces.explain(whole, position)
 }

@@ -5,7 +5,7 @@ pub module
 
 import ./counts
 import ./folds
-import ./graph { Graph, PieceId }
+import ./graph { Graph, PieceId, Recipe }
 import ./lists { first_of, folded, is_associative, last_of, occurrences, repeated }
 import ./paths
 import ./slices
@@ -65,6 +65,7 @@ pub fn Pieces.new(end_size: Size = 8, id: Int = 0) -> Pieces<T> {
 pub fn Pieces.literal(edit self, take items: List<T>, name: Str? = none) -> Piece fails Refusal {
   claim fails == (old self).is_taken(name)
   claim if succeeds { @holds(result, items) } else { identical(self, old self) }
+  claim if succeeds { @is_built_as(result, :literal, old self) }
   claim if succeeds { @adds_name(name, result, old self) }
   claim if fails refusal { (old self).is_clash(refusal, name) }
 
@@ -81,6 +82,10 @@ pub fn Pieces.concat(edit self, parts: [Piece], name: Str? = none) -> Piece fail
   spec joined = parts.flat_map(part => (old self).expanded(part))
   claim fails == ((old self).is_taken(name) or joined.size > Int.max_value())
   claim if succeeds { @holds(result, joined) } else { identical(self, old self) }
+  claim if succeeds {
+    @is_built_as(result, :concat(parts.map(part => part.id())), old self)
+  }
+
   claim if succeeds { @adds_name(name, result, old self) }
   claim if fails refusal {
     (old self).is_clash(refusal, name) or (refusal is :too_long and joined.size > Int.max_value())
@@ -100,6 +105,7 @@ pub fn Pieces.repeat(edit self, unit: Piece, times: Int, name: Str? = none) -> P
   spec copies = repeated((old self).expanded(unit), times)
   claim fails == ((old self).is_taken(name) or times < 0 or copies.size > Int.max_value())
   claim if succeeds { @holds(result, copies) } else { identical(self, old self) }
+  claim if succeeds { @is_built_as(result, :repeat(unit.id(), times), old self) }
   claim if succeeds { @adds_name(name, result, old self) }
   claim if fails refusal {
     (old self).is_clash(refusal, name)
@@ -120,6 +126,7 @@ pub fn Pieces.reverse(edit self, original: Piece, name: Str? = none) -> Piece fa
   spec backward = (old self).expanded(original).reversed()
   claim fails == (old self).is_taken(name)
   claim if succeeds { @holds(result, backward) } else { identical(self, old self) }
+  claim if succeeds { @is_built_as(result, :reversal(original.id()), old self) }
   claim if succeeds { @adds_name(name, result, old self) }
   claim if fails refusal { (old self).is_clash(refusal, name) }
 
@@ -308,6 +315,11 @@ pub spec fn Pieces.holds(self, piece: Piece, list: [T]) -> Bool {
   @has(piece) and identical(@expanded(piece), list)
 }
 
+// Whether a piece is the only new one, and has this recipe, which is what paths are numbered by.
+spec fn Pieces.is_built_as(self, piece: Piece, recipe: Recipe, earlier: Pieces<T>) -> Bool {
+  @graph.added(piece.id(), earlier.graph) and @graph.recipe(piece.id()) == recipe
+}
+
 pub spec fn Pieces.is_taken(self, name: Str?) -> Bool {
   name is some(text) and @find(text) is not none
 }
@@ -332,12 +344,13 @@ pub spec fn is_out_of_range(refusal: Refusal, from: Int, to: Int, length: Int) -
     and not 0 <= from <= to <= length
 }
 
-// Whether each piece of an earlier container still has the same items and the same name.
+// Whether each piece of an earlier container still has the same items, recipe and name.
 pub spec fn Pieces.keeps_pieces_of(self, earlier: Pieces<T>) -> Bool {
   every piece: Piece {
     if earlier.has(piece) {
       @has(piece)
         and identical(@expanded(piece), earlier.expanded(piece))
+        and @graph.recipe(piece.id()) == earlier.graph.recipe(piece.id())
         and @name_of(piece) == earlier.name_of(piece)
     }
   }
