@@ -232,6 +232,10 @@ pub spec fn Graph.recipe(self, piece: PieceId) -> Recipe {
   }
 }
 
+pub spec fn Graph.has_parts(self, piece: PieceId, parts: [Part]) -> Bool {
+  @nodes.get(piece.index)?.shape is some(:concat(own)) and own == parts
+}
+
 // Whether every piece of an earlier graph is still here, just as it was.
 pub spec fn Graph.extends(self, earlier: Graph<T>) -> Bool {
   earlier.nodes.is_prefix_of(@nodes)
@@ -294,4 +298,12 @@ pub proof fn parts_add_up<T: Owned + Copy>(graph: Graph<T>, parts: [Part], whole
   claim graph.joined(parts.map(part => part.piece)[..count]).size == end_of(parts, count)
 
   if count > 0 { parts_add_up(graph, parts, whole, count - 1) }
+}
+
+pub proof fn parts_ascend(parts: [Part], earlier: Int, later: Int) {
+  require 0 <= earlier < later < parts.size, every part in parts { part.start <= part.end }
+  require every at in 1..parts.size { parts[at - 1].end == parts[at].start }
+  claim parts[earlier].end <= parts[later].start
+
+  if earlier + 1 < later { parts_ascend(parts, earlier, later - 1) }
 }

@@ -4,6 +4,7 @@
 pub module
 
 import ./counts
+import ./edges
 import ./folds
 import ./graph { Graph, PieceId, Recipe }
 import ./lists { first_of, folded, is_associative, last_of, occurrences, repeated }
@@ -148,6 +149,12 @@ pub fn Pieces.slice(edit self, whole: Piece, from: Int, to: Int, name: Str? = no
   claim if fails refusal {
     (old self).is_clash(refusal, name) or is_out_of_range(refusal, from, to, list.size)
   }
+
+  // An empty slice may take one piece more, and so may a name, to wrap an earlier piece.
+  claim @piece_count() - (old self).piece_count()
+    <= (old self).allowance(whole, from)
+      + (old self).allowance(whole, to)
+      + Int(from == to or name is not none)
 
   @check_free(name)
   @check_range(whole, from, to)
@@ -318,6 +325,11 @@ pub spec fn Pieces.holds(self, piece: Piece, list: [T]) -> Bool {
 // Whether a piece is the only new one, and has this recipe, which is what paths are numbered by.
 spec fn Pieces.is_built_as(self, piece: Piece, recipe: Recipe, earlier: Pieces<T>) -> Bool {
   @graph.added(piece.id(), earlier.graph) and @graph.recipe(piece.id()) == recipe
+}
+
+// How many pieces a slice may build along an edge that's just before this position.
+spec fn Pieces.allowance(self, piece: Piece, edge: Int) -> Int {
+  edges.allowance(@graph, piece.id(), edge)
 }
 
 pub spec fn Pieces.is_taken(self, name: Str?) -> Bool {

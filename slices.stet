@@ -1,5 +1,6 @@
 // Takes a slice by cutting only the pieces that its edges pass through, and reusing all the rest.
-import ./graph { Graph, Part, PieceId, are_parts_of, end_of, part_at }
+import ./edges { allowance, allowance_in_part, allowance_in_repeat }
+import ./graph { Graph, Part, PieceId, are_parts_of, end_of, part_at, parts_ascend }
 import ./lists { repeated, slice_of_repeat }
 
 // The positions from..to of a piece.
@@ -19,6 +20,10 @@ pub fn slice<T: Owned + Copy>(edit graph: Graph<T>, piece: PieceId, from: Int, t
   claim graph.extends(old graph) and graph.has(result)
   claim identical(graph.expanded(result), (old graph).expanded(piece)[from..to])
 
+  spec most = allowance(old graph, piece, from) + allowance(old graph, piece, to)
+  claim graph.nodes.size <= (old graph).nodes.size + most
+    or (from == to and graph.added(result, old graph))
+
   if from == 0 and to == graph.length(piece) { return piece }
   if from == to { return graph.literal([]) }
 
@@ -28,14 +33,21 @@ pub fn slice<T: Owned + Copy>(edit graph: Graph<T>, piece: PieceId, from: Int, t
   while cuts.get(plans.size) is some(cut) {
     invariant plans.size <= cuts.size and every each_cut in cuts { each_cut.fits(graph) }
     invariant every at, plan in plans { is_plan_for(graph, plan, cuts[at]) }
+    invariant plans.sum(new_pieces) + allowance_for(graph, cuts[plans.size..]) <= most
+    decreases allowance_for(graph, cuts[plans.size..])
 
     plan = plan_cut(graph, cut)
-    for segment in plan {
-      invariant plans.size < cuts.size and every each_cut in cuts { each_cut.fits(graph) }
+    spec listed = cuts
+    for at, segment in plan {
+      invariant cuts == listed + inner_cuts(plan[..at])
 
       if segment is :edge(inner) | :reversed_edge(inner) { cuts.push(inner) }
     }
 
+    prove cuts[plans.size + 1..] == listed[plans.size + 1..] + inner_cuts(plan)
+    prove listed[plans.size..] == [cut] + listed[plans.size + 1..]
+    prove allowance_for(graph, cuts[plans.size + 1..]) + max(new_pieces(plan), 1)
+      <= allowance_for(graph, listed[plans.size..])
     plans.push(plan)
   }
 
@@ -43,6 +55,7 @@ pub fn slice<T: Owned + Copy>(edit graph: Graph<T>, piece: PieceId, from: Int, t
   var made = Map<Cut, PieceId>()
   for at, cut in reverse cuts {
     invariant graph.extends(old graph) and are_made(graph, made)
+    invariant graph.nodes.size == (old graph).nodes.size + plans[at..].sum(new_pieces)
 
     proof plan_is_kept(old graph, graph, plans[at])
     made[cut] = build_plan(edit graph, plans[at], made)
@@ -54,6 +67,7 @@ pub fn slice<T: Owned + Copy>(edit graph: Graph<T>, piece: PieceId, from: Int, t
 fn plan_cut<T: Owned + Copy>(graph: Graph<T>, cut: Cut) -> List<Segment> {
   proved require cut.fits(graph)
   claim is_plan_for(graph, result, cut)
+  claim keeps_to_edges(graph, result, cut)
 
   match graph.nodes[cut.piece.index].shape {
     :literal(_) => [:literal_items(cut)]
@@ -68,15 +82,26 @@ fn plan_cut<T: Owned + Copy>(graph: Graph<T>, cut: Cut) -> List<Segment> {
 
 fn plan_concat<T: Owned + Copy>(graph: Graph<T>, cut: Cut, parts: [Part]) -> List<Segment> {
   spec list = graph.expanded(cut.piece)
-  proved require cut.fits(graph) and are_parts_of(parts, list, graph.nodes, cut.piece.index)
+  proved require cut.fits(graph) and graph.has_parts(cut.piece, parts)
   claim is_plan_for(graph, result, cut)
+  claim keeps_to_edges(graph, result, cut)
 
   (first, last) = (part_at(parts, cut.from), part_at(parts, cut.to - 1))
   prove first < parts.size and parts[first].start <= cut.from < parts[first].end
   prove last < parts.size and parts[last].start < cut.to <= parts[last].end
 
+  spec left = allowance(graph, parts[first].piece, cut.from - parts[first].start)
+  spec right = allowance(graph, parts[last].piece, cut.to - parts[last].start)
+  proof {
+    allowance_in_part(graph, cut.piece, parts, first, cut.from)
+    allowance_in_part(graph, cut.piece, parts, last, cut.to)
+  }
+
   var plan = List<Segment>()
   for at in first..last + 1 {
+    invariant plan.count(segment => segment.is_new()) == 0
+    invariant allowance_for(graph, inner_cuts(plan))
+      <= (if at > first { left } else { 0 }) + if at > last { right } else { 0 }
     invariant identical(
       joined(graph, plan),
       list[cut.from..max(cut.from, min(cut.to, end_of(parts, at)))],
@@ -108,14 +133,19 @@ fn plan_repeat<T: Owned + Copy>(
   unit: PieceId,
   times: Int,
 ) -> List<Segment> {
-  proved require cut.fits(graph) and graph.has(unit)
-  proved require identical(graph.expanded(cut.piece), repeated(graph.expanded(unit), times))
+  proved require cut.fits(graph) and graph.recipe(cut.piece) == :repeat(unit, times)
   claim is_plan_for(graph, result, cut)
+  claim keeps_to_edges(graph, result, cut)
 
   size = graph.length(unit)
   (from, to) = (cut.from % size, cut.to % size)
   copies = cut.to / size - cut.from.ceil_div(size)
-  proof slice_of_repeat(graph.expanded(unit), times, cut.from, cut.to)
+  proof {
+    slice_of_repeat(graph.expanded(unit), times, cut.from, cut.to)
+    allowance_in_repeat(graph, cut.piece, unit, times, cut.from)
+    allowance_in_repeat(graph, cut.piece, unit, times, cut.to)
+  }
+
   if copies < 0 { return [:edge(Cut { piece: unit, from, to })] }
 
   var plan = List<Segment>()
@@ -136,11 +166,15 @@ fn build_plan<T: Owned + Copy>(
   proved require are_made(graph, made) and every segment in plan { segment.fits(graph) }
   claim graph.extends(old graph) and graph.has(result)
   claim identical(graph.expanded(result), joined(old graph, plan))
+  claim graph.nodes.size == (old graph).nodes.size + new_pieces(plan)
 
   var parts = List<PieceId>()
   for at, segment in plan {
     invariant graph.extends(old graph) and every part in parts { graph.has(part) }
     invariant identical(graph.joined(parts), joined(old graph, plan[..at]))
+    invariant parts.size == at
+    invariant graph.nodes.size
+      == (old graph).nodes.size + plan[..at].count(each_one => each_one.is_new())
 
     spec before = graph
     part = build_segment(edit graph, segment, made)
@@ -165,6 +199,7 @@ fn build_segment<T: Owned + Copy>(
   proved require are_made(graph, made) and segment.fits(graph)
   claim graph.extends(old graph) and graph.has(result)
   claim identical(graph.expanded(result), segment.list(old graph))
+  claim graph.nodes.size == (old graph).nodes.size + Int(segment.is_new())
 
   match segment {
     :whole(piece) => piece
@@ -182,8 +217,10 @@ fn longer_than_its_piece() -> never { panic("a slice is never longer than its pi
 
 // The claims above are written in terms of these definitions, which are never compiled.
 
+// Whether a cut has some of its piece's items, but not all.
 spec fn Cut.fits<T: Owned + Copy>(self, graph: Graph<T>) -> Bool {
-  graph.has(@piece) and 0 <= @from < @to <= graph.expanded(@piece).size
+  size = graph.expanded(@piece).size
+  graph.has(@piece) and 0 <= @from < @to <= size and @to - @from < size
 }
 
 spec fn Cut.list<T: Owned + Copy>(self, graph: Graph<T>) -> [T] {
@@ -215,6 +252,35 @@ spec fn is_plan_for<T: Owned + Copy>(graph: Graph<T>, plan: [Segment], cut: Cut)
     and identical(joined(graph, plan), cut.list(graph))
 }
 
+// Whether a segment takes a new piece of its own.
+spec fn Segment.is_new(self) -> Bool {
+  self is :copies(_, _) | :literal_items(_) | :reversed_edge(_)
+}
+
+spec fn new_pieces(plan: [Segment]) -> Int {
+  plan.count(segment => segment.is_new()) + Int(plan.size != 1)
+}
+
+spec fn inner_cuts(plan: [Segment]) -> [Cut] {
+  plan.flat_map(segment => if segment is :edge(inner) | :reversed_edge(inner) {
+    [inner]
+  } else {
+    []
+  })
+}
+
+spec fn allowance_for<T: Owned + Copy>(graph: Graph<T>, cuts: [Cut]) -> Int {
+  claim result >= 0
+
+  cuts.sum(cut => allowance(graph, cut.piece, cut.from) + allowance(graph, cut.piece, cut.to))
+}
+
+// Whether a plan leaves enough of a cut's allowance for the cuts inside it. It uses up at least
+// one, which is why the way down ends.
+spec fn keeps_to_edges<T: Owned + Copy>(graph: Graph<T>, plan: [Segment], cut: Cut) -> Bool {
+  max(new_pieces(plan), 1) + allowance_for(graph, inner_cuts(plan)) <= allowance_for(graph, [cut])
+}
+
 spec fn are_made<T: Owned + Copy>(graph: Graph<T>, made: Map<Cut, PieceId>) -> Bool {
   every cut, piece in made {
     cut.fits(graph) and graph.has(piece) and identical(graph.expanded(piece), cut.list(graph))
@@ -225,12 +291,4 @@ spec fn are_made<T: Owned + Copy>(graph: Graph<T>, made: Map<Cut, PieceId>) -> B
 proof fn plan_is_kept<T: Owned + Copy>(earlier: Graph<T>, later: Graph<T>, plan: [Segment]) {
   require later.extends(earlier), every segment in plan { segment.fits(earlier) }
   claim identical(joined(later, plan), joined(earlier, plan))
-}
-
-proof fn parts_ascend(parts: [Part], earlier: Int, later: Int) {
-  require 0 <= earlier < later < parts.size, every part in parts { part.start <= part.end }
-  require every at in 1..parts.size { parts[at - 1].end == parts[at].start }
-  claim parts[earlier].end <= parts[later].start
-
-  if earlier + 1 < later { parts_ascend(parts, earlier, later - 1) }
 }
