@@ -24,6 +24,60 @@ pub spec fn below<T: Owned + Copy>(graph: Graph<T>, piece: PieceId, position: In
   }
 }
 
+// Follows a position down to the first piece that lies wholly inside the range from..to. There's
+// none if the position is in a literal that an edge passes through.
+pub spec fn first_inside<T: Owned + Copy>(
+  graph: Graph<T>,
+  piece: PieceId,
+  from: Int,
+  to: Int,
+  position: Int,
+) -> Place? {
+  decreases piece.index
+
+  size = graph.expanded(piece).size
+  if from <= 0 and size <= to { return Place { piece, position } }
+  inner = try below(graph, piece, position)
+  if graph.recipe(piece) is :reversal(_) {
+    return first_inside(graph, inner.piece, size - to, size - from, inner.position)
+  }
+
+  start = position - inner.position
+  end = start + graph.expanded(inner.piece).size
+  first_inside(graph, inner.piece, max(from, start) - start, min(to, end) - start, inner.position)
+}
+
+// Follows a position down to the first piece that's among the `count` oldest. There's none if the
+// position is in a newer literal.
+pub spec fn first_old<T: Owned + Copy>(
+  graph: Graph<T>,
+  piece: PieceId,
+  count: Int,
+  position: Int,
+) -> Place? {
+  decreases piece.index
+
+  if piece.index < count { return Place { piece, position } }
+  inner = try below(graph, piece, position)
+  first_old(graph, inner.piece, count, inner.position)
+}
+
+// Whether a slice gets each of its items from the outermost piece that had it and lay wholly inside
+// the range, at the same position in that piece. So it only copies from literals that an edge cuts.
+pub spec fn reuses<T: Owned + Copy>(
+  graph: Graph<T>,
+  slice: PieceId,
+  earlier: Graph<T>,
+  whole: PieceId,
+  from: Int,
+  to: Int,
+) -> Bool {
+  every at in 0..to - from {
+    first_old(graph, slice, earlier.nodes.size, at)
+      == first_inside(earlier, whole, from, to, from + at)
+  }
+}
+
 // How many pieces a slice may build along the edge just before a position. That's one each time
 // the edge passes through a piece, and a second if that's a repeat, for the copies that are left.
 pub spec fn allowance<T: Owned + Copy>(graph: Graph<T>, piece: PieceId, edge: Int) -> Int {
@@ -84,4 +138,53 @@ pub proof fn allowance_in_repeat<T: Owned + Copy>(
   claim allowance(graph, piece, edge)
     == 2 * Int(0 < edge < graph.expanded(piece).size)
       + allowance(graph, unit, edge % graph.expanded(unit).size)
+}
+
+pub proof fn first_old_is_kept<T: Owned + Copy>(
+  earlier: Graph<T>,
+  later: Graph<T>,
+  piece: PieceId,
+  count: Int,
+  position: Int,
+) {
+  require later.extends(earlier), earlier.has(piece)
+  claim first_old(later, piece, count, position) == first_old(earlier, piece, count, position)
+  decreases piece.index
+
+  if below(earlier, piece, position) is some(inner) {
+    first_old_is_kept(earlier, later, inner.piece, count, inner.position)
+  }
+}
+
+pub proof fn reuse_is_kept<T: Owned + Copy>(
+  graph: Graph<T>,
+  later: Graph<T>,
+  slice: PieceId,
+  earlier: Graph<T>,
+  whole: PieceId,
+  from: Int,
+  to: Int,
+) {
+  require later.extends(graph), graph.has(slice), reuses(graph, slice, earlier, whole, from, to)
+  claim reuses(later, slice, earlier, whole, from, to)
+
+  prove every at in 0..to - from {
+    first_old(later, slice, earlier.nodes.size, at)
+      == first_old(graph, slice, earlier.nodes.size, at)
+  } by {
+    first_old_is_kept(graph, later, slice, earlier.nodes.size, at)
+  }
+}
+
+// A concatenation with one part passes each position straight on to it.
+pub proof fn wrapper_reuses<T: Owned + Copy>(
+  graph: Graph<T>,
+  wrapper: PieceId,
+  inner: PieceId,
+  count: Int,
+) {
+  require graph.recipe(wrapper) == :concat([inner]), wrapper.index >= count, inner.index < count
+  claim every at in 0..graph.expanded(inner).size {
+    first_old(graph, wrapper, count, at) == Place { piece: inner, position: at }
+  }
 }

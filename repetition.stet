@@ -150,6 +150,10 @@ pub fn Pieces.slice(edit self, whole: Piece, from: Int, to: Int, name: Str? = no
     (old self).is_clash(refusal, name) or is_out_of_range(refusal, from, to, list.size)
   }
 
+  claim if succeeds {
+    edges.reuses(@graph, result.id(), old @graph, whole.id(), from, to)
+  }
+
   // An empty slice may take one piece more, and so may a name, to wrap an earlier piece.
   claim @piece_count() - (old self).piece_count()
     <= (old self).allowance(whole, from)
@@ -163,7 +167,9 @@ pub fn Pieces.slice(edit self, whole: Piece, from: Int, to: Int, name: Str? = no
   if name is none or piece.index >= first_new { return @give_name(piece, name) }
 
   // The range is exactly an earlier piece. That can't be renamed, so the name goes to a wrapper.
-  @concat([@graph.handle(piece)], name)
+  wrapper = @concat([@graph.handle(piece)], name)
+  proof edges.wrapper_reuses(@graph, wrapper.id(), piece, first_new)
+  wrapper
 }
 
 fn Pieces.check_range(self, piece: Piece, from: Int, to: Int) fails Refusal {

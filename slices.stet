@@ -1,7 +1,12 @@
 // Takes a slice by cutting only the pieces that its edges pass through, and reusing all the rest.
-import ./edges { allowance, allowance_in_part, allowance_in_repeat }
+import ./edges {
+  Place, allowance, allowance_in_part, allowance_in_repeat, below_in_part, first_inside, first_old,
+  reuse_is_kept, reuses,
+}
 import ./graph { Graph, Part, PieceId, are_parts_of, end_of, part_at, parts_ascend }
 import ./lists { repeated, slice_of_repeat }
+
+part slice_lemmas
 
 // The positions from..to of a piece.
 data Cut { piece: PieceId, from: Int, to: Int }
@@ -19,6 +24,7 @@ pub fn slice<T: Owned + Copy>(edit graph: Graph<T>, piece: PieceId, from: Int, t
   require graph.has(piece), 0 <= from <= to <= graph.length(piece)
   claim graph.extends(old graph) and graph.has(result)
   claim identical(graph.expanded(result), (old graph).expanded(piece)[from..to])
+  claim reuses(graph, result, old graph, piece, from, to)
 
   spec most = allowance(old graph, piece, from) + allowance(old graph, piece, to)
   claim graph.nodes.size <= (old graph).nodes.size + most
@@ -33,6 +39,7 @@ pub fn slice<T: Owned + Copy>(edit graph: Graph<T>, piece: PieceId, from: Int, t
   while cuts.get(plans.size) is some(cut) {
     invariant plans.size <= cuts.size and every each_cut in cuts { each_cut.fits(graph) }
     invariant every at, plan in plans { is_plan_for(graph, plan, cuts[at]) }
+    invariant every at, plan in plans { keeps_sources(graph, plan, cuts[at]) }
     invariant plans.sum(new_pieces) + allowance_for(graph, cuts[plans.size..]) <= most
     decreases allowance_for(graph, cuts[plans.size..])
 
@@ -56,9 +63,17 @@ pub fn slice<T: Owned + Copy>(edit graph: Graph<T>, piece: PieceId, from: Int, t
   for at, cut in reverse cuts {
     invariant graph.extends(old graph) and are_made(graph, made)
     invariant graph.nodes.size == (old graph).nodes.size + plans[at..].sum(new_pieces)
+    invariant all_reuse(graph, made, old graph)
 
     proof plan_is_kept(old graph, graph, plans[at])
-    made[cut] = build_plan(edit graph, plans[at], made)
+    spec before = graph
+    built = build_plan(edit graph, plans[at], made)
+    proof {
+      all_reuse_is_kept(before, graph, made, old graph)
+      plan_reuses(graph, built, plans[at], cut, made, old graph)
+    }
+
+    made[cut] = built
   }
 
   made[outermost]
@@ -68,6 +83,7 @@ fn plan_cut<T: Owned + Copy>(graph: Graph<T>, cut: Cut) -> List<Segment> {
   proved require cut.fits(graph)
   claim is_plan_for(graph, result, cut)
   claim keeps_to_edges(graph, result, cut)
+  claim keeps_sources(graph, result, cut)
 
   match graph.nodes[cut.piece.index].shape {
     :literal(_) => [:literal_items(cut)]
@@ -85,6 +101,7 @@ fn plan_concat<T: Owned + Copy>(graph: Graph<T>, cut: Cut, parts: [Part]) -> Lis
   proved require cut.fits(graph) and graph.has_parts(cut.piece, parts)
   claim is_plan_for(graph, result, cut)
   claim keeps_to_edges(graph, result, cut)
+  claim keeps_sources(graph, result, cut)
 
   (first, last) = (part_at(parts, cut.from), part_at(parts, cut.to - 1))
   prove first < parts.size and parts[first].start <= cut.from < parts[first].end
@@ -100,6 +117,7 @@ fn plan_concat<T: Owned + Copy>(graph: Graph<T>, cut: Cut, parts: [Part]) -> Lis
   var plan = List<Segment>()
   for at in first..last + 1 {
     invariant plan.count(segment => segment.is_new()) == 0
+    invariant keeps_sources(graph, plan, cut)
     invariant allowance_for(graph, inner_cuts(plan))
       <= (if at > first { left } else { 0 }) + if at > last { right } else { 0 }
     invariant identical(
@@ -121,6 +139,11 @@ fn plan_concat<T: Owned + Copy>(graph: Graph<T>, cut: Cut, parts: [Part]) -> Lis
     }
 
     prove identical(segment.list(graph), list[from..to])
+    proof {
+      part_keeps_sources(graph, cut, parts, at, segment)
+      sources_grow(graph, plan, segment, cut)
+    }
+
     plan.push(segment)
   }
 
@@ -136,6 +159,7 @@ fn plan_repeat<T: Owned + Copy>(
   proved require cut.fits(graph) and graph.recipe(cut.piece) == :repeat(unit, times)
   claim is_plan_for(graph, result, cut)
   claim keeps_to_edges(graph, result, cut)
+  claim keeps_sources(graph, result, cut)
 
   size = graph.length(unit)
   (from, to) = (cut.from % size, cut.to % size)
@@ -146,15 +170,44 @@ fn plan_repeat<T: Owned + Copy>(
     allowance_in_repeat(graph, cut.piece, unit, times, cut.to)
   }
 
-  if copies < 0 { return [:edge(Cut { piece: unit, from, to })] }
-
-  var plan = List<Segment>()
-  if from > 0 { plan.push(:edge(Cut { piece: unit, from, to: size })) }
-  if copies > 0 {
-    plan.push(if copies == 1 { :whole(unit) } else { :copies(unit, copies) })
+  if copies < 0 {
+    proof edge_keeps_sources(graph, cut, times, cut.from - from, Cut { piece: unit, from, to })
+    return [:edge(Cut { piece: unit, from, to })]
   }
 
-  if to > 0 { plan.push(:edge(Cut { piece: unit, from: 0, to })) }
+  // Where the whole copies start.
+  spec start = if from > 0 { cut.from - from + size } else { cut.from }
+  prove start % size == 0 and start + size * copies + to == cut.to
+
+  var plan = List<Segment>()
+  if from > 0 {
+    first = Cut { piece: unit, from, to: size }
+    proof edge_keeps_sources(graph, cut, times, cut.from - from, first)
+    plan.push(:edge(first))
+  }
+
+  prove keeps_sources(graph, plan, cut) and joined(graph, plan).size == start - cut.from
+  if copies > 0 {
+    middle: Segment = if copies == 1 { :whole(unit) } else { :copies(unit, copies) }
+    proof {
+      copies_keep_sources(graph, cut, unit, times, start, copies)
+      sources_grow(graph, plan, middle, cut)
+    }
+
+    plan.push(middle)
+  }
+
+  prove keeps_sources(graph, plan, cut) and joined(graph, plan).size == cut.to - to - cut.from
+  if to > 0 {
+    last = Cut { piece: unit, from: 0, to }
+    proof {
+      edge_keeps_sources(graph, cut, times, cut.to - to, last)
+      sources_grow(graph, plan, :edge(last), cut)
+    }
+
+    plan.push(:edge(last))
+  }
+
   plan
 }
 
@@ -167,12 +220,14 @@ fn build_plan<T: Owned + Copy>(
   claim graph.extends(old graph) and graph.has(result)
   claim identical(graph.expanded(result), joined(old graph, plan))
   claim graph.nodes.size == (old graph).nodes.size + new_pieces(plan)
+  claim is_built(graph, result, plan, made, (old graph).nodes.size)
 
   var parts = List<PieceId>()
   for at, segment in plan {
     invariant graph.extends(old graph) and every part in parts { graph.has(part) }
     invariant identical(graph.joined(parts), joined(old graph, plan[..at]))
     invariant parts.size == at
+    invariant every n, part in parts { plan[n].is_built(graph, part, made, (old graph).nodes.size) }
     invariant graph.nodes.size
       == (old graph).nodes.size + plan[..at].count(each_one => each_one.is_new())
 
@@ -200,6 +255,7 @@ fn build_segment<T: Owned + Copy>(
   claim graph.extends(old graph) and graph.has(result)
   claim identical(graph.expanded(result), segment.list(old graph))
   claim graph.nodes.size == (old graph).nodes.size + Int(segment.is_new())
+  claim segment.is_built(graph, result, made, (old graph).nodes.size)
 
   match segment {
     :whole(piece) => piece
@@ -281,14 +337,81 @@ spec fn keeps_to_edges<T: Owned + Copy>(graph: Graph<T>, plan: [Segment], cut: C
   max(new_pieces(plan), 1) + allowance_for(graph, inner_cuts(plan)) <= allowance_for(graph, [cut])
 }
 
+// The piece that a position of a cut should come from, which is the first that's wholly inside it.
+spec fn Cut.source<T: Owned + Copy>(self, graph: Graph<T>, at: Int) -> Place? {
+  first_inside(graph, @piece, @from, @to, @from + at)
+}
+
+spec fn Segment.source<T: Owned + Copy>(self, graph: Graph<T>, at: Int) -> Place? {
+  match self {
+    :whole(piece) => Place { piece, position: at }
+    :copies(unit, _) => Place { piece: unit, position: at % max(graph.expanded(unit).size, 1) }
+    :literal_items(_) => none
+    :edge(cut) => cut.source(graph, at)
+    :reversed_edge(cut) => cut.source(graph, cut.to - cut.from - 1 - at)
+  }
+}
+
+// Whether a segment's items come from where they should, if it starts at this position of a cut.
+spec fn Segment.keeps_sources<T: Owned + Copy>(
+  self,
+  graph: Graph<T>,
+  cut: Cut,
+  start: Int,
+) -> Bool {
+  every at in 0..@list(graph).size { @source(graph, at) == cut.source(graph, start + at) }
+}
+
+spec fn keeps_sources<T: Owned + Copy>(graph: Graph<T>, plan: [Segment], cut: Cut) -> Bool {
+  every n, segment in plan {
+    segment.keeps_sources(graph, cut, joined(graph, plan[..n]).size)
+  }
+}
+
+// Whether a piece is the one for a segment. The pieces from `first_new` on are new.
+spec fn Segment.is_built<T: Owned + Copy>(
+  self,
+  graph: Graph<T>,
+  piece: PieceId,
+  made: Map<Cut, PieceId>,
+  first_new: Int,
+) -> Bool {
+  graph.has(piece)
+    and (piece.index >= first_new or not @is_new())
+    and match self {
+      :whole(whole) => piece == whole
+      :copies(unit, times) => graph.recipe(piece) == :repeat(unit, times)
+      :literal_items(_) => graph.recipe(piece) is :literal
+      :edge(cut) => made.get(cut) == piece
+      :reversed_edge(cut) => graph.recipe(piece) is :reversal(inner) and made.get(cut) == inner
+    }
+    and graph.expanded(piece).size == @list(graph).size
+}
+
+spec fn is_built<T: Owned + Copy>(
+  graph: Graph<T>,
+  piece: PieceId,
+  plan: [Segment],
+  made: Map<Cut, PieceId>,
+  first_new: Int,
+) -> Bool {
+  if plan.size == 1 { return plan[0].is_built(graph, piece, made, first_new) }
+  piece.index >= first_new
+    and graph.recipe(piece) is :concat(parts)
+    and parts.size == plan.size
+    and every n, part in parts { plan[n].is_built(graph, part, made, first_new) }
+}
+
+spec fn all_reuse<T: Owned + Copy>(
+  graph: Graph<T>,
+  made: Map<Cut, PieceId>,
+  earlier: Graph<T>,
+) -> Bool {
+  every cut, piece in made { reuses(graph, piece, earlier, cut.piece, cut.from, cut.to) }
+}
+
 spec fn are_made<T: Owned + Copy>(graph: Graph<T>, made: Map<Cut, PieceId>) -> Bool {
   every cut, piece in made {
     cut.fits(graph) and graph.has(piece) and identical(graph.expanded(piece), cut.list(graph))
   }
-}
-
-// Adding pieces doesn't change what a plan stands for.
-proof fn plan_is_kept<T: Owned + Copy>(earlier: Graph<T>, later: Graph<T>, plan: [Segment]) {
-  require later.extends(earlier), every segment in plan { segment.fits(earlier) }
-  claim identical(joined(later, plan), joined(earlier, plan))
 }
