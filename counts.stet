@@ -31,13 +31,16 @@ fn count_by_ends<T: Owned + Copy + Equal>(
   width: Size,
 ) -> Int {
   proved require 0 < pattern.size <= width + 1 and are_ends_of(ends, graph.nodes, width)
+  proved require piece.index < ends.size and graph.expanded(piece).size > 0
   claim result == occurrences(graph.expanded(piece), pattern)
 
   backward = pattern.reversed()
   var counts = Map<View, Int>()
-  for view in views.needed_for(graph, piece) {
+  needed = views.needed_for(graph, piece)
+  for at, view in needed {
     // Each count is right because the counts that it's added up from are.
     invariant are_counts(graph, counts, pattern)
+    invariant every done in needed[..at] { counts.has(done) }
 
     counts[view] = count_view(graph, view, pattern, backward, counts, ends, width)
   }
@@ -55,7 +58,8 @@ fn count_view<T: Owned + Copy + Equal>(
   width: Size,
 ) -> Int {
   proved require 0 < forward.size <= width + 1 and are_ends_of(ends, graph.nodes, width)
-  proved require graph.has(view.piece) and graph.expanded(view.piece).size > 0
+  proved require view.piece.index < ends.size and graph.expanded(view.piece).size > 0
+  proved require view.is_ready(counts, graph)
   proved require identical(backward, forward.reversed()) and are_counts(graph, counts, forward)
   spec list = graph.expanded(view.piece)
   claim result == occurrences(list, facing(view, forward))
@@ -112,6 +116,7 @@ fn count_copies<T: Owned + Copy + Equal>(
   spec unit = expansion.items
   proved require 0 < pattern.size <= width + 1 and ends.describe(unit, width)
   proved require times > 0 and unit.size > 0 and once == occurrences(unit, pattern)
+  proved require repeated(unit, times).size <= Int.max_value()
   claim result == occurrences(repeated(unit, times), pattern)
 
   reach = pattern.size - 1
@@ -128,7 +133,8 @@ fn count_copies<T: Owned + Copy + Equal>(
   }
 
   // The tail is full, so each of the remaining joins looks the same.
-  proof if copies < times { occurrences_of_repeat(unit, copies, times, pattern) }
+  if copies == times { return total }
+  proof occurrences_of_repeat(unit, copies, times, pattern)
   total + (times - copies) * (once + across(so_far, ends, pattern))
 }
 

@@ -19,13 +19,15 @@ pub fn fold<T: Owned + Copy, R: Owned + Copy, E>(
 
   if graph.length(piece) == 0 { return none }
   var totals = Map<View, R>()
-  for view in views.needed_for(graph, piece) {
+  needed = views.needed_for(graph, piece)
+  for at, view in needed {
+    invariant every done in needed[..at] { totals.has(done) }
     invariant if is_associative(combine) { are_totals(graph, totals, of_item, combine) }
 
     totals[view] = fold_view(graph, view, totals, of_item, combine)
   }
 
-  totals[View { piece }]
+  total_of(totals, View { piece })
 }
 
 fn fold_view<T: Owned + Copy, R: Owned + Copy, E>(
@@ -35,13 +37,15 @@ fn fold_view<T: Owned + Copy, R: Owned + Copy, E>(
   of_item: fn(T) -> R fails E,
   combine: fn(R, R) -> R fails E,
 ) -> R fails E {
-  proved require graph.expanded(view.piece).size > 0
+  proved require graph.expanded(view.piece).size > 0 and view.is_ready(totals, graph)
   spec list = list_of(graph, view)
   spec is_lawful = is_associative(combine) and are_totals(graph, totals, of_item, combine)
   claim if succeeds and is_lawful { identical(some(result), folded(list, of_item, combine)) }
 
-  match graph.nodes[view.piece.index].shape {
+  node = graph.nodes.get(view.piece.index) else not_as_listed()
+  match node.shape {
     :literal(items) => {
+      if items.is_empty() { not_as_listed() }
       var total = of_item(items[view.index(0, items.size)])
       for at in 1..items.size {
         invariant identical(some(total), folded(list[..at], of_item, combine))
@@ -62,11 +66,12 @@ fn fold_view<T: Owned + Copy, R: Owned + Copy, E>(
             end_of(parts, at)
           }
 
+        invariant (total is none) == (done == 0)
         invariant if is_lawful { identical(total, folded(list[..done], of_item, combine)) }
 
         part = parts[view.index(at, parts.size)]
         if part.start == part.end { continue }
-        next = totals[view.of(part.piece)]
+        next = total_of(totals, view.of(part.piece))
         spec more = list_of(graph, view.of(part.piece))
         prove identical(list[..done + more.size], list[..done] + more)
         proof if is_lawful { folds_join(list[..done], more, of_item, combine) }
@@ -74,14 +79,15 @@ fn fold_view<T: Owned + Copy, R: Owned + Copy, E>(
         spec done += more.size
       }
 
-      total else never
+      total else not_as_listed()
     }
     :repeat(unit, times) => {
+      if times <= 0 { not_as_listed() }
       spec expansion = Expansion { items: list_of(graph, view.of(unit)) }
       proof reversed_repeat(graph.expanded(unit), times)
-      fold_copies(totals[view.of(unit)], times, proof_only(expansion), of_item, combine)
+      fold_copies(total_of(totals, view.of(unit)), times, proof_only(expansion), of_item, combine)
     }
-    :reversal(original) => totals[view.of(original).reversed()]
+    :reversal(original) => total_of(totals, view.of(original).reversed())
   }
 }
 
@@ -122,6 +128,16 @@ fn fold_copies<T: Owned + Copy, R: Owned + Copy, E>(
   }
 
   total
+}
+
+fn total_of<R: Owned + Copy>(totals: Map<View, R>, view: View) -> read R {
+  totals.get(view) else not_as_listed()
+}
+
+// No fold gets here (proved.stet). It stands in for guards, which claims can't prove in a function
+// that takes its caller's closures.
+fn not_as_listed() -> never {
+  panic("a fold's views aren't empty, and come after those that they're made from")
 }
 
 spec fn list_of<T: Owned + Copy>(graph: Graph<T>, view: View) -> [T] {

@@ -76,7 +76,9 @@ pub fn Graph.literal(edit self, take items: List<T>) -> PieceId {
 }
 
 // Returns none if the length would overflow.
-pub fn Graph.concat(edit self, pieces: [PieceId]) -> PieceId? {
+internal fn Graph.concat(edit self, pieces: [PieceId]) -> PieceId? {
+  proved require every piece in pieces { @has(piece) }
+
   spec joined = (old self).joined(pieces)
   claim (result is none) == (joined.size > Int.max_value())
   claim if result is some(made) {

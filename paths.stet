@@ -98,7 +98,12 @@ fn step_in<T: Owned + Copy>(
 }
 
 // Puts a path in words, from the item outward.
-pub fn in_words(steps: [Step], names: Map<PieceId, Text>) -> Text {
+internal fn in_words(steps: [Step], names: Map<PieceId, Text>) -> Text {
+  proved require every step in steps {
+    step.position < Int.max_value()
+      and not (step.turn is :part(n) | :repeat(n) and n == Int.max_value())
+  }
+
   var words = ""
   for depth, step in reverse steps {
     words.add(match step.turn {
@@ -120,6 +125,8 @@ pub fn in_words(steps: [Step], names: Map<PieceId, Text>) -> Text {
 
 // An index of 0 is the "1st".
 fn ordinal(index: Int) -> Text {
+  require index < Int.max_value()
+
   number = index + 1
   suffix = match if number / 10 % 10 == 1 { 0 } else { number % 10 } {
     1 => "st"

@@ -52,6 +52,9 @@ pub fn fold_any(
   of_item: fn(Int) -> Int,
   combine: fn(Int, Int) -> Int,
 ) -> Int? {
+  require pieces.has(piece)
+  claim never panics
+
   pieces.fold(piece, of_item, combine)
 }
 
@@ -67,6 +70,7 @@ pub fn numbers_parts_as_given(
   position: Int,
 ) -> List<Step>? {
   require every part in parts { pieces.has(part) }
+  claim never panics
   claim if succeeds and result is some(steps) {
     steps.size > 1 and steps[0].turn is :part(n) and parts.get(n) == steps[1].piece
   }

@@ -3,6 +3,12 @@
 
 pub module
 
+// `must not panic` would have each importer prove the package again for its own items, and can't
+// use claims for the guards in a fold. So it's the claims on Pieces and in proved.stet that rule
+// those out.
+must only panic explicitly
+must terminate
+
 import ./counts
 import ./edges
 import ./folds
@@ -56,6 +62,7 @@ pub type Pieces<T: Owned + Copy> {
 // Containers with different ids never accept each other's pieces, so if a program has several, give
 // each its own, such as a random number. The package can't draw one itself without a grant.
 pub fn Pieces.new(end_size: Size = 8, id: Int = 0) -> Pieces<T> {
+  claim never panics
   claim result.piece_count() == 0 and result.end_size() == end_size and result.id() == id
   claim every name: Text { result.find(name) is none }
 
@@ -64,6 +71,7 @@ pub fn Pieces.new(end_size: Size = 8, id: Int = 0) -> Pieces<T> {
 
 // Builds a piece that has just these items.
 pub fn Pieces.literal(edit self, take items: List<T>, name: Str? = none) -> Piece fails Refusal {
+  claim never panics
   claim fails == (old self).is_taken(name)
   claim if succeeds { @holds(result, items) } else { identical(self, old self) }
   claim if succeeds { @is_built_as(result, :literal, old self) }
@@ -76,11 +84,10 @@ pub fn Pieces.literal(edit self, take items: List<T>, name: Str? = none) -> Piec
 }
 
 // Builds a piece out of others, one after another.
-// allow(slow-guard): it goes through the parts anyway
 pub fn Pieces.concat(edit self, parts: [Piece], name: Str? = none) -> Piece fails Refusal {
-  require every part in parts { @has(part) }
-
   spec joined = parts.flat_map(part => (old self).expanded(part))
+  claim never panics except [foreign_part]
+  claim every part in parts { (old self).has(part) }
   claim fails == ((old self).is_taken(name) or joined.size > Int.max_value())
   claim if succeeds { @holds(result, joined) } else { identical(self, old self) }
   claim if succeeds {
@@ -92,6 +99,8 @@ pub fn Pieces.concat(edit self, parts: [Piece], name: Str? = none) -> Piece fail
     (old self).is_clash(refusal, name) or (refusal is :too_long and joined.size > Int.max_value())
   }
 
+  // As a `require`, this would give every caller a warning that it runs a loop.
+  if not parts.all(part => @has(part)) { foreign_part() }
   @check_free(name)
   ids = parts.map(part => part.id())
   proof flat_map_same(parts, part => @expanded(part), ids, id => @graph.expanded(id))
@@ -104,6 +113,7 @@ pub fn Pieces.repeat(edit self, unit: Piece, times: Int, name: Str? = none) -> P
   require @has(unit)
 
   spec copies = repeated((old self).expanded(unit), times)
+  claim never panics
   claim fails == ((old self).is_taken(name) or times < 0 or copies.size > Int.max_value())
   claim if succeeds { @holds(result, copies) } else { identical(self, old self) }
   claim if succeeds { @is_built_as(result, :repeat(unit.id(), times), old self) }
@@ -125,6 +135,7 @@ pub fn Pieces.reverse(edit self, original: Piece, name: Str? = none) -> Piece fa
   require @has(original)
 
   spec backward = (old self).expanded(original).reversed()
+  claim never panics
   claim fails == (old self).is_taken(name)
   claim if succeeds { @holds(result, backward) } else { identical(self, old self) }
   claim if succeeds { @is_built_as(result, :reversal(original.id()), old self) }
@@ -143,6 +154,7 @@ pub fn Pieces.slice(edit self, whole: Piece, from: Int, to: Int, name: Str? = no
   require @has(whole)
 
   spec list = (old self).expanded(whole)
+  claim never panics
   claim fails == ((old self).is_taken(name) or not 0 <= from <= to <= list.size)
   claim if succeeds { @holds(result, list[from..to]) } else { identical(self, old self) }
   claim if succeeds { @adds_name(name, result, old self) }
@@ -172,7 +184,11 @@ pub fn Pieces.slice(edit self, whole: Piece, from: Int, to: Int, name: Str? = no
   wrapper
 }
 
+fn foreign_part() -> never { panic("a part is from another container") }
+
 fn Pieces.check_range(self, piece: Piece, from: Int, to: Int) fails Refusal {
+  require @has(piece)
+
   length = @length(piece)
   if not 0 <= from <= to <= length { fail :out_of_range(Bounds { from, to, length }) }
 }
@@ -195,6 +211,7 @@ fn Pieces.give_name(edit self, piece: PieceId, name: Str?) -> Piece {
 
 // Returns the piece that has this name.
 pub fn Pieces.find(self, name: Str) -> Piece? {
+  claim never panics
   claim every piece: Piece {
     (result == piece) == (@has(piece) and @name_of(piece) == name)
   }
@@ -204,6 +221,7 @@ pub fn Pieces.find(self, name: Str) -> Piece? {
 
 pub fn Pieces.name_of(self, piece: Piece) -> Str? {
   require @has(piece)
+  claim never panics
 
   try @names.get(piece.id())
 }
@@ -221,6 +239,7 @@ pub fn Pieces.id(self) -> Int { @graph.id }
 
 pub fn Pieces.length(self, piece: Piece) -> Int {
   require @has(piece)
+  claim never panics
   claim result == @expanded(piece).size
 
   @graph.length(piece.id())
@@ -231,6 +250,7 @@ pub fn Pieces.end_size(self) -> Size { @graph.end_size }
 // Returns a piece's first `end_size` items, or all of them if it has fewer.
 pub fn Pieces.head(self, piece: Piece) -> [T] {
   require @has(piece)
+  claim never panics
   claim identical(result, first_of(@expanded(piece), @end_size()))
 
   @graph.ends[piece.index].head
@@ -239,6 +259,7 @@ pub fn Pieces.head(self, piece: Piece) -> [T] {
 // Returns a piece's last `end_size` items, or all of them if it has fewer.
 pub fn Pieces.tail(self, piece: Piece) -> [T] {
   require @has(piece)
+  claim never panics
   claim identical(result, last_of(@expanded(piece), @end_size()))
 
   @graph.ends[piece.index].tail
@@ -247,6 +268,7 @@ pub fn Pieces.tail(self, piece: Piece) -> [T] {
 // Returns the item at a position, counting from 0, or none if the piece has no such position.
 pub fn Pieces.get(self, piece: Piece, position: Int) -> T? {
   require @has(piece)
+  claim never panics
   claim identical(result, @expanded(piece).get(position))
 
   if 0 <= position < @length(piece) { paths.item_at(@graph, piece.id(), position) } else { none }
@@ -255,6 +277,7 @@ pub fn Pieces.get(self, piece: Piece, position: Int) -> T? {
 // Returns the items at positions from..to as a plain list, so keep that range small.
 pub fn Pieces.items(self, piece: Piece, from: Int, to: Int) -> List<T> fails Refusal {
   require @has(piece)
+  claim never panics
   claim fails == not 0 <= from <= to <= @expanded(piece).size
   claim if succeeds { identical(result, @expanded(piece)[from..to]) }
   claim if fails refusal { is_out_of_range(refusal, from, to, @expanded(piece).size) }
@@ -291,6 +314,7 @@ pub fn Pieces.fold<T: Owned + Copy, R: Owned + Copy, E>(
 pub fn Pieces.count<T: Owned + Copy + Equal>(self, piece: Piece, pattern: [T]) -> Int
     fails Refusal {
   require @has(piece)
+  claim never panics
   claim if pattern.size == 0 { fails :empty_pattern } else { succeeds }
   claim if succeeds { result == occurrences(@expanded(piece), pattern) }
 
@@ -303,6 +327,7 @@ pub fn Pieces.count<T: Owned + Copy + Equal>(self, piece: Piece, pattern: [T]) -
 // no such position.
 pub fn Pieces.explain(self, piece: Piece, position: Int) -> List<Step>? {
   require @has(piece)
+  claim never panics
   claim (result is not none) == (0 <= position < @expanded(piece).size)
   claim if result is some(steps) { paths.is_path_to(@graph, steps, piece.id(), position) }
 
@@ -313,6 +338,7 @@ pub fn Pieces.explain(self, piece: Piece, position: Int) -> List<Step>? {
 // is the 3rd repeat of the 2nd part of "row".
 pub fn Pieces.describe(self, piece: Piece, position: Int) -> Text? {
   require @has(piece)
+  claim never panics
   claim (result is not none) == (0 <= position < @expanded(piece).size)
 
   paths.in_words(try @explain(piece, position), @names)

@@ -40,6 +40,11 @@ pub fn slice<T: Owned + Copy>(edit graph: Graph<T>, piece: PieceId, from: Int, t
     invariant plans.size <= cuts.size and every each_cut in cuts { each_cut.fits(graph) }
     invariant every at, plan in plans { is_plan_for(graph, plan, cuts[at]) }
     invariant every at, plan in plans { keeps_sources(graph, plan, cuts[at]) }
+    invariant cuts.first() == outermost
+    invariant every at, plan in plans {
+      every inner in inner_cuts(plan) { cuts[at + 1..].has(inner) }
+    }
+
     invariant plans.sum(new_pieces) + allowance_for(graph, cuts[plans.size..]) <= most
     decreases allowance_for(graph, cuts[plans.size..])
 
@@ -64,6 +69,7 @@ pub fn slice<T: Owned + Copy>(edit graph: Graph<T>, piece: PieceId, from: Int, t
     invariant graph.extends(old graph) and are_made(graph, made)
     invariant graph.nodes.size == (old graph).nodes.size + plans[at..].sum(new_pieces)
     invariant all_reuse(graph, made, old graph)
+    invariant every done in cuts[at..] { made.has(done) }
 
     proof plan_is_kept(old graph, graph, plans[at])
     spec before = graph
@@ -217,6 +223,8 @@ fn build_plan<T: Owned + Copy>(
   made: Map<Cut, PieceId>,
 ) -> PieceId {
   proved require are_made(graph, made) and every segment in plan { segment.fits(graph) }
+  proved require joined(graph, plan).size <= Int.max_value()
+  proved require every inner in inner_cuts(plan) { made.has(inner) }
   claim graph.extends(old graph) and graph.has(result)
   claim identical(graph.expanded(result), joined(old graph, plan))
   claim graph.nodes.size == (old graph).nodes.size + new_pieces(plan)
@@ -243,7 +251,7 @@ fn build_plan<T: Owned + Copy>(
     parts.push(part)
   }
 
-  if parts is [only] { only } else { graph.concat(parts) else longer_than_its_piece() }
+  if parts is [only] { only } else { graph.concat(parts) else never }
 }
 
 fn build_segment<T: Owned + Copy>(
@@ -252,6 +260,7 @@ fn build_segment<T: Owned + Copy>(
   made: Map<Cut, PieceId>,
 ) -> PieceId {
   proved require are_made(graph, made) and segment.fits(graph)
+  proved require if segment is :edge(inner) | :reversed_edge(inner) { made.has(inner) }
   claim graph.extends(old graph) and graph.has(result)
   claim identical(graph.expanded(result), segment.list(old graph))
   claim graph.nodes.size == (old graph).nodes.size + Int(segment.is_new())
@@ -259,7 +268,7 @@ fn build_segment<T: Owned + Copy>(
 
   match segment {
     :whole(piece) => piece
-    :copies(unit, times) => graph.repeat(unit, times) else longer_than_its_piece()
+    :copies(unit, times) => graph.repeat(unit, times) else never
     :literal_items(cut) => {
       :literal(items) = graph.nodes[cut.piece.index].shape else never
       graph.literal(copy items[cut.from..cut.to])
@@ -268,8 +277,6 @@ fn build_segment<T: Owned + Copy>(
     :reversed_edge(cut) => graph.reversal(made[cut])
   }
 }
-
-fn longer_than_its_piece() -> never { panic("a slice is never longer than its piece") }
 
 // The claims above are written in terms of these definitions, which are never compiled.
 
@@ -285,8 +292,11 @@ spec fn Cut.list<T: Owned + Copy>(self, graph: Graph<T>) -> [T] {
 
 spec fn Segment.fits<T: Owned + Copy>(self, graph: Graph<T>) -> Bool {
   match self {
-    :whole(piece) | :copies(piece, _) => graph.has(piece)
-    :literal_items(cut) | :edge(cut) | :reversed_edge(cut) => cut.fits(graph)
+    :whole(piece) => graph.has(piece)
+    :copies(unit, times) =>
+      graph.has(unit) and times >= 0 and graph.expanded(unit).size * times <= Int.max_value()
+    :literal_items(cut) => cut.fits(graph) and graph.recipe(cut.piece) is :literal
+    :edge(cut) | :reversed_edge(cut) => cut.fits(graph)
   }
 }
 

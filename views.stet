@@ -11,6 +11,8 @@ pub fn View.reversed(self) -> View { View { piece: @piece, is_backward: not @is_
 
 // The index, among `count` things, of the one that this view comes to after `skipped` others.
 pub fn View.index(self, skipped: Int, count: Int) -> Int {
+  require 0 <= skipped < count
+
   if @is_backward { count - 1 - skipped } else { skipped }
 }
 
@@ -18,17 +20,56 @@ pub fn View.index(self, skipped: Int, count: Int) -> Int {
 // pieces are left out, and so is whatever only they use, such as the unit of 0 repeats.
 pub fn needed_for<T: Owned + Copy>(graph: Graph<T>, piece: PieceId) -> List<View> {
   require graph.has(piece)
-  claim every view in result { graph.expanded(view.piece).size > 0 }
+  claim every view in result {
+    view.piece.index <= piece.index and graph.expanded(view.piece).size > 0
+  }
+
+  claim graph.expanded(piece).size == 0 or result.has(View { piece })
+  claim every at, view in result {
+    every inner: View {
+      if view.is_made_from(inner, graph) { result[..at].has(inner) }
+    }
+  }
 
   var found = Set<View>(), waiting: List<View> = [View { piece }]
   while waiting.pop() is some(view) {
-    invariant every seen in found { graph.expanded(seen.piece).size > 0 }
+    invariant every seen in found {
+      seen.piece.index <= piece.index and graph.expanded(seen.piece).size > 0
+    }
+
+    invariant every next in waiting { next.piece.index <= piece.index }
+    invariant graph.expanded(piece).size == 0
+      or found.has(View { piece })
+      or waiting.has(View { piece })
+    invariant every seen in found {
+      every inner: View {
+        if seen.is_made_from(inner, graph) { found.has(inner) or waiting.has(inner) }
+      }
+    }
+
+    decreases (2 * graph.nodes.size - found.size, waiting.size)
 
     if graph.length(view.piece) == 0 or found.has(view) { continue }
     found.add(view)
+    proof pigeonhole_in_range(
+      found.keys(),
+      seen => 2 * seen.piece.index + Int(seen.is_backward),
+      0,
+      2 * graph.nodes.size,
+    )
     match graph.nodes[view.piece.index].shape {
       :literal(_) => {}
-      :concat(parts) => for part in parts { waiting.push(view.of(part.piece)) }
+      :concat(parts) => {
+        spec before = waiting
+        for at, part in parts {
+          invariant waiting == before + parts[..at].map(each_part => view.of(each_part.piece))
+
+          waiting.push(view.of(part.piece))
+        }
+
+        prove every part in parts { waiting.has(view.of(part.piece)) }
+        prove every next in before { waiting.has(next) }
+      }
       :repeat(unit, _) => waiting.push(view.of(unit))
       :reversal(original) => waiting.push(view.of(original).reversed())
     }
@@ -36,5 +77,48 @@ pub fn needed_for<T: Owned + Copy>(graph: Graph<T>, piece: PieceId) -> List<View
 
   var views = found.keys()
   views.sort_by_int(view => view.piece.index)
+  prove every view: View { views.has(view) == found.has(view) }
+  prove every at, view in views {
+    every inner: View {
+      if view.is_made_from(inner, graph) { views[..at].has(inner) }
+    }
+  } by {
+    lesser_come_first(views, at)
+  }
+
   views
+}
+
+// The claims above are written in terms of these definitions, which are never compiled.
+
+// Whether some of this view's items come straight from another.
+pub spec fn View.is_made_from<T: Owned + Copy>(self, inner: View, graph: Graph<T>) -> Bool {
+  claim if result { inner.piece.index < @piece.index }
+
+  graph.has(@piece)
+    and graph.expanded(inner.piece).size > 0
+    and match graph.nodes[@piece.index].shape {
+      :literal(_) => false
+      :concat(parts) => any part in parts { inner == @of(part.piece) }
+      :repeat(unit, _) => inner == @of(unit)
+      :reversal(original) => inner == @of(original).reversed()
+    }
+}
+
+// Whether a table has an answer for each view that this one is made from.
+pub spec fn View.is_ready<T: Owned + Copy, R: Owned>(
+  self,
+  answers: Map<View, R>,
+  graph: Graph<T>,
+) -> Bool {
+  every inner: View {
+    if @is_made_from(inner, graph) { answers.has(inner) }
+  }
+}
+
+proof fn lesser_come_first(views: [View], at: Int) {
+  require 0 <= at < views.size, views.sorted((a, b) => a.piece.index < b.piece.index)
+  claim every view in views {
+    if view.piece.index < views[at].piece.index { views[..at].has(view) }
+  }
 }
