@@ -78,3 +78,17 @@ pub fn numbers_parts_as_given(
   whole = pieces.concat(parts)
   pieces.explain(whole, position)
 }
+
+pub data Stopped { code: Int }
+
+pub fn fold_any_that_can_fail(
+  pieces: Pieces<Int>,
+  piece: Piece,
+  of_item: fn(Int) -> Int fails Stopped,
+  combine: fn(Int, Int) -> Int fails Stopped,
+) -> Int? fails Stopped {
+  require pieces.has(piece)
+  claim never panics
+
+  pieces.fold(piece, of_item, combine)
+}

@@ -13,6 +13,7 @@ import ./counts
 import ./edges
 import ./folds
 import ./graph { Graph, PieceId, Recipe }
+import ./groupings { can_fail, is_total }
 import ./lists { first_of, folded, is_associative, last_of, occurrences, repeated }
 import ./paths
 import ./slices
@@ -303,6 +304,15 @@ pub fn Pieces.fold<T: Owned + Copy, R: Owned + Copy, E>(
   claim if succeeds and is_associative(combine) {
     identical(result, folded(@expanded(piece), of_item, combine))
   }
+
+  // These hold whether or not the functions can fail, panic or be regrouped. Any call of theirs
+  // could be one that fails, so the second also says which calls are made.
+  spec list = @expanded(piece)
+  claim if succeeds {
+    if result is some(total) { is_total(list, total, of_item, combine) } else { list.size == 0 }
+  }
+
+  claim if fails { can_fail(list, of_item, combine) }
 
   folds.fold(@graph, piece.id(), of_item, combine)
 }

@@ -31,6 +31,10 @@ pub fn needed_for<T: Owned + Copy>(graph: Graph<T>, piece: PieceId) -> List<View
     }
   }
 
+  claim every view in result {
+    view == View { piece } or any outer in result { outer.is_made_from(view, graph) }
+  }
+
   var found = Set<View>(), waiting: List<View> = [View { piece }]
   while waiting.pop() is some(view) {
     invariant every seen in found {
@@ -44,6 +48,12 @@ pub fn needed_for<T: Owned + Copy>(graph: Graph<T>, piece: PieceId) -> List<View
     invariant every seen in found {
       every inner: View {
         if seen.is_made_from(inner, graph) { found.has(inner) or waiting.has(inner) }
+      }
+    }
+
+    invariant every other: View {
+      if (found.has(other) or waiting.has(other)) and graph.expanded(other.piece).size > 0 {
+        other == View { piece } or any outer in found { outer.is_made_from(other, graph) }
       }
     }
 
