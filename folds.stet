@@ -1,9 +1,7 @@
 // Folds a piece with an associative function, by folding each piece inside it once.
 import ./graph { Graph, PieceId, end_of }
 import ./groupings { can_fail, failure_spreads, is_total, totals_join }
-import ./lists {
-  Expansion, folded, folds_join, is_associative, repeated, repeats_add, reversed_repeat,
-}
+import ./lists { Expansion, repeated, repeats_add, reversed_repeat }
 import ./views { View }
 
 // Returns none for an empty piece.
@@ -14,9 +12,6 @@ pub fn fold<T: Owned + Copy, R: Owned + Copy, E>(
   combine: fn(R, R) -> R fails E,
 ) -> R? fails E {
   require graph.has(piece)
-  claim if succeeds and is_associative(combine) {
-    identical(result, folded(graph.expanded(piece), of_item, combine))
-  }
 
   spec list = graph.expanded(piece)
   claim if succeeds {
@@ -30,11 +25,7 @@ pub fn fold<T: Owned + Copy, R: Owned + Copy, E>(
   needed = views.needed_for(graph, piece)
   for at, view in needed {
     invariant every done in needed[..at] { totals.has(done) }
-    invariant if is_associative(combine) { are_totals(graph, totals, of_item, combine) }
-
-    invariant every done, total in totals {
-      is_total(list_of(graph, done), total, of_item, combine)
-    }
+    invariant are_totals(graph, totals, of_item, combine)
 
     proof failure_rises(graph, piece, needed, view, of_item, combine)
     totals[view] = fold_view(graph, view, totals, of_item, combine)
@@ -52,12 +43,7 @@ fn fold_view<T: Owned + Copy, R: Owned + Copy, E>(
 ) -> R fails E {
   proved require graph.expanded(view.piece).size > 0 and view.is_ready(totals, graph)
   spec list = list_of(graph, view)
-  spec is_lawful = is_associative(combine) and are_totals(graph, totals, of_item, combine)
-  claim if succeeds and is_lawful { identical(some(result), folded(list, of_item, combine)) }
-  spec are_right = every done, total in totals {
-    is_total(list_of(graph, done), total, of_item, combine)
-  }
-
+  spec are_right = are_totals(graph, totals, of_item, combine)
   claim if are_right {
     if succeeds {
       is_total(list, result, of_item, combine)
@@ -73,7 +59,6 @@ fn fold_view<T: Owned + Copy, R: Owned + Copy, E>(
       proof failure_spreads(list, 0, 1, of_item, combine)
       var total = of_item(items[view.index(0, items.size)])
       for at in 1..items.size {
-        invariant identical(some(total), folded(list[..at], of_item, combine))
         invariant is_total(list[..at], total, of_item, combine)
 
         proof failure_spreads(list, at, at + 1, of_item, combine)
@@ -105,14 +90,11 @@ fn fold_view<T: Owned + Copy, R: Owned + Copy, E>(
           is_total(list[..done], so_far, of_item, combine)
         }
 
-        invariant if is_lawful { identical(total, folded(list[..done], of_item, combine)) }
-
         part = parts[view.index(at, parts.size)]
         if part.start == part.end { continue }
         next = total_of(totals, view.of(part.piece))
         spec more = list_of(graph, view.of(part.piece))
         prove identical(list[..done + more.size], list[..done] + more)
-        proof if is_lawful { folds_join(list[..done], more, of_item, combine) }
         proof if are_right and total is some(so_far) {
           totals_join(list[..done], so_far, more, next, of_item, combine)
           failure_spreads(list, 0, done + more.size, of_item, combine)
@@ -145,11 +127,6 @@ fn fold_copies<T: Owned + Copy, R: Owned + Copy, E>(
   require times > 0
 
   spec unit = expansion.items
-  spec is_lawful = is_associative(combine) and identical(some(once), folded(unit, of_item, combine))
-  claim if succeeds and is_lawful {
-    identical(some(result), folded(repeated(unit, times), of_item, combine))
-  }
-
   spec is_right = is_total(unit, once, of_item, combine)
   spec list = repeated(unit, times)
   claim if is_right {
@@ -162,10 +139,6 @@ fn fold_copies<T: Owned + Copy, R: Owned + Copy, E>(
 
   var total = once, below = times.bit_width() - 1
   while below > 0 {
-    invariant if is_lawful {
-      identical(some(total), folded(repeated(unit, times >> below), of_item, combine))
-    }
-
     invariant if is_right {
       is_total(repeated(unit, times >> below), total, of_item, combine)
     }
@@ -173,12 +146,6 @@ fn fold_copies<T: Owned + Copy, R: Owned + Copy, E>(
     decreases below
 
     spec copies = times >> below
-    proof if is_lawful {
-      repeats_add(unit, copies, copies)
-      folds_join(repeated(unit, copies), repeated(unit, copies), of_item, combine)
-      folds_join(repeated(unit, 2 * copies), unit, of_item, combine)
-    }
-
     below -= 1
     proof if is_right {
       copies_join(unit, times, copies, total, copies, total, of_item, combine)
@@ -211,15 +178,13 @@ spec fn list_of<T: Owned + Copy>(graph: Graph<T>, view: View) -> [T] {
   if view.is_backward { graph.expanded(view.piece).reversed() } else { graph.expanded(view.piece) }
 }
 
-spec fn are_totals<T: Owned + Copy, R: Owned + Copy>(
+spec fn are_totals<T: Owned + Copy, R: Owned + Copy, E>(
   graph: Graph<T>,
   totals: Map<View, R>,
-  of_item: fn(T) -> R,
-  combine: fn(R, R) -> R,
+  of_item: fn(T) -> R fails E,
+  combine: fn(R, R) -> R fails E,
 ) -> Bool {
-  every view, total in totals {
-    identical(some(total), folded(list_of(graph, view), of_item, combine))
-  }
+  every view, total in totals { is_total(list_of(graph, view), total, of_item, combine) }
 }
 
 proof fn copies_join<T: Owned, R: Owned, E>(

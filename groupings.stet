@@ -81,3 +81,30 @@ pub proof fn failure_spreads<T: Owned, R: Owned, E>(
   prove identical(list[..to][from..], list[from..to])
   prove if can_fail(list[from..to], of_item, combine) { can_fail(list[..to], of_item, combine) }
 }
+
+// With an associative function, every grouping gives what combining from the left does.
+pub proof fn total_is_folded<T: Owned, R: Owned>(
+  list: [T],
+  total: R,
+  of_item: fn(T) -> R,
+  combine: fn(R, R) -> R,
+) {
+  require is_associative(combine), is_total(list, total, of_item, combine)
+  claim identical(some(total), folded(list, of_item, combine))
+  decreases list.size
+
+  prove every at in 1..list.size {
+    every left: R {
+      every right: R {
+        if is_total(list[..at], left, of_item, combine)
+            and is_total(list[at..], right, of_item, combine) {
+          identical(some(combine(left, right)), folded(list, of_item, combine))
+        }
+      }
+    }
+  } by {
+    total_is_folded(list[..at], left, of_item, combine)
+    total_is_folded(list[at..], right, of_item, combine)
+    folds_join(list[..at], list[at..], of_item, combine)
+  }
+}

@@ -13,7 +13,7 @@ import ./counts
 import ./edges
 import ./folds
 import ./graph { Graph, PieceId, Recipe }
-import ./groupings { can_fail, is_total }
+import ./groupings { can_fail, is_total, total_is_folded }
 import ./lists { first_of, folded, is_associative, last_of, occurrences, repeated }
 import ./paths
 import ./slices
@@ -314,7 +314,12 @@ pub fn Pieces.fold<T: Owned + Copy, R: Owned + Copy, E>(
 
   claim if fails { can_fail(list, of_item, combine) }
 
-  folds.fold(@graph, piece.id(), of_item, combine)
+  answer = folds.fold(@graph, piece.id(), of_item, combine)
+  proof if is_associative(combine) and answer is some(total) {
+    total_is_folded(list, total, of_item, combine)
+  }
+
+  answer
 }
 
 // Counts the positions at which a pattern starts, so matches may overlap.
