@@ -6,6 +6,10 @@ Add it to a Stet program with `stet add PATH/TO/THIS/FOLDER local/repetition`. I
 ```stet
 import local/repetition { Pieces }
 
+data TooMany {}
+
+fn add(a: Int, b: Int) -> Int { a.checked_add(b) else fail TooMany {} }
+
 fn main() {
   var chart = Pieces<Text>.new(id: Random.below(Int.max_value()))
   edge = chart.literal(["slip"])
@@ -16,7 +20,7 @@ fn main() {
   Console.print("{chart.length(scarf)}")  // 162000000000000
   Console.print("{chart.count(scarf, ["slip", "slip"])}")  // 999999999999, each across a join
 
-  purls = chart.fold(scarf, stitch => Int(stitch == "purl"), (a, b) => a + b) else 0
+  purls = chart.fold(scarf, stitch => Int(stitch == "purl"), add) else 0
   Console.print("{purls}")  // 80000000000000
 
   swatch = chart.slice(scarf, 79, 100_000_000_000_000)

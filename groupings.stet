@@ -1,5 +1,5 @@
-// What the claims say about a fold whose functions may fail, panic or not be associative. None of
-// this is compiled.
+// What the claims say about a fold whose functions may fail, or not be associative. None of this is
+// compiled.
 import ./lists { folded, folds_join, is_associative }
 
 // Whether some way of grouping a list's items, which keeps them in order, gives this total.

@@ -1,6 +1,9 @@
 // This file is only here for its proofs. A generic function is proved for the types that it's
 // called with, so this makes each call for items of several types.
+import ./groupings { can_fail, is_total }
 import ./repetition { Piece, Pieces, Step }
+
+part sums
 
 pub type Stitch = knit | purl | cable(Int)
 

@@ -305,8 +305,8 @@ pub fn Pieces.fold<T: Owned + Copy, R: Owned + Copy, E>(
     identical(result, folded(@expanded(piece), of_item, combine))
   }
 
-  // These hold whether or not the functions can fail, panic or be regrouped. Any call of theirs
-  // could be one that fails, so the second also says which calls are made.
+  // These hold even if the functions can fail, or aren't associative. Any call of theirs could be
+  // one that fails, so the second also says which calls are made.
   spec list = @expanded(piece)
   claim if succeeds {
     if result is some(total) { is_total(list, total, of_item, combine) } else { list.size == 0 }

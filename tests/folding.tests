@@ -60,6 +60,18 @@ test "a total of weights overflows exactly when the list's does" (builds: Builds
   }
 }
 
+test "a plain + gives the list's total too, right up to the greatest" (builds: Builds) {
+  model = build_all(builds)
+  for built in model.built {
+    total = built.list.sum(letter => Int(letter))
+    if total < 3 { continue }
+
+    scale = Int.max_value() / total
+    expect model.pieces.fold(built.piece, letter => Int(letter) * scale, (a, b) => a + b)
+      == total * scale
+  }
+}
+
 test "with both signs, whether a sum overflows on the way depends on how its pieces are grouped" {
   var pieces = Pieces<Int>.new()
   flat = pieces.literal([-1, Int.max_value(), 1])
