@@ -1,0 +1,91 @@
+// These pieces are far too long for a model to expand, so the calls are checked against each other.
+// One that expanded a piece would never finish.
+import repetition { Piece, Pieces, Refusal }
+import ./model { EndSize, Letter, Picks, Word }
+
+type Power = Int where 0 <= it <= 62
+
+type Build =
+  | literal(Word)
+  | concat(Picks)
+  | repeat(u8, Power, u8)
+  | reverse(u8)
+  | slice(u8, u64, u64)
+
+type Builds = List<Build> where it.size <= 16
+
+data Huge { pieces: Pieces<Letter>, built: List<Piece> }
+
+fn build_all(builds: Builds, end_size: EndSize) -> Huge {
+  var huge = Huge { pieces: Pieces<Letter>.new(end_size), built: [] }
+  huge.built.push(huge.pieces.repeat(huge.pieces.literal([:a, :a, :b, :c]), 1_000_000_000_000))
+  for build in builds {
+    piece = huge.build(build) catch :too_long { continue }
+    huge.built.push(piece)
+  }
+
+  huge
+}
+
+fn Huge.pick(self, pick: u8) -> Piece { @built[@built.size - 1 - Int(pick) % @built.size] }
+
+fn position_in(length: Int, number: u64) -> Int { Int(number % (u64(length) + 1)) }
+
+fn Huge.build(edit self, build: Build) -> Piece fails Refusal {
+  match build {
+    :literal(word) => @pieces.literal(word)
+    :concat(picks) => @pieces.concat(picks.map(pick => @pick(pick)))
+    :repeat(pick, power, more) => @pieces.repeat(@pick(pick), (1 << power) + more)
+    :reverse(pick) => @pieces.reverse(@pick(pick))
+    :slice(pick, a, b) => {
+      length = @pieces.length(@pick(pick))
+      from = position_in(length, a)
+      @pieces.slice(@pick(pick), from, length - position_in(length - from, b))
+    }
+  }
+}
+
+test "a huge piece's matches are those of its two halves, and those across the cut" (
+  builds: Builds,
+  end_size: EndSize,
+  number: u64,
+) {
+  Huge { pieces: earlier, built } = build_all(builds, end_size)
+  var pieces = earlier
+  for piece in built {
+    length = pieces.length(piece)
+    if length == 0 { continue }
+
+    cut = position_in(length - 1, number)
+    pattern = pieces.items(piece, cut, cut + min(length - cut, 5))
+    reach = pattern.size - 1
+    (left, right) = (pieces.slice(piece, 0, cut), pieces.slice(piece, cut, length))
+    across = pieces.slice(piece, max(cut - reach, 0), cut + reach)
+    expect pieces.items(right, 0, pattern.size) == pattern
+    expect pieces.count(piece, pattern)
+      == [left, right, across].sum(part => pieces.count(part, pattern))
+  }
+}
+
+test "a huge piece is folded in a few calls for each piece, and agrees with a count" (
+  builds: Builds,
+  letter: Letter,
+) {
+  huge = build_all(builds, 2)
+  for piece in huge.built {
+    var calls = 0
+    total = huge.pieces.fold(
+      piece,
+      item => Int(item == letter),
+      (a, b) => {
+        calls += 1
+        a + b
+      },
+    )
+
+    expect (total else 0) == huge.pieces.count(piece, [letter])
+
+    // A repeat takes the most, which is two calls for each bit of its count, in each direction.
+    expect calls <= 2 * 2 * 62 * huge.pieces.piece_count()
+  }
+}
