@@ -1,6 +1,6 @@
 // What the claims say about a slice's edges. None of this is compiled, and it shares nothing with
 // the code that takes a slice.
-import ./graph { Graph, Part, PieceId, parts_ascend }
+import ./graph { Graph, Part, PieceId }
 
 // A position in a piece.
 pub spec data Place { piece: PieceId, position: Int }
@@ -104,10 +104,6 @@ pub proof fn below_in_part<T: Owned + Copy>(
   require parts[n].start <= position < parts[n].end
   claim below(graph, piece, position)
     == Place { piece: parts[n].piece, position: position - parts[n].start }
-
-  if parts.find_where(part => part.start <= position < part.end) is some(found) and found < n {
-    parts_ascend(parts, found, n)
-  }
 }
 
 pub proof fn allowance_in_part<T: Owned + Copy>(
@@ -122,8 +118,6 @@ pub proof fn allowance_in_part<T: Owned + Copy>(
   claim allowance(graph, piece, edge)
     >= Int(0 < edge < graph.expanded(piece).size)
       + allowance(graph, parts[n].piece, edge - parts[n].start)
-
-  if edge < parts[n].end { below_in_part(graph, piece, parts, n, edge) }
 }
 
 pub proof fn allowance_in_repeat<T: Owned + Copy>(
@@ -173,18 +167,5 @@ pub proof fn reuse_is_kept<T: Owned + Copy>(
       == first_old(graph, slice, earlier.nodes.size, at)
   } by {
     first_old_is_kept(graph, later, slice, earlier.nodes.size, at)
-  }
-}
-
-// A concatenation with one part passes each position straight on to it.
-pub proof fn wrapper_reuses<T: Owned + Copy>(
-  graph: Graph<T>,
-  wrapper: PieceId,
-  inner: PieceId,
-  count: Int,
-) {
-  require graph.recipe(wrapper) == :concat([inner]), wrapper.index >= count, inner.index < count
-  claim every at in 0..graph.expanded(inner).size {
-    first_old(graph, wrapper, count, at) == Place { piece: inner, position: at }
   }
 }

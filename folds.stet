@@ -56,14 +56,12 @@ fn fold_view<T: Owned + Copy, R: Owned + Copy, E>(
   match node.shape {
     :literal(items) => {
       if items.is_empty() { not_as_listed() }
-      proof failure_spreads(list, 0, 1, of_item, combine)
       var total = of_item(items[view.index(0, items.size)])
       for at in 1..items.size {
         invariant is_total(list[..at], total, of_item, combine)
 
         proof failure_spreads(list, at, at + 1, of_item, combine)
         next = of_item(items[view.index(at, items.size)])
-        prove identical(list[..at + 1], list[..at] + [list[at]])
         proof {
           totals_join(list[..at], total, [list[at]], next, of_item, combine)
           failure_spreads(list, 0, at + 1, of_item, combine)
@@ -236,9 +234,11 @@ proof fn failure_rises_once<T: Owned + Copy, R: Owned, E>(
       reversed_repeat(graph.expanded(unit), times)
       size = graph.expanded(unit).size
       prove identical(list[list.size - size..], list_of(graph, inner))
+
+      // The last copy is such a stretch.
       failure_spreads(list, list.size - size, list.size, of_item, combine)
     }
-    else => { prove identical(list, list_of(graph, inner)) }
+    else => {}
   }
 }
 

@@ -93,7 +93,6 @@ internal fn Graph.concat(edit self, pieces: [PieceId]) -> PieceId? {
   for at, piece in pieces {
     invariant length == @joined(pieces[..at]).size
     invariant are_parts_of(parts, @joined(pieces[..at]), @nodes, @nodes.size)
-    invariant parts.map(part => part.piece) == pieces[..at]
 
     end = try length.checked_add(@length(piece))
     parts.push(Part { piece, start: length, end })
@@ -292,14 +291,6 @@ pub spec fn end_of(parts: [Part], count: Int) -> Int {
 pub spec fn are_ends_of<T: Owned + Copy>(table: [Ends<T>], nodes: [Node<T>], width: Int) -> Bool {
   table.size <= nodes.size
     and every index, ends in table { ends.describe(nodes[index].expansion.items, width) }
-}
-
-// The first few parts of a concatenation end where their items do.
-pub proof fn parts_add_up<T: Owned + Copy>(graph: Graph<T>, parts: [Part], whole: [T], count: Int) {
-  require are_parts_of(parts, whole, graph.nodes, graph.nodes.size), 0 <= count <= parts.size
-  claim graph.joined(parts.map(part => part.piece)[..count]).size == end_of(parts, count)
-
-  if count > 0 { parts_add_up(graph, parts, whole, count - 1) }
 }
 
 pub proof fn parts_ascend(parts: [Part], earlier: Int, later: Int) {

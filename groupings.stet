@@ -78,7 +78,6 @@ pub proof fn failure_spreads<T: Owned, R: Owned, E>(
   require 0 <= from <= to <= list.size
   claim if can_fail(list[from..to], of_item, combine) { can_fail(list, of_item, combine) }
 
-  prove identical(list[..to][from..], list[from..to])
   prove if can_fail(list[from..to], of_item, combine) { can_fail(list[..to], of_item, combine) }
 }
 

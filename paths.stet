@@ -1,5 +1,5 @@
 // Follows a position down through the pieces that hold it, to an item of a literal.
-import ./graph { Graph, Piece, PieceId, part_at, parts_add_up }
+import ./graph { Graph, Piece, PieceId, part_at }
 import ./lists { item_of_repeat }
 
 // Where a path goes from a piece. Parts and repeats are counted from 0, in the order that the piece
@@ -39,14 +39,6 @@ pub fn path_to<T: Owned + Copy>(graph: Graph<T>, piece: PieceId, position: Int) 
   while step_in(graph, here, at) is some((turn, inner, inner_at)) {
     // The steps so far are a path to the same item, which leads on to here.
     invariant is_same_item(graph, here, at, piece, position)
-    invariant every step in steps {
-      graph.owns(step.piece)
-        and is_same_item(graph, step.piece.id(), step.position, piece, position)
-    }
-
-    invariant every n in 1..steps.size {
-      leads_to(graph, steps[n - 1], steps[n].piece.id(), steps[n].position)
-    }
 
     invariant if steps.last() is some(last) {
       leads_to(graph, last, here, at)
@@ -86,7 +78,6 @@ fn step_in<T: Owned + Copy>(
     :literal(_) => none
     :concat(parts) => {
       n = part_at(parts, position)
-      proof parts_add_up(graph, parts, graph.expanded(piece), n)
       (:part(n), parts[n].piece, position - parts[n].start)
     }
     :repeat(unit, times) => {

@@ -180,9 +180,7 @@ pub fn Pieces.slice(edit self, whole: Piece, from: Int, to: Int, name: Str? = no
   if name is none or piece.index >= first_new { return @give_name(piece, name) }
 
   // The range is exactly an earlier piece. That can't be renamed, so the name goes to a wrapper.
-  wrapper = @concat([@graph.handle(piece)], name)
-  proof edges.wrapper_reuses(@graph, wrapper.id(), piece, first_new)
-  wrapper
+  @concat([@graph.handle(piece)], name)
 }
 
 fn foreign_part() -> never { panic("a part is from another container") }

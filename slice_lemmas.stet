@@ -17,8 +17,6 @@ proof fn sources_grow<T: Owned + Copy>(
   require segment.list(graph).size == 0
     or segment.keeps_sources(graph, cut, joined(graph, plan).size)
   claim keeps_sources(graph, plan + [segment], cut)
-
-  prove every n in 0..=plan.size { (plan + [segment])[..n] == plan[..n] }
 }
 
 proof fn part_keeps_sources<T: Owned + Copy>(
@@ -47,8 +45,6 @@ proof fn part_keeps_sources<T: Owned + Copy>(
 
   prove every at in 0..segment.list(graph).size {
     segment.source(graph, at) == cut.source(graph, from - cut.from + at)
-  } by {
-    below_in_part(graph, cut.piece, parts, n, from + at)
   }
 }
 
@@ -68,8 +64,6 @@ proof fn source_in_copy<T: Owned + Copy>(
 
   claim cut.source(graph, start + at - cut.from)
     == first_inside(graph, unit, max(cut.from - start, 0), min(cut.to - start, size), at)
-
-  prove (start + at) % size == at
 }
 
 proof fn edge_keeps_sources<T: Owned + Copy>(
@@ -110,8 +104,6 @@ proof fn copies_keep_sources<T: Owned + Copy>(
   claim every at in 0..size * copies {
     cut.source(graph, start - cut.from + at) == Place { piece: unit, position: at % size }
   } by {
-    prove at - at % size + size <= size * copies
-    prove (start + at - at % size) % size == 0
     source_in_copy(graph, cut, unit, times, start + at - at % size, at % size)
   }
 }
@@ -199,6 +191,5 @@ proof fn parts_follow_plan<T: Owned + Copy>(
 
   if n > 0 {
     parts_follow_plan(graph, piece, parts, plan, made, earlier, n - 1)
-    prove plan[..n] == plan[..n - 1] + [plan[n - 1]]
   }
 }

@@ -115,6 +115,8 @@ fn plan_concat<T: Owned + Copy>(graph: Graph<T>, cut: Cut, parts: [Part]) -> Lis
 
   spec left = allowance(graph, parts[first].piece, cut.from - parts[first].start)
   spec right = allowance(graph, parts[last].piece, cut.to - parts[last].start)
+
+  // The left edge goes on into the first part, and the right edge into the last.
   proof {
     allowance_in_part(graph, cut.piece, parts, first, cut.from)
     allowance_in_part(graph, cut.piece, parts, last, cut.to)
@@ -122,8 +124,9 @@ fn plan_concat<T: Owned + Copy>(graph: Graph<T>, cut: Cut, parts: [Part]) -> Lis
 
   var plan = List<Segment>()
   for at in first..last + 1 {
-    invariant plan.count(segment => segment.is_new()) == 0
+    // Each item so far comes from the first piece on its path that's wholly inside the cut.
     invariant keeps_sources(graph, plan, cut)
+    invariant plan.count(segment => segment.is_new()) == 0
     invariant allowance_for(graph, inner_cuts(plan))
       <= (if at > first { left } else { 0 }) + if at > last { right } else { 0 }
     invariant identical(
