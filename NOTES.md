@@ -5,6 +5,7 @@
 - **What are a piece's "ends"?** They're taken to be its first and last few items, which is what it takes to count a pattern across a join.
 - **How short is a "short pattern"?** No length is refused. A pattern that's too long for the recorded ends is just slower to count.
 - **Do overlapping matches count?** Yes: `aa` is in `aaa` twice.
+- **Is a sum that can overflow "associative"?** It's accepted, and a total that's returned is exact. But with values of both signs, a fold may overflow on the way where adding from left to right wouldn't, or the other way round.
 - **May the package need a grant?** It's assumed not to. So it can't draw a random id for each container, and the caller passes one. Without that, rule 7 misses two containers that differ only in their items or names, since items can be of any type and can't be hashed.
 
 ## Rules that must always hold

@@ -59,7 +59,7 @@ Each of those also takes a `name:`. `find(name)` and `name_of(piece)` look names
 
 A call that's refused fails with a `Refusal`, and changes nothing. It's one of `:too_long`, `:negative_times`, `:name_taken`, `:out_of_range` and `:empty_pattern`.
 
-- **`combine` has to be associative,** which isn't checked. It needn't be commutative. A total can overflow where the length doesn't, so either function may fail, and `fold` passes that on, as in the demo.
+- **`combine` has to be associative,** which isn't checked. It needn't be commutative. A total can overflow where the length doesn't, so either function may fail, and `fold` passes that on, as in the example. With both positive and negative values, whether a sum overflows on the way depends on how the pieces group it.
 - **Patterns of up to 9 items** are counted from the recorded ends. A longer one works too, but each such call first works out wider ends for the piece and all those built before it. If you count those often, record more, as in `Pieces<T>.new(end_size: 31)` for patterns of up to 32.
 - **A Piece belongs to its container.** It also works with any later copy of that, and pieces are never removed. A call that's given another container's piece panics, and `has(piece)` tests for one.
 - **Give each container its own `id`,** as the example does, if your program has several. Containers with the same id, which includes two with none and two copies of one, are only told apart by the shapes that they've built. If they've made the same calls, with literals of the same sizes, a piece of one passes for the other's, whatever its items are.
@@ -67,18 +67,28 @@ A call that's refused fails with a `Refusal`, and changes nothing. It's one of `
 With a million pieces, nested or side by side, a fold, a slice or a short count takes under a second (test/scale.stet).
 
 ## What's proved
-- Each piece stands for the list that its builder describes. Its length, ends, items, slices and counts are that list's.
-- A fold gives what combining that list from left to right would, if `combine` is associative for all values and neither function can fail or panic.
-- A builder refuses exactly when the length would overflow, the name is taken, `times` is negative or the range isn't inside the piece. A refusal changes nothing.
-- Building a piece never changes an earlier piece's items or name, and a name finds the piece that it was given to.
-- A path starts at the position that you asked about and ends in a literal, at the same item. Each step's position is where its turn puts the next step's.
+- **Answers.** Each piece stands for the list that its builder describes. Its length, ends, items, slices and counts are that list's.
+- **Refusals.** A builder refuses exactly when the length would overflow, the name is taken, `times` is negative or the range isn't inside the piece. The Refusal names a reason that applies, and nothing changes.
+- **Names.** A name finds the piece that it was given to, and one that was never given finds nothing. Building a piece never changes an earlier piece's items, parts or name.
+- **Slices.** Named or not, a slice gets each item from the outermost piece that had it and lies wholly inside the range, so it only copies from a literal that an edge cuts. It builds at most one piece each time an edge passes through a piece, or two for a repeat, and one more if it's empty or named.
+- **Paths.** A path starts at the position that you asked about and ends in a literal, at the same item. Each step's position is where its turn puts the next step's, and its number counts in the parts that you gave to `concat`, or the copies that you asked of `repeat`.
+- **Folds.** A fold's result comes from combining all the list's items in order, in some grouping. If `combine` is associative for all values and neither function can fail, that's what combining from left to right gives. A fold only fails if `of_item` does on an item of the list, or `combine` does on the totals of two stretches that are side by side in it.
+- **Totals.** A sum by `checked_add`, as in the example and the demo, is exact. If no weight is negative or fails, it fails exactly when the list's total overflows.
+- **Containers.** No piece passes for one of two containers that have different ids.
+- **Every call ends, and none panics** if it's given its container's own pieces, and a fold's functions end and don't panic either.
 
-The proofs are about calls that return. They're checked for items of Int, Text and a variant, and a fold's for any functions on Ints (proved.stet).
+Where the proofs stop:
+- They're checked for items of Int, Text and a variant, and a fold's for any functions on Ints that don't panic or change anything (proved.stet).
+- They say nothing about time, or about running out of memory, as `items` would on a huge range.
+- `stet add` counts without the claims, so it lists 2 calls of `panic` and 4 loops that may not terminate. The loops are proved to end. One panic is proved unreachable, and the other is `concat`'s for a part from another container.
+
+## What's checked on every call
+That each piece which you pass belongs to the container, as `has` says.
 
 ## What's only tested
-- That a slice reuses every piece inside it, and builds at most two new ones each time an edge passes through a piece.
-- That a path numbers the parts as you gave them, and the wording of `describe`.
-- Which Refusal a call fails with, and folds whose functions can fail or overflow.
-- That calls finish without a panic, and without expanding anything, up to the greatest length and a million levels deep.
+- That containers with the same id are told apart once they've built different shapes. That rests on a 64-bit hash.
+- Folds whose functions can panic, as a plain `+` does when it overflows, or that change something, such as a counter.
+- The wording of `describe` and of a Refusal.
+- That nothing is expanded, up to the greatest length and a million levels deep.
 
-The tests in tests/ also compare the answers with fully expanded lists, on generated pieces.
+The tests in tests/ also compare the answers with fully expanded lists, on generated pieces with and without names, and check each call that a fold makes.

@@ -39,6 +39,8 @@ fn make_each_call<T: Owned + Copy + Equal>(
   _ = pieces.reverse(piece, name)
   _ = pieces.slice(piece, 1, n, name)
   _ = pieces.find(name else "")
+  _ = pieces.name_of(piece)
+  _ = pieces.length(piece)
   _ = pieces.head(piece)
   _ = pieces.tail(piece)
   _ = pieces.get(piece, n)
