@@ -4,8 +4,8 @@
 pub module
 
 // `must not panic` would have each importer prove the package again for its own items, and can't
-// use claims for the guards in a fold. So it's the claims on Pieces and in proved.stet that rule
-// those out.
+// use claims for the guards in a fold. So panics are ruled out by `claim never panics` instead, on
+// each call here and, for a fold, in proved.stet.
 must only panic explicitly
 must terminate
 
