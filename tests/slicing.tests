@@ -97,3 +97,22 @@ test "so does every slice of a piece that has each kind of nesting" {
     for from in 0..=to { check_slice(model.pieces, built.piece, built.list, from, to) }
   }
 }
+
+test "a range that's exactly an earlier piece is that piece, under two reversals too" {
+  var pieces = Pieces<Int>.new()
+  rib = pieces.literal([1, 2], name: "rib")
+  row = pieces.reverse(pieces.concat([pieces.reverse(pieces.repeat(rib, 5)), rib]))
+  expect pieces.slice(row, 4, 6) == rib
+  expect pieces.piece_count() == 5
+}
+
+test "turning a row and dropping a stitch takes a few pieces, however often it's done" {
+  var pieces = Pieces<Int>.new()
+  var row = pieces.repeat(pieces.literal([1, 2, 3]), 1_000_000)
+  for _ in 0..1000 {
+    row = pieces.slice(pieces.reverse(row), 1, pieces.length(row))
+  }
+
+  expect pieces.items(row, 0, 3) == [3, 1, 2]
+  expect pieces.piece_count() < 10 * 1000
+}
