@@ -40,6 +40,20 @@ fn check_slice(earlier: Pieces<Letter>, piece: Piece, list: [Letter], from: Int,
 
   // A name only takes a piece of its own if there was no new one to give it to.
   expect named_count == max(unnamed_count, 1)
+
+  if piece_filling(earlier, piece, from, to) is some(filling) {
+    var pieces = earlier
+    expect pieces.slice(piece, from, to) == filling and unnamed_count == 0
+  }
+}
+
+// The outermost piece that fills a range exactly, if it's read forward there.
+fn piece_filling(pieces: Pieces<Letter>, piece: Piece, from: Int, to: Int) -> Piece? {
+  if from == to { return none }
+  path = split_path(pieces, piece, from, from, to)
+  outermost = (try path.inside.first()).piece
+  is_forward = path.cut.count(step => step.turn is :reversal) % 2 == 0
+  if is_forward and pieces.length(outermost) == to - from { outermost } else { none }
 }
 
 // Takes a slice in a copy of the container, and returns how many pieces that built.
@@ -62,6 +76,11 @@ fn check_reuse(
     steps = pieces.explain(slice, position - from) else panic("the position is in the slice")
     reused = steps.filter(step => earlier.has(step.piece))
     expect reused == split_path(earlier, piece, position, from, to).inside
+
+    // No new piece only undoes another, or they'd pile up in slices of slices.
+    for depth in 1..steps.size - reused.size {
+      expect not (steps[depth - 1].turn is :reversal and steps[depth].turn is :reversal)
+    }
   }
 
   pieces.piece_count() - earlier.piece_count()
