@@ -20,7 +20,7 @@
 ## Other rules
 - A name is optional, and can be any text. Names are compared exactly, so "Row" isn't "row".
 - A repeat of 0 times, a concatenation of nothing and a slice from a position to itself are all empty pieces.
-- A slice whose range is exactly an earlier piece returns that piece. If the slice is given a name, it's a new concatenation with that one part.
+- A slice whose range is exactly an earlier piece, read forward, returns that piece. Two reversals cancel out. If the slice is given a name, it's a new concatenation with that one part.
 - The pieces that a slice builds along its edges have no names, and a literal that an edge passes through has the items inside the slice copied.
 - A path numbers parts, repeats and items in the order that each piece was built in, even under a reversal. `explain` counts them from 0, and `describe` from 1.
 - A fold only calls its functions on items that are in the sequence, and on stretches that really are side by side there.

@@ -85,7 +85,35 @@ pub fn slice<T: Owned + Copy>(edit graph: Graph<T>, piece: PieceId, from: Int, t
   made[outermost]
 }
 
+// Two reversals with nothing to build between them cancel out, so the plan leaves out both.
 fn plan_cut<T: Owned + Copy>(graph: Graph<T>, cut: Cut) -> List<Segment> {
+  proved require cut.fits(graph)
+  claim is_plan_for(graph, result, cut)
+  claim keeps_to_edges(graph, result, cut)
+  claim keeps_sources(graph, result, cut)
+
+  plan = plan_one_level(graph, cut)
+  [:reversed_edge(first)] = plan else return plan
+
+  var mirrored = first
+  loop {
+    invariant mirrored.fits(graph) and is_plan_for(graph, [:reversed_edge(mirrored)], cut)
+    invariant allowance_for(graph, [mirrored]) < allowance_for(graph, [cut])
+    invariant Segment.reversed_edge(mirrored).keeps_sources(graph, cut, 0)
+    decreases allowance_for(graph, [mirrored])
+
+    match plan_one_level(graph, mirrored) {
+      [:edge(inner)] => {
+        prove allowance_for(graph, [inner]) < allowance_for(graph, [mirrored])
+        mirrored = inner
+      }
+      [:reversed_edge(inner)] => return [:edge(inner)]
+      else => return [:reversed_edge(mirrored)]
+    }
+  }
+}
+
+fn plan_one_level<T: Owned + Copy>(graph: Graph<T>, cut: Cut) -> List<Segment> {
   proved require cut.fits(graph)
   claim is_plan_for(graph, result, cut)
   claim keeps_to_edges(graph, result, cut)
