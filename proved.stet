@@ -6,6 +6,7 @@ import ./repetition { Piece, Pieces, Step }
 part sums
 
 pub type Stitch = knit | purl | cable(Int)
+pub data Move { code: Text, feed: F64?, axes: List<Int> }
 
 pub fn for_ints(edit pieces: Pieces<Int>, piece: Piece, items: [Int], n: Int, name: Str?) {
   make_each_call(edit pieces, piece, items, n, name)
@@ -22,6 +23,18 @@ pub fn for_variants(
   n: Int,
   name: Str?,
 ) {
+  make_each_call(edit pieces, piece, items, n, name)
+}
+
+pub fn for_records(edit pieces: Pieces<Move>, piece: Piece, items: [Move], n: Int, name: Str?) {
+  make_each_call(edit pieces, piece, items, n, name)
+}
+
+pub fn for_floats(edit pieces: Pieces<F64>, piece: Piece, items: [F64], n: Int, name: Str?) {
+  make_each_call(edit pieces, piece, items, n, name)
+}
+
+pub fn for_bytes(edit pieces: Pieces<u8>, piece: Piece, items: [u8], n: Int, name: Str?) {
   make_each_call(edit pieces, piece, items, n, name)
 }
 
