@@ -24,3 +24,4 @@
 - The pieces that a slice builds along its edges have no names, and a literal that an edge passes through has the items inside the slice copied.
 - A path numbers parts, repeats and items in the order that each piece was built in, even under a reversal. `explain` counts them from 0, and `describe` from 1.
 - A fold only calls its functions on items that are in the sequence, and on stretches that really are side by side there.
+- A pattern's items are compared by `==`, so 0.0 matches -0.0, and NaN matches nothing.

@@ -78,7 +78,7 @@ With a million pieces, nested or side by side, a fold, a slice or a short count 
 - **Every call ends, and none panics** if it's given its container's own pieces, and a fold's functions end and don't panic either.
 
 Where the proofs stop:
-- They're checked for items of Int, Text and a variant, and a fold's for any functions on Ints that don't panic or change anything (proved.stet).
+- They're checked for items of Int, u8, F64, Text, a variant and a record, and a fold's for any functions on Ints that don't panic or change anything (proved.stet).
 - They say nothing about time, or about running out of memory, as `items` would on a huge range.
 - `stet add` counts without the claims, so it lists 2 calls of `panic` and 4 loops that may not terminate. The loops are proved to end. One panic is proved unreachable, and the other is `concat`'s for a part from another container.
 

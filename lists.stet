@@ -47,7 +47,12 @@ pub spec fn occurrences<T: Owned + Equal>(list: [T], pattern: [T]) -> Int {
   claim 0 <= result <= list.size
 
   if list.size == 0 or list.size < pattern.size { return 0 }
-  occurrences(list[..list.size - 1], pattern) + Int(last_of(list, pattern.size) == pattern)
+  occurrences(list[..list.size - 1], pattern) + Int(matches(last_of(list, pattern.size), pattern))
+}
+
+// Where items hold floats, `==` on lists is ordinary code, which can't take a list of any length.
+spec fn matches<T: Owned + Equal>(stretch: [T], pattern: [T]) -> Bool {
+  stretch.size == pattern.size and every at, item in pattern { stretch[at] == item }
 }
 
 pub proof fn repeats_add<T: Owned>(unit: [T], a: Int, b: Int) {
@@ -122,7 +127,7 @@ pub proof fn occurrences_join<T: Owned + Equal>(a: [T], b: [T], pattern: [T]) {
 proof fn occurrences_from_front<T: Owned + Equal>(list: [T], pattern: [T]) {
   require 0 < pattern.size <= list.size
   claim occurrences(list, pattern)
-    == Int(list[..pattern.size] == pattern) + occurrences(list[1..], pattern)
+    == Int(matches(list[..pattern.size], pattern)) + occurrences(list[1..], pattern)
 
   if list.size > pattern.size {
     rest = list[..list.size - 1]

@@ -59,3 +59,9 @@ test "an empty pattern is refused" {
   piece = pieces.literal([1])
   expect pieces.count(piece, []) fails :empty_pattern
 }
+
+test "items are compared by ==, so the two zeros match and NaN matches nothing" {
+  var pieces = Pieces<F64>.new()
+  piece = pieces.repeat(pieces.literal([-0.0, 0.0 / 0.0, 0.0]), 10)
+  expect pieces.count(piece, [0.0, 0.0]) == 9 and pieces.count(piece, [0.0 / 0.0]) == 0
+}
