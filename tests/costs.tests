@@ -1,6 +1,6 @@
 // Each call here has a limit on its time and memory. That's many times what it needs, and a small
 // share of what it would if its cost were quadratic.
-import repetition { Pieces }
+import repetition { Piece, Pieces }
 import tasks
 
 const limits = tasks.Limits { cpu: :total(5s), memory: 32 << 20 }
@@ -11,4 +11,38 @@ test "items that were appended one by one are joined in little memory" {
   for _ in 1..20_000 { piece = pieces.concat([piece, pieces.literal(["knit"])]) }
   joined = tasks.isolated(limits, () => pieces.fold(piece, item => item, (a, b) => a + b))
   expect joined == "knit".repeat(20_000)
+}
+
+// The ways in which a piece can be used by the next, which has one item more.
+type Growth = append | prepend | turn | repeat_once | share
+
+// The list is what the piece stands for.
+data Grown { pieces: Pieces<Int>, piece: Piece, list: List<Int> }
+
+fn grow(growth: Growth, length: Int) -> Grown {
+  var pieces = Pieces<Int>.new()
+  var piece = pieces.literal([0])
+  for item in 1..length {
+    next = pieces.literal([item])
+    piece = match growth {
+      :append => pieces.concat([piece, next])
+      :prepend => pieces.concat([next, piece])
+      :turn => pieces.reverse(pieces.concat([next, pieces.reverse(piece)]))
+      :repeat_once => pieces.concat([pieces.repeat(piece, 1), next])
+      :share => pieces.concat([pieces.repeat(piece, 0), piece, next])
+    }
+  }
+
+  list = List.filled_by(length, at => if growth is :prepend { length - 1 - at } else { at })
+  there_and_back = pieces.concat([piece, pieces.reverse(piece)])
+  Grown { pieces, piece: there_and_back, list: list + list.reversed() }
+}
+
+test "however a piece grew, a fold doesn't keep the totals that it's done with" {
+  grown = grow(each(Growth.all), 10_000)
+  joined = tasks.isolated(limits, () => {
+    grown.pieces.fold(grown.piece, item => [item].list(), (a, b) => a + b)
+  })
+
+  expect joined == grown.list
 }
