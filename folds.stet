@@ -23,12 +23,22 @@ pub fn fold<T: Owned + Copy, R: Owned + Copy, E>(
   if graph.length(piece) == 0 { return none }
   var totals = Map<View, R>()
   needed = views.needed_for(graph, piece)
+  last_uses = views.last_uses(graph, needed)
   for at, view in needed {
-    invariant every done in needed[..at] { totals.has(done) }
+    invariant every done in needed[..at] {
+      totals.has(done)
+        or (done.piece.index < piece.index and last_uses.get(done) is some(last) and last < at)
+    }
+
     invariant are_totals(graph, totals, of_item, combine)
 
     proof failure_rises(graph, piece, needed, view, of_item, combine)
     totals[view] = fold_view(graph, view, totals, of_item, combine)
+
+    // A total can be as large as its piece, so keeping them all could take quadratic memory.
+    for inner in view.inner_views(graph) {
+      if last_uses.get(inner) == at { _ = totals.swap_remove(inner) }
+    }
   }
 
   total_of(totals, View { piece })

@@ -16,6 +16,22 @@ pub fn View.index(self, skipped: Int, count: Int) -> Int {
   if @is_backward { count - 1 - skipped } else { skipped }
 }
 
+// The views that this one is made from, along with any empty ones that it names.
+internal fn View.inner_views<T: Owned + Copy>(self, graph: Graph<T>) -> List<View> {
+  proved require graph.has(@piece)
+  claim every inner in result { inner.piece.index < @piece.index }
+  claim every inner: View {
+    @is_made_from(inner, graph) == (result.has(inner) and graph.expanded(inner.piece).size > 0)
+  }
+
+  match graph.nodes[@piece.index].shape {
+    :literal(_) => []
+    :concat(parts) => parts.map(part => @of(part.piece))
+    :repeat(unit, _) => [@of(unit)]
+    :reversal(original) => [@of(original).reversed()]
+  }
+}
+
 // Returns each view that adds items to a piece, after all the views that it's made from. Empty
 // pieces are left out, and so is whatever only they use, such as the unit of 0 repeats.
 pub fn needed_for<T: Owned + Copy>(graph: Graph<T>, piece: PieceId) -> List<View> {
@@ -67,21 +83,11 @@ pub fn needed_for<T: Owned + Copy>(graph: Graph<T>, piece: PieceId) -> List<View
       0,
       2 * graph.nodes.size,
     )
-    match graph.nodes[view.piece.index].shape {
-      :literal(_) => {}
-      :concat(parts) => {
-        spec before = waiting
-        for at, part in parts {
-          invariant waiting == before + parts[..at].map(each_part => view.of(each_part.piece))
-
-          waiting.push(view.of(part.piece))
-        }
-
-        prove every part in parts { waiting.has(view.of(part.piece)) }
-        prove every next in before { waiting.has(next) }
-      }
-      :repeat(unit, _) => waiting.push(view.of(unit))
-      :reversal(original) => waiting.push(view.of(original).reversed())
+    spec before = waiting
+    inner_views = view.inner_views(graph)
+    waiting.extend(inner_views)
+    prove every next: View {
+      waiting.has(next) == (before.has(next) or inner_views.has(next))
     }
   }
 
@@ -97,6 +103,23 @@ pub fn needed_for<T: Owned + Copy>(graph: Graph<T>, piece: PieceId) -> List<View
   }
 
   views
+}
+
+// For each view that some of these are made from, the index of the last that is.
+internal fn last_uses<T: Owned + Copy>(graph: Graph<T>, views: [View]) -> Map<View, Int> {
+  proved require every view in views { graph.has(view.piece) }
+  claim every at, view in views {
+    every inner: View {
+      if view.is_made_from(inner, graph) { result.get(inner) is some(last) and last >= at }
+    }
+  }
+
+  var last_use = Map<View, Int>()
+  for at, view in views {
+    for inner in view.inner_views(graph) { last_use[inner] = at }
+  }
+
+  last_use
 }
 
 // The claims above are written in terms of these definitions, which are never compiled.
