@@ -13,6 +13,14 @@ test "items that were appended one by one are joined in little memory" {
   expect joined == "knit".repeat(20_000)
 }
 
+test "items that were appended one by one are read back in little time" {
+  var pieces = Pieces<Int>.new()
+  var piece = pieces.literal([0])
+  for item in 1..100_000 { piece = pieces.concat([piece, pieces.literal([item])]) }
+  items = tasks.isolated(limits, () => pieces.items(piece, 0, 100_000))
+  expect items == List.filled_by(100_000, at => at)
+}
+
 // The ways in which a piece can be used by the next, which has one item more.
 type Growth = append | prepend | turn | repeat_once | share
 
