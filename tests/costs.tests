@@ -54,3 +54,9 @@ test "however a piece grew, a fold doesn't keep the totals that it's done with" 
 
   expect joined == grown.list
 }
+
+test "however a piece grew, reading a range doesn't go all the way down for each item" {
+  grown = grow(each(Growth.all), 60_000)
+  to = grown.list.size - 7
+  expect tasks.isolated(limits, () => grown.pieces.items(grown.piece, 5, to)) == grown.list[5..to]
+}
