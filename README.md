@@ -51,7 +51,7 @@ Each of those also takes a `name:`. `find(name)` and `name_of(piece)` look names
 | `length(piece)` | The number of items | Nothing |
 | `head(piece)`, `tail(piece)` | The recorded ends, of up to `end_size` items each | Nothing |
 | `get(piece, position)` | An item, or none | How deeply the pieces nest |
-| `items(piece, from, to)` | A range as a plain list, so keep it small | One `get` for each item |
+| `items(piece, from, to)` | A range as a plain list, so keep it small | The range's size, and how often it enters a piece |
 | `explain(piece, position)` | The path to an item, as a list of `Step`s, or none | How deeply the pieces nest |
 | `describe(piece, position)` | That path in words, or none | How deeply the pieces nest |
 | `fold(piece, of_item, combine)` | The items' values combined in order, or none if there are no items | The distinct pieces inside, and their parts and literals |

@@ -12,6 +12,11 @@ pub spec fn last_of<T: Owned>(list: [T], count: Int) -> [T] {
   list[list.size - min(max(count, 0), list.size)..]
 }
 
+// Whether a list has these items from a position on.
+pub spec fn is_stretch<T: Owned>(items: [T], list: [T], start: Int) -> Bool {
+  0 <= start <= list.size - items.size and identical(list[start..start + items.size], items)
+}
+
 // Some copies of a list, one after another.
 pub spec fn repeated<T: Owned>(unit: [T], times: Int) -> [T] {
   claim result.size == unit.size * max(times, 0)
@@ -62,9 +67,11 @@ pub proof fn repeats_add<T: Owned>(unit: [T], a: Int, b: Int) {
   if b > 0 { repeats_add(unit, a, b - 1) }
 }
 
-pub proof fn item_of_repeat<T: Owned>(unit: [T], times: Int, at: Int) {
-  require unit.size > 0, 0 <= at < unit.size * times
-  claim identical(repeated(unit, times)[at], unit[at % unit.size])
+pub proof fn copy_of_repeat<T: Owned>(unit: [T], times: Int, n: Int) {
+  require 0 <= n < times
+  claim is_stretch(unit, repeated(unit, times), n * unit.size)
+
+  repeats_add(unit, n + 1, times - n - 1)
 }
 
 // A range of a repeat lies within one copy, or else it's the end of a copy, some whole copies and

@@ -1,6 +1,6 @@
 // Follows a position down through the pieces that hold it, to an item of a literal.
 import ./graph { Graph, Piece, PieceId, part_at }
-import ./lists { item_of_repeat }
+import ./lists { copy_of_repeat, is_stretch }
 
 // Where a path goes from a piece. Parts and repeats are counted from 0, in the order that the piece
 // was built in, even if a reversal further up reads it backward.
@@ -28,6 +28,66 @@ pub fn item_at<T: Owned + Copy>(graph: Graph<T>, piece: PieceId, position: Int) 
 
   :literal(items) = graph.nodes[here.index].shape else never
   items[at]
+}
+
+// A piece that fills the positions start..end of an outer one.
+data Span { piece: PieceId, start: Int, end: Int, is_backward: Bool = false }
+
+// Turns a position of the outer piece into one of the span's own.
+fn Span.inner_position(self, position: Int) -> Int {
+  proved require 0 <= @start <= position < @end
+
+  if @is_backward { @end - 1 - position } else { position - @start }
+}
+
+// Keeps the path to each item, and goes back up it only as far as the next item needs.
+pub fn items_in<T: Owned + Copy>(graph: Graph<T>, piece: PieceId, from: Int, to: Int) -> List<T> {
+  require graph.has(piece), 0 <= from <= to <= graph.length(piece)
+
+  spec list = graph.expanded(piece)
+  claim identical(result, list[from..to])
+
+  whole = Span { piece, start: 0, end: graph.length(piece) }
+  var items = List<T>(), path = List<Span>()
+  for position in from..to {
+    invariant identical(items, list[from..position])
+    invariant every outer in path { outer.start <= position and outer.fills(graph, list) }
+
+    path.truncate(path.partition_point(outer => position < outer.end))
+    var span = path.last() else whole
+    while span_below(graph, span, position) is some(inner) {
+      invariant span.start <= position < span.end and span.fills(graph, list)
+      invariant every outer in path { outer.start <= position and outer.fills(graph, list) }
+      decreases span.piece.index
+
+      path.push(inner)
+      span = inner
+    }
+
+    items.push(item_at(graph, span.piece, span.inner_position(position)))
+  }
+
+  items
+}
+
+// Goes down one level, to the span that holds a position. Returns none for a literal.
+fn span_below<T: Owned + Copy>(graph: Graph<T>, span: Span, position: Int) -> Span? {
+  proved require 0 <= span.start <= position < span.end
+  proved require span.end - span.start == graph.expanded(span.piece).size
+  claim if result is some(inner) {
+    inner.piece.index < span.piece.index
+      and span.start <= inner.start <= position < inner.end <= span.end
+      and identical(
+        inner.list(graph),
+        span.list(graph)[inner.start - span.start..inner.end - span.start],
+      )
+  }
+
+  (turn, piece, at) = try step_in(graph, span.piece, span.inner_position(position))
+  is_backward = span.is_backward != (turn is :reversal)
+  length = graph.length(piece)
+  start = position - if is_backward { length - 1 - at } else { at }
+  Span { piece, start, end: start + length, is_backward }
 }
 
 // Lists the steps from a piece down to a literal.
@@ -70,6 +130,11 @@ fn step_in<T: Owned + Copy>(
     inner.index < piece.index
       and leads_to(graph, Step { piece: graph.handle(piece), position, turn }, inner, at)
       and is_same_item(graph, inner, at, piece, position)
+      and if turn is :reversal {
+        identical(graph.expanded(piece), graph.expanded(inner).reversed())
+      } else {
+        is_stretch(graph.expanded(inner), graph.expanded(piece), position - at)
+      }
   } else {
     graph.nodes[piece.index].shape is :literal(_)
   }
@@ -81,7 +146,7 @@ fn step_in<T: Owned + Copy>(
       (:part(n), parts[n].piece, position - parts[n].start)
     }
     :repeat(unit, times) => {
-      proof item_of_repeat(graph.expanded(unit), times, position)
+      proof copy_of_repeat(graph.expanded(unit), times, position / graph.expanded(unit).size)
       (:repeat(position / graph.length(unit)), unit, position % graph.length(unit))
     }
     :reversal(original) => (:reversal, original, graph.length(original) - 1 - position)
@@ -181,4 +246,13 @@ spec fn is_same_item<T: Owned + Copy>(
   0 <= a_at < graph.expanded(a).size
     and 0 <= b_at < graph.expanded(b).size
     and identical(graph.expanded(a)[a_at], graph.expanded(b)[b_at])
+}
+
+spec fn Span.list<T: Owned + Copy>(self, graph: Graph<T>) -> [T] {
+  if @is_backward { graph.expanded(@piece).reversed() } else { graph.expanded(@piece) }
+}
+
+// Whether a span has the same items as its positions of a list.
+spec fn Span.fills<T: Owned + Copy>(self, graph: Graph<T>, list: [T]) -> Bool {
+  @end - @start == graph.expanded(@piece).size and is_stretch(@list(graph), list, @start)
 }

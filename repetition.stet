@@ -282,9 +282,7 @@ pub fn Pieces.items(self, piece: Piece, from: Int, to: Int) -> List<T> fails Ref
   claim if fails refusal { is_out_of_range(refusal, from, to, @expanded(piece).size) }
 
   @check_range(piece, from, to)
-  var items = List<T>()
-  for position in from..to { items.push(paths.item_at(@graph, piece.id(), position)) }
-  items
+  paths.items_in(@graph, piece.id(), from, to)
 }
 
 // Turns each item into a value, and combines those in order. Returns none for an empty piece.

@@ -10,6 +10,14 @@ test "every length and item is the expanded list's" (builds: Builds) {
   }
 }
 
+test "so is every range" (builds: Builds, a: u16, b: u16) {
+  model = build_all(builds)
+  for built in model.built {
+    (from, to) = built.range(a, b)
+    expect model.pieces.items(built.piece, from, to) == built.list[from..to]
+  }
+}
+
 test "the recorded ends are the expanded list's" (builds: Builds, end_size: EndSize) {
   model = build_all(builds, end_size)
   for built in model.built {
