@@ -21,6 +21,15 @@ test "items that were appended one by one are read back in little time" {
   expect items == List.filled_by(100_000, at => at)
 }
 
+test "a long pattern is counted in a small piece, though many others were built before it" {
+  var pieces = Pieces<Int>.new()
+  pair = pieces.literal([0, 1])
+  for _ in 0..100_000 { _ = pieces.repeat(pair, 1_000_000) }
+  row = pieces.repeat(pair, 1000)
+  pattern = List.filled_by(1000, at => at % 2)
+  expect tasks.isolated(limits, () => pieces.count(row, pattern)) == 501
+}
+
 // The ways in which a piece can be used by the next, which has one item more.
 type Growth = append | prepend | turn | repeat_once | share
 
