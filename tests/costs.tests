@@ -69,3 +69,24 @@ test "however a piece grew, reading a range doesn't go all the way down for each
   to = grown.list.size - 7
   expect tasks.isolated(limits, () => grown.pieces.items(grown.piece, 5, to)) == grown.list[5..to]
 }
+
+type Question = get | items | describe | fold | count(Size)
+
+// The row has to be 100 copies of 0, 1.
+fn is_answered(pieces: Pieces<Int>, row: Piece, question: Question) -> Bool {
+  match question {
+    :get => pieces.get(row, 7) == 1
+    :items => pieces.items(row, 7, 10) == [1, 0, 1]
+    :describe => pieces.describe(row, 7) == "the 2nd item of the 4th repeat of the piece"
+    :fold => pieces.fold(row, item => item, (a, b) => a + b) == 100
+    :count(pairs) => pieces.count(row, List.filled_by(2 * pairs, at => at % 2)) == 101 - pairs
+  }
+}
+
+test "no question about a piece pays for those that aren't inside it" {
+  var pieces = Pieces<Int>.new()
+  pair = pieces.literal([0, 1])
+  rows = List.filled_by(100_000, _ => pieces.repeat(pair, 100))
+  question: Question = each(:get, :items, :describe, :fold, :count(1), :count(5), :count(10))
+  expect tasks.isolated(limits, () => rows.all(row => is_answered(pieces, row, question)))
+}
