@@ -60,7 +60,7 @@ Each of those also takes a `name:`. `find(name)` and `name_of(piece)` look names
 A call that's refused fails with a `Refusal`, and changes nothing. It's one of `:too_long`, `:negative_times`, `:name_taken`, `:out_of_range` and `:empty_pattern`.
 
 - **`combine` has to be associative,** which isn't checked. It needn't be commutative. A total can overflow where the length doesn't, so either function may fail, and `fold` passes that on, as in the example. With both positive and negative values, whether a sum overflows on the way depends on how the pieces group it.
-- **Patterns of up to 9 items** are counted from the recorded ends. A longer one works too, but each such call first works out wider ends for the piece and all those built before it. If you count those often, record more, as in `Pieces<T>.new(end_size: 31)` for patterns of up to 32.
+- **Patterns of up to 9 items** are counted from the recorded ends. A longer one works too, but each such call first works out wider ends, which takes room for twice the pattern for each distinct piece inside. If you count those often, record more, as in `Pieces<T>.new(end_size: 31)` for patterns of up to 32.
 - **A Piece belongs to its container.** It also works with any later copy of that, and pieces are never removed. A call that's given another container's piece panics, and `has(piece)` tests for one.
 - **Give each container its own `id`,** as the example does, if your program has several. Containers with the same id, which includes two with none and two copies of one, are only told apart by the shapes that they've built. If they've made the same calls, with literals of the same sizes, a piece of one passes for the other's, whatever its items are.
 

@@ -1,7 +1,7 @@
 // Counts a pattern in a piece. A match is either inside one of the piece's parts, which are counted
 // first, or across a join, where it shows in the ends of the parts on either side.
 import ./ends { Ends }
-import ./graph { Graph, PieceId, are_ends_of, end_of }
+import ./graph { Graph, PieceId, end_of }
 import ./lists {
   Expansion, first_of, last_of, occurrences, occurrences_join, occurrences_of_repeat,
   occurrences_reversed, repeated,
@@ -14,38 +14,53 @@ pub fn count<T: Owned + Copy + Equal>(graph: Graph<T>, piece: PieceId, pattern: 
 
   if graph.length(piece) < pattern.size { return 0 }
 
-  // A match across a join has at most this many items on either side.
-  reach = pattern.size - 1
-  if reach <= graph.end_size {
-    count_by_ends(graph, piece, pattern, graph.ends, graph.end_size)
-  } else {
-    count_by_ends(graph, piece, pattern, graph.ends_up_to(piece, reach), reach)
-  }
-}
-
-fn count_by_ends<T: Owned + Copy + Equal>(
-  graph: Graph<T>,
-  piece: PieceId,
-  pattern: [T],
-  ends: [Ends<T>],
-  width: Size,
-) -> Int {
-  proved require 0 < pattern.size <= width + 1 and are_ends_of(ends, graph.nodes, width)
-  proved require piece.index < ends.size and graph.expanded(piece).size > 0
-  claim result == occurrences(graph.expanded(piece), pattern)
+  // A match across a join has at most `pattern.size - 1` items on either side.
+  width = max(pattern.size - 1, graph.end_size)
+  needed = views.needed_for(graph, piece)
+  wider = wider_ends(graph, needed, width)
 
   backward = pattern.reversed()
   var counts = Map<View, Int>()
-  needed = views.needed_for(graph, piece)
   for at, view in needed {
     // Each count is right because the counts that it's added up from are.
     invariant are_counts(graph, counts, pattern)
     invariant every done in needed[..at] { counts.has(done) }
 
-    counts[view] = count_view(graph, view, pattern, backward, counts, ends, width)
+    counts[view] = count_view(graph, view, pattern, backward, counts, wider, width)
   }
 
   counts[View { piece }]
+}
+
+// Works out the ends of these views' pieces, if the recorded ones are too narrow.
+fn wider_ends<T: Owned + Copy>(
+  graph: Graph<T>,
+  needed: [View],
+  width: Size,
+) -> Map<PieceId, Ends<T>> {
+  proved require every at, view in needed {
+    graph.has(view.piece) and every inner: View {
+      if view.is_made_from(inner, graph) { needed[..at].has(inner) }
+    }
+  }
+
+  claim every view in needed {
+    graph.has_inner_ends(graph.nodes[view.piece.index], result, width)
+  }
+
+  var wider = Map<PieceId, Ends<T>>()
+  if width == graph.end_size { return wider }
+  for at, view in needed {
+    invariant every piece, ends in wider { ends.describe(graph.expanded(piece), width) }
+    invariant every done in needed[..at] {
+      wider.has(done.piece) and graph.has_inner_ends(graph.nodes[done.piece.index], wider, width)
+    }
+
+    proof inner_ends_are_known(graph, view, wider, width)
+    wider[view.piece] = graph.ends_for(graph.nodes[view.piece.index], wider, width)
+  }
+
+  wider
 }
 
 fn count_view<T: Owned + Copy + Equal>(
@@ -54,11 +69,11 @@ fn count_view<T: Owned + Copy + Equal>(
   forward: [T],
   backward: [T],
   counts: Map<View, Int>,
-  ends: [Ends<T>],
+  wider: Map<PieceId, Ends<T>>,
   width: Size,
 ) -> Int {
-  proved require 0 < forward.size <= width + 1 and are_ends_of(ends, graph.nodes, width)
-  proved require view.piece.index < ends.size and graph.expanded(view.piece).size > 0
+  proved require 0 < forward.size <= width + 1 and graph.expanded(view.piece).size > 0
+  proved require graph.has_inner_ends(graph.nodes[view.piece.index], wider, width)
   proved require view.is_ready(counts, graph)
   proved require identical(backward, forward.reversed()) and are_counts(graph, counts, forward)
   spec list = graph.expanded(view.piece)
@@ -79,15 +94,16 @@ fn count_view<T: Owned + Copy + Equal>(
         if part.start == part.end { continue }
         prove identical(list[..part.end], list[..part.start] + graph.expanded(part.piece))
         proof occurrences_join(list[..part.start], graph.expanded(part.piece), pattern)
-        total += counts[view.of(part.piece)] + across(so_far, ends[part.piece.index], pattern)
-        so_far.append(ends[part.piece.index], reach)
+        ends = graph.ends_of(part.piece, wider)
+        total += counts[view.of(part.piece)] + across(so_far, ends, pattern)
+        so_far.append(ends, reach)
       }
 
       total
     }
     :repeat(unit, times) => count_copies(
       counts[view.of(unit)],
-      ends[unit.index],
+      graph.ends_of(unit, wider),
       times,
       pattern,
       width,
@@ -175,5 +191,38 @@ spec fn are_counts<T: Owned + Copy + Equal>(
 ) -> Bool {
   every view, total in counts {
     total == occurrences(graph.expanded(view.piece), facing(view, pattern))
+  }
+}
+
+// The views leave out empty pieces, whose recorded ends are right at any width.
+proof fn inner_ends_are_known<T: Owned + Copy>(
+  graph: Graph<T>,
+  view: View,
+  wider: Map<PieceId, Ends<T>>,
+  width: Size,
+) {
+  require graph.has(view.piece)
+  require every piece, ends in wider { ends.describe(graph.expanded(piece), width) }
+  require every inner: View {
+    if view.is_made_from(inner, graph) { wider.has(inner.piece) }
+  }
+
+  claim graph.has_inner_ends(graph.nodes[view.piece.index], wider, width)
+
+  match graph.nodes[view.piece.index].shape {
+    :literal(_) => {}
+    :concat(parts) => {
+      prove every part in parts { graph.has_ends(part.piece, wider, width) } by {
+        cases view.is_made_from(view.of(part.piece), graph)
+      }
+    }
+    :repeat(unit, _) => {
+      prove graph.has_ends(unit, wider, width) by { cases view.is_made_from(view.of(unit), graph) }
+    }
+    :reversal(original) => {
+      prove graph.has_ends(original, wider, width) by {
+        cases view.is_made_from(view.of(original).reversed(), graph)
+      }
+    }
   }
 }

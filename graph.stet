@@ -38,7 +38,8 @@ pub type Graph<T: Owned + Copy> {
 }
   claim @stamps.size == @nodes.size
   claim every index, node in @nodes { follows_shape(node, @nodes, index) }
-  claim @ends.size == @nodes.size and are_ends_of(@ends, @nodes, @end_size)
+  claim @ends.size == @nodes.size
+    and every index, ends in @ends { ends.describe(@nodes[index].expansion.items, @end_size) }
 
 pub fn Graph.new(end_size: Size, id: Int) -> Graph<T> {
   claim result.nodes.size == 0 and result.end_size == end_size and result.id == id
@@ -142,7 +143,7 @@ fn Graph.add(edit self, take node: Node<T>) -> PieceId {
   proved require follows_shape(node, @nodes, @nodes.size)
   claim @added(result, old self) and identical(@nodes[result.index], node)
 
-  ends = next_ends(node, @nodes, @ends, @end_size)
+  ends = @ends_for(node, Map(), @end_size)
   @stamps.push(next_stamp(node.shape, @stamps.last() else 0))
   @nodes.push(node)
   @ends.push(ends)
@@ -167,25 +168,21 @@ fn next_stamp<T: Owned>(shape: Shape<T>, previous: u64) -> u64 {
 
 fn stirred(stamp: u64, number: Int) -> u64 { splitmix.mix(stamp +% u64.wrap(number)) }
 
-// Works out ends of another width, for a piece and all those that were built before it.
-pub fn Graph.ends_up_to(self, piece: PieceId, width: Size) -> List<Ends<T>> {
-  require @has(piece)
-  claim result.size == piece.index + 1 and are_ends_of(result, @nodes, width)
+// Returns a piece's ends from a table of wider ones, or else those that were recorded.
+internal fn Graph.ends_of(self, piece: PieceId, wider: Map<PieceId, Ends<T>>) -> read Ends<T> {
+  proved require @has(piece)
 
-  var table = List<Ends<T>>()
-  for index in 0..piece.index + 1 { table.push(next_ends(@nodes[index], @nodes, table, width)) }
-
-  table
+  wider.get(piece) else @ends[piece.index]
 }
 
-// Works out a node's ends from those of the nodes before it.
-fn next_ends<T: Owned + Copy>(
+// Works out a node's ends from those of the pieces that it's built from.
+internal fn Graph.ends_for(
+  self,
   node: Node<T>,
-  nodes: [Node<T>],
-  earlier: [Ends<T>],
+  wider: Map<PieceId, Ends<T>>,
   width: Size,
 ) -> Ends<T> {
-  proved require are_ends_of(earlier, nodes, width) and follows_shape(node, nodes, earlier.size)
+  proved require follows_shape(node, @nodes, @nodes.size) and @has_inner_ends(node, wider, width)
   claim result.describe(node.expansion.items, width)
 
   match node.shape {
@@ -195,13 +192,13 @@ fn next_ends<T: Owned + Copy>(
       for at, part in parts {
         invariant ends.describe(node.expansion.items[..end_of(parts, at)], width)
 
-        ends.append(earlier[part.piece.index], width)
+        ends.append(@ends_of(part.piece, wider), width)
       }
 
       ends
     }
-    :repeat(unit, times) => earlier[unit.index].repeat(times, width, nodes[unit.index].expansion)
-    :reversal(original) => earlier[original.index].reversed()
+    :repeat(unit, times) => @ends_of(unit, wider).repeat(times, width, @nodes[unit.index].expansion)
+    :reversal(original) => @ends_of(original, wider).reversed()
   }
 }
 
@@ -287,10 +284,23 @@ pub spec fn end_of(parts: [Part], count: Int) -> Int {
   if 0 < count <= parts.size { parts[count - 1].end } else { 0 }
 }
 
-// Whether a table has the ends of the first few nodes.
-pub spec fn are_ends_of<T: Owned + Copy>(table: [Ends<T>], nodes: [Node<T>], width: Int) -> Bool {
-  table.size <= nodes.size
-    and every index, ends in table { ends.describe(nodes[index].expansion.items, width) }
+// Whether `ends_of` gives a piece's ends at this width.
+pub spec fn Graph.has_ends(self, piece: PieceId, wider: Map<PieceId, Ends<T>>, width: Int) -> Bool {
+  @has(piece) and @ends_of(piece, wider).describe(@expanded(piece), width)
+}
+
+// Whether it does for each piece that a node is built from.
+pub spec fn Graph.has_inner_ends(
+  self,
+  node: Node<T>,
+  wider: Map<PieceId, Ends<T>>,
+  width: Int,
+) -> Bool {
+  match node.shape {
+    :literal(_) => true
+    :concat(parts) => every part in parts { @has_ends(part.piece, wider, width) }
+    :repeat(inner, _) | :reversal(inner) => @has_ends(inner, wider, width)
+  }
 }
 
 pub proof fn parts_ascend(parts: [Part], earlier: Int, later: Int) {

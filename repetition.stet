@@ -321,7 +321,7 @@ pub fn Pieces.fold<T: Owned + Copy, R: Owned + Copy, E>(
 // Counts the positions at which a pattern starts, so matches may overlap.
 //
 // A pattern of up to `end_size + 1` items is counted from the recorded ends. For a longer one, each
-// call first works out wider ends, for this piece and all that were built before it.
+// call first works out wider ends, for the pieces inside this one.
 pub fn Pieces.count<T: Owned + Copy + Equal>(self, piece: Piece, pattern: [T]) -> Int
     fails Refusal {
   require @has(piece)
