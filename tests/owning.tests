@@ -55,6 +55,14 @@ test "each call panics if it's given another container's piece" {
   expect not panics(chart, edge, edge, use)
 }
 
+test "a piece doesn't pass for one of the same shape that has another name" {
+  var chart = Pieces<Text>.new(id: 12_345)
+  var draft = copy chart
+  rib = chart.literal(["knit", "purl"], name: "rib")
+  lace = draft.literal(["over", "together"], name: "lace")
+  expect not draft.has(rib) and not chart.has(lace)
+}
+
 test "containers with different ids share no piece, even if they're built alike" (builds: Builds) {
   (first, second) = (build_all(builds, id: 1), build_all(builds, id: 2))
   for built in first.built {
