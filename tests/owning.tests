@@ -1,7 +1,7 @@
 import repetition { Piece, Pieces }
 import sim
 import tasks
-import ./model { Builds, build_all }
+import ./model { Builds, Call, build_all }
 
 type Use =
   | length
@@ -82,6 +82,19 @@ test "with the same id, a piece that passes for another's has that one's length 
     for position in 0..=built.list.size {
       expect second.pieces.explain(built.piece, position)
         == first.pieces.explain(built.piece, position)
+    }
+  }
+}
+
+test "and its names, even if nothing else tells the two apart" (builds: Builds, others: Builds) {
+  renamed = List.filled_by(builds.size, at => Call { ..builds[at], name: others.get(at)?.name })
+  (first, second) = (build_all(builds), build_all(renamed))
+  for built in first.built {
+    if not second.pieces.has(built.piece) { continue }
+    expect second.pieces.name_of(built.piece) == first.pieces.name_of(built.piece)
+    for position in 0..built.list.size {
+      expect second.pieces.describe(built.piece, position)
+        == first.pieces.describe(built.piece, position)
     }
   }
 }
