@@ -6,7 +6,7 @@
 - **How short is a "short pattern"?** No length is refused. A pattern that's too long for the recorded ends is just slower to count.
 - **Do overlapping matches count?** Yes: `aa` is in `aaa` twice.
 - **Is a sum that can overflow "associative"?** It's accepted, and a total that's returned is exact. But with values of both signs, a fold may overflow on the way where adding from left to right wouldn't, or the other way round.
-- **May the package need a grant?** It's assumed not to. So it can't draw a random id for each container, and the caller passes one. Without that, rule 7 misses two containers that differ only in their items or names, since items can be of any type and can't be hashed.
+- **May the package need a grant?** It's assumed not to. So it can't draw a random id for each container, and the caller passes one. Without that, or between copies of one container, rule 7 misses two that differ only in their items. Hashing the items would close that, but only for some types of item.
 
 ## Rules that must always hold
 1. Every item, length, slice, fold and count is the one that I'd get from the fully expanded list.
@@ -15,7 +15,7 @@
 4. A slice reuses every piece that lies wholly inside it, and makes new ones only along its two edges.
 5. The path for a position leads to that very position.
 6. Nothing is expanded: a call's time and memory depend on the pieces that I built, and not on how long they are. Deep nesting doesn't crash it.
-7. A piece from another container panics, and doesn't get an answer, if the two have different ids or had built different shapes by then.
+7. A piece from another container panics, and doesn't get an answer, if the two have different ids or had built different shapes or given different names by then.
 
 ## Other rules
 - A name is optional, and can be any text. Names are compared exactly, so "Row" isn't "row".

@@ -62,7 +62,7 @@ A call that's refused fails with a `Refusal`, and changes nothing. It's one of `
 - **`combine` has to be associative,** which isn't checked. It needn't be commutative. A total can overflow where the length doesn't, so either function may fail, and `fold` passes that on, as in the example. With both positive and negative values, whether a sum overflows on the way depends on how the pieces group it.
 - **Patterns of up to 9 items** are counted from the recorded ends. A longer one works too, but each such call first works out wider ends, which takes room for twice the pattern for each distinct piece inside. If you count those often, record more, as in `Pieces<T>.new(end_size: 31)` for patterns of up to 32.
 - **A Piece belongs to its container.** It also works with any later copy of that, and pieces are never removed. A call that's given another container's piece panics, and `has(piece)` tests for one.
-- **Give each container its own `id`,** as the example does, if your program has several. Containers with the same id, which includes two with none and two copies of one, are only told apart by the shapes that they've built. If they've made the same calls, with literals of the same sizes, a piece of one passes for the other's, whatever its items are.
+- **Give each container its own `id`,** as the example does, if your program has several. Containers with the same id, which includes two with none and two copies of one, are only told apart by the shapes and names that they've built. If they've made the same calls, with the same names and literals of the same sizes, a piece of one passes for the other's, whatever its items are. A copy can't be given an id of its own.
 
 With a million pieces, nested or side by side, a fold, a slice or a short count takes under a second (test/scale.stet).
 
@@ -86,7 +86,7 @@ Where the proofs stop:
 That each piece which you pass belongs to the container, as `has` says.
 
 ## What's only tested
-- That containers with the same id are told apart once they've built different shapes. That rests on a 64-bit hash.
+- That containers with the same id are told apart once they've built different shapes or given different names. That rests on a 64-bit hash.
 - Folds whose functions can panic, as a plain `+` does when it overflows, or that change something, such as a counter.
 - The wording of `describe` and of a Refusal.
 - That nothing is expanded, up to the greatest length and a million levels deep.

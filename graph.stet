@@ -150,7 +150,16 @@ fn Graph.add(edit self, take node: Node<T>) -> PieceId {
   PieceId { index: @nodes.size - 1 }
 }
 
-// A piece's stamp is a hash of its shape and of those of all the pieces before it, so two
+// Adds a name to a piece's stamp. That would disown any Piece for it that a caller already has.
+internal fn Graph.stamp_name(edit self, piece: PieceId, name: Str) {
+  proved require @has(piece)
+
+  var stamp = stirred(stirred(@stamps[piece.index], 5), name.size)
+  for byte in name.bytes { stamp = stirred(stamp, byte) }
+  @stamps[piece.index] = stamp
+}
+
+// A piece's stamp is a hash of its shape and name, and of those of all the pieces before it, so two
 // containers' stamps differ from the first call in which they differed. Items can be of any type,
 // so only their number is hashed.
 fn next_stamp<T: Owned>(shape: Shape<T>, previous: u64) -> u64 {

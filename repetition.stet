@@ -201,6 +201,7 @@ fn Pieces.give_name(edit self, piece: PieceId, name: Str?) -> Piece {
   proved require name is none or (not @names.has(piece) and not @is_taken(name))
 
   if name is some(text) {
+    @graph.stamp_name(piece, text)
     @named[text] = piece
     @names[piece] = text
   }
@@ -230,8 +231,8 @@ pub fn Pieces.piece_count(self) -> Size { @graph.nodes.size }
 
 // Whether a piece is one of this container's. Any other call panics if it's given one that isn't.
 //
-// A piece from another container only passes if that has the same id, and built the same shapes in
-// the same order up to that piece, whatever their items and names.
+// A piece from another container only passes if that has the same id, and built the same shapes
+// with the same names in the same order up to that piece, whatever their items.
 pub fn Pieces.has(self, piece: Piece) -> Bool { @graph.owns(piece) }
 
 pub fn Pieces.id(self) -> Int { @graph.id }
