@@ -81,10 +81,12 @@ pub proof fn no_piece_is_in_two_containers(a: Pieces<Text>, b: Pieces<Text>, pie
   claim not (a.has(piece) and b.has(piece))
 }
 
-// A path's first turn has the number that the part had in the list which `concat` was given.
+// A path's first turn has the number that the part had in the list which `concat` was given. This
+// is also what proves that `concat` doesn't panic on its container's own parts, named or not.
 pub fn numbers_parts_as_given(
   edit pieces: Pieces<Int>,
   parts: [Piece],
+  name: Str?,
   position: Int,
 ) -> List<Step>? {
   require every part in parts { pieces.has(part) }
@@ -93,7 +95,7 @@ pub fn numbers_parts_as_given(
     steps.size > 1 and steps[0].turn is :part(n) and parts.get(n) == steps[1].piece
   }
 
-  whole = pieces.concat(parts)
+  whole = pieces.concat(parts, name)
   pieces.explain(whole, position)
 }
 
