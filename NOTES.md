@@ -7,6 +7,8 @@
 - **Do overlapping matches count?** Yes: `aa` is in `aaa` twice.
 - **Is a sum that can overflow "associative"?** It's accepted, and a total that's returned is exact. But with values of both signs, a fold may overflow on the way where adding from left to right wouldn't, or the other way round.
 - **May the package need a grant?** It's assumed not to. So it can't draw a random id for each container, and the caller passes one. Without that, or between copies of one container, rule 7 misses two that differ only in their items. Hashing the items would close that, but only for some types of item.
+- **Should `items` refuse a huge range?** The spec gives no limit, so it has none, and runs out of memory.
+- **Should `describe` escape names?** It puts each in quotes as it is, so a name that has a quote or a line break can read like another path. `explain` is exact.
 
 ## Rules that must always hold
 1. Every item, length, slice, fold and count is the one that I'd get from the fully expanded list.
@@ -14,7 +16,7 @@
 3. A piece never changes once I've built it, and its name never comes to mean another piece.
 4. A slice reuses every piece that lies wholly inside it, and makes new ones only along its two edges.
 5. The path for a position leads to that very position.
-6. Nothing is expanded: a call's time and memory depend on the pieces that I built, and not on how long they are. Deep nesting doesn't crash it.
+6. Nothing is expanded: a call's time and memory depend on the pieces that I built, and on the size of its pattern and answer, but not on how long the pieces are. Deep nesting doesn't crash it.
 7. A piece from another container panics, and doesn't get an answer, if the two have different ids or had built different shapes or given different names by then.
 
 ## Other rules

@@ -59,7 +59,7 @@ Each of those also takes a `name:`. `find(name)` and `name_of(piece)` look names
 
 A call that's refused fails with a `Refusal`, and changes nothing. It's one of `:too_long`, `:negative_times`, `:name_taken`, `:out_of_range` and `:empty_pattern`.
 
-- **`combine` has to be associative,** which isn't checked. It needn't be commutative. A total can overflow where the length doesn't, so either function may fail, and `fold` passes that on, as in the example. With both positive and negative values, whether a sum overflows on the way depends on how the pieces group it.
+- **`combine` has to be associative,** which isn't checked. It needn't be commutative. A total can overflow where the length doesn't, so either function may fail, and `fold` passes that on, as in the example. With both positive and negative values, whether a sum overflows on the way depends on how the pieces group it. A sum of Ints in an `i128` never overflows.
 - **Patterns of up to 9 items** are counted from the recorded ends. A longer one works too, but each such call first works out wider ends, which takes room for twice the pattern for each distinct piece inside. If you count those often, record more, as in `Pieces<T>.new(end_size: 31)` for patterns of up to 32.
 - **A Piece belongs to its container.** It also works with any later copy of that, and pieces are never removed. A call that's given another container's piece panics, and `has(piece)` tests for one.
 - **Give each container its own `id`,** as the example does, if your program has several. Containers with the same id, which includes two with none and two copies of one, are only told apart by the shapes and names that they've built. If they've made the same calls, with the same names and literals of the same sizes, a piece of one passes for the other's, whatever its items are. A copy can't be given an id of its own.
@@ -80,7 +80,11 @@ With a million pieces, nested or side by side, a fold, a slice or a short count 
 Where the proofs stop:
 - They're checked for items of Int, u8, F64, Text, a variant and a record, and a fold's for any functions on Ints that don't panic or change anything (proved.stet).
 - They say nothing about time, or about running out of memory, as `items` would on a huge range.
-- `stet add` counts without the claims, so it lists 2 calls of `panic` and 4 loops that may not terminate. The loops are proved to end. One panic is proved unreachable, and the other is `concat`'s for a part from another container.
+- `stet add` counts without the claims, so it lists 2 calls of `panic` and 6 loops that may not terminate. The loops are proved to end. One panic is proved unreachable, and the other is `concat`'s for a part from another container.
+
+If your own program has proofs:
+- A claim of yours that calls the package has Stet prove the package again for your types and functions, as in test/importer.stet. That fails if any fold in your program is given a function that may panic, such as a plain `+` on Ints or Texts. Add with `checked_add`, as the example does.
+- Under `must only panic explicitly`, test `has(piece)` before you pass a piece.
 
 ## What's checked on every call
 That each piece which you pass belongs to the container, as `has` says.
@@ -88,7 +92,9 @@ That each piece which you pass belongs to the container, as `has` says.
 ## What's only tested
 - That containers with the same id are told apart once they've built different shapes or given different names. That rests on a 64-bit hash.
 - Folds whose functions can panic, as a plain `+` does when it overflows, or that change something, such as a counter.
+- That a slice which is exactly an earlier piece returns it, and that two reversals cancel out in a slice.
 - The wording of `describe` and of a Refusal.
 - That nothing is expanded, up to the greatest length and a million levels deep.
+- That a question costs nothing for pieces outside the one that it's about, that `items` doesn't go down from the top for each item, and that a fold drops the totals that it's done with.
 
 The tests in tests/ also compare the answers with fully expanded lists, on generated pieces with and without names, and check each call that a fold makes.

@@ -78,6 +78,7 @@ test "with both signs, whether a sum overflows on the way depends on how its pie
   grouped = pieces.concat([pieces.literal([-1]), pieces.literal([Int.max_value(), 1])])
   expect pieces.fold(flat, item => item, checked_sum) == Int.max_value()
   expect pieces.fold(grouped, item => item, checked_sum) fails Overflow {}
+  expect pieces.fold(grouped, item => i128(item), (a, b) => a + b) == i128(Int.max_value())
 }
 
 data GaveUp { call: Int }
