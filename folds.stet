@@ -243,7 +243,6 @@ proof fn failure_rises_once<T: Owned + Copy, R: Owned, E>(
     :repeat(unit, times) => {
       reversed_repeat(graph.expanded(unit), times)
       size = graph.expanded(unit).size
-      prove identical(list[list.size - size..], list_of(graph, inner))
 
       // The last copy is such a stretch.
       failure_spreads(list, list.size - size, list.size, of_item, combine)

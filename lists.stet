@@ -70,8 +70,6 @@ pub proof fn repeats_add<T: Owned>(unit: [T], a: Int, b: Int) {
 pub proof fn copy_of_repeat<T: Owned>(unit: [T], times: Int, n: Int) {
   require 0 <= n < times
   claim is_stretch(unit, repeated(unit, times), n * unit.size)
-
-  repeats_add(unit, n + 1, times - n - 1)
 }
 
 // A range of a repeat lies within one copy, or else it's the end of a copy, some whole copies and

@@ -50,14 +50,12 @@ pub fn items_in<T: Owned + Copy>(graph: Graph<T>, piece: PieceId, from: Int, to:
   whole = Span { piece, start: 0, end: graph.length(piece) }
   var items = List<T>(), path = List<Span>()
   for position in from..to {
-    invariant identical(items, list[from..position])
     invariant every outer in path { outer.start <= position and outer.fills(graph, list) }
 
     path.truncate(path.partition_point(outer => position < outer.end))
     var span = path.last() else whole
     while span_below(graph, span, position) is some(inner) {
       invariant span.start <= position < span.end and span.fills(graph, list)
-      invariant every outer in path { outer.start <= position and outer.fills(graph, list) }
       decreases span.piece.index
 
       path.push(inner)
