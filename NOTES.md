@@ -1,14 +1,7 @@
 # Notes
 
 ## Open questions about the spec
-- **How long is "astronomical"?** A length is an Int, so the longest piece has 2^63 - 1 items.
-- **What are a piece's "ends"?** They're taken to be its first and last few items, which is what it takes to count a pattern across a join.
-- **How short is a "short pattern"?** No length is refused. A pattern that's too long for the recorded ends is just slower to count.
-- **Do overlapping matches count?** Yes: `aa` is in `aaa` twice.
-- **Is a sum that can overflow "associative"?** It's accepted, and a total that's returned is exact. But with values of both signs, a fold may overflow on the way where adding from left to right wouldn't, or the other way round.
-- **May the package need a grant?** It's assumed not to. So it can't draw a random id for each container, and the caller passes one. Without that, or between copies of one container, rule 7 misses two that differ only in their items. Hashing the items would close that, but only for some types of item.
-- **Should `items` refuse a huge range?** The spec gives no limit, so it has none, and runs out of memory.
-- **Should `describe` escape names?** It puts each in quotes as it is, so a name that has a quote or a line break can read like another path. `explain` is exact.
+None.
 
 ## Rules that must always hold
 1. Every item, length, slice, fold and count is the one that I'd get from the fully expanded list.
@@ -18,6 +11,9 @@
 5. The path for a position leads to that very position.
 6. Nothing is expanded: a call's time and memory depend on the pieces that I built, and on the size of its pattern and answer, but not on how long the pieces are. Deep nesting doesn't crash it.
 7. A piece from another container panics, and doesn't get an answer, if the two have different ids or had built different shapes or given different names by then.
+8. Every position and count that a search gives is the one that I'd get by searching the fully expanded list, with no match missed, invented or given twice.
+9. Searching builds no piece, and works on a container that I may only read.
+10. Searching expands nothing: its time and memory depend on the pieces inside the one that I search, the pattern and the size of the answer, and not on how long the pieces are.
 
 ## Other rules
 - A name is optional, and can be any text. Names are compared exactly, so "Row" isn't "row".
@@ -27,3 +23,16 @@
 - A path numbers parts, repeats and items in the order that each piece was built in, even under a reversal. `explain` counts them from 0, and `describe` from 1.
 - A fold only calls its functions on items that are in the sequence, and on stretches that really are side by side there.
 - A pattern's items are compared by `==`, so 0.0 matches -0.0, and NaN matches nothing.
+- A match's position is that of its first item in the whole piece that I ask about, even within a range or under reversals. It's in a range only if all its items are, but the previous match only has to start before my position.
+- A search refuses an empty pattern first, and then a range that isn't inside the piece, whatever its number or limit is. A position is refused as the range from it to itself would be.
+- A count in a range, or a search for one match, takes no longer than a few counts of the whole piece. A list doesn't pay for a count, or a walk down from the top, for each match.
+
+### Settled by the owner
+- A length is an Int, so the longest piece has 2^63 - 1 items.
+- A piece's "ends" are its first and last few items, which is what it takes to count a pattern across a join.
+- No pattern is refused for being long. One that's too long for the recorded ends is just slower.
+- Overlapping matches count: `aa` is in `aaa` twice.
+- A sum that can overflow is accepted as "associative", and a total that's returned is exact. But with values of both signs, a fold may overflow on the way where adding from left to right wouldn't, or the other way round.
+- The package needs no grant. So it can't draw a random id for each container, and the caller passes one. Without that, or between copies of one container, rule 7 misses two that differ only in their items.
+- `items` doesn't refuse a huge range, and runs out of memory.
+- `describe` puts each name in quotes as it is, so a name that has a quote or a line break can read like another path. `explain` is exact.
