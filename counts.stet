@@ -1,18 +1,34 @@
 // Counts a pattern in a piece. A match is either inside one of the piece's parts, which are counted
 // first, or across a join, where it shows in the ends of the parts on either side.
 import ./ends { Ends }
-import ./graph { Graph, PieceId, end_of }
+import ./graph { Graph, Part, PieceId, end_of }
 import ./lists {
   Expansion, first_of, last_of, occurrences, occurrences_join, occurrences_of_repeat,
   occurrences_reversed, repeated,
 }
 import ./views { View }
 
+// What counting a pattern learns about each view inside a piece.
+pub type Tally<T: Owned + Copy + Equal> {
+  pub readonly graph: read Graph<T>,
+  pub readonly whole: View,
+  pub readonly pattern: [T],
+  pub readonly backward: List<T>,
+  counts: Map<View, Int>,
+  wider: Map<PieceId, Ends<T>>,
+  width: Size,
+}
+
 pub fn count<T: Owned + Copy + Equal>(graph: Graph<T>, piece: PieceId, pattern: [T]) -> Int {
   require graph.has(piece), pattern.size > 0
   claim result == occurrences(graph.expanded(piece), pattern)
 
   if graph.length(piece) < pattern.size { return 0 }
+  Tally<T>.new(graph, piece, pattern).count(View { piece })
+}
+
+pub fn Tally.new(graph: Graph<T>, piece: PieceId, pattern: [T]) -> Tally<T> {
+  require graph.has(piece), 0 < pattern.size <= graph.length(piece)
 
   // A match across a join has at most `pattern.size - 1` items on either side.
   width = max(pattern.size - 1, graph.end_size)
@@ -29,7 +45,13 @@ pub fn count<T: Owned + Copy + Equal>(graph: Graph<T>, piece: PieceId, pattern: 
     counts[view] = count_view(graph, view, pattern, backward, counts, wider, width)
   }
 
-  counts[View { piece }]
+  Tally { graph, whole: View { piece }, pattern, backward, counts, wider, width }
+}
+
+internal fn Tally.count(self, view: View) -> Int {
+  proved require @covers(view)
+
+  @counts[view]
 }
 
 // Works out the ends of these views' pieces, if the recorded ones are too narrow.
@@ -81,26 +103,9 @@ fn count_view<T: Owned + Copy + Equal>(
 
   // Looking for a pattern in a backward view is looking for its reverse in the piece itself.
   pattern = if view.is_backward { backward } else { forward }
-  reach = pattern.size - 1
   match graph.nodes[view.piece.index].shape {
     :literal(items) => scan(items, pattern)
-    :concat(parts) => {
-      var total = 0, so_far = Ends<T> {}
-      for at, part in parts {
-        spec done = list[..end_of(parts, at)]
-
-        invariant total == occurrences(done, pattern) and so_far.describe(done, reach)
-
-        if part.start == part.end { continue }
-        prove identical(list[..part.end], list[..part.start] + graph.expanded(part.piece))
-        proof occurrences_join(list[..part.start], graph.expanded(part.piece), pattern)
-        ends = graph.ends_of(part.piece, wider)
-        total += counts[view.of(part.piece)] + across(so_far, ends, pattern)
-        so_far.append(ends, reach)
-      }
-
-      total
-    }
+    :concat(parts) => count_parts(graph, view, parts, pattern, counts, wider).0
     :repeat(unit, times) => count_copies(
       counts[view.of(unit)],
       graph.ends_of(unit, wider),
@@ -118,6 +123,35 @@ fn count_view<T: Owned + Copy + Equal>(
       counts[view.of(original).reversed()]
     }
   }
+}
+
+// Counts in the first few parts of a concatenation, and also returns the ends of those together.
+fn count_parts<T: Owned + Copy + Equal>(
+  graph: Graph<T>,
+  view: View,
+  parts: [Part],
+  pattern: [T],
+  counts: Map<View, Int>,
+  wider: Map<PieceId, Ends<T>>,
+) -> (Int, Ends<T>) {
+  spec list = graph.expanded(view.piece)
+
+  reach = pattern.size - 1
+  var total = 0, so_far = Ends<T> {}
+  for at, part in parts {
+    spec done = list[..end_of(parts, at)]
+
+    invariant total == occurrences(done, pattern) and so_far.describe(done, reach)
+
+    if part.start == part.end { continue }
+    prove identical(list[..part.end], list[..part.start] + graph.expanded(part.piece))
+    proof occurrences_join(list[..part.start], graph.expanded(part.piece), pattern)
+    ends = graph.ends_of(part.piece, wider)
+    total += counts[view.of(part.piece)] + across(so_far, ends, pattern)
+    so_far.append(ends, reach)
+  }
+
+  (total, so_far)
 }
 
 // Counts in some copies of a unit, given the count in one copy.
@@ -179,6 +213,9 @@ fn scan<T: Owned + Copy + Equal>(items: [T], pattern: [T]) -> Int {
 }
 
 // The claims above are written in terms of these definitions, which are never compiled.
+
+// Whether a view adds items to the whole piece, and so was counted.
+pub spec fn Tally.covers(self, view: View) -> Bool { @counts.has(view) }
 
 spec fn facing<T: Owned>(view: View, pattern: [T]) -> [T] {
   if view.is_backward { pattern.reversed() } else { pattern }
