@@ -1,12 +1,14 @@
 // Counts a pattern in a piece. A match is either inside one of the piece's parts, which are counted
 // first, or across a join, where it shows in the ends of the parts on either side.
 import ./ends { Ends }
-import ./graph { Graph, Part, PieceId, end_of }
+import ./graph { Graph, Part, PieceId, end_of, part_at }
 import ./lists {
   Expansion, first_of, last_of, occurrences, occurrences_join, occurrences_of_repeat,
   occurrences_reversed, repeated,
 }
 import ./views { View }
+
+part prefixes
 
 // What counting a pattern learns about each view inside a piece.
 pub type Tally<T: Owned + Copy + Equal> {
@@ -52,6 +54,11 @@ internal fn Tally.count(self, view: View) -> Int {
   proved require @covers(view)
 
   @counts[view]
+}
+
+// The pattern to look for in a view's piece.
+pub fn Tally.pattern_for(self, view: View) -> [T] {
+  if view.is_backward { @backward } else { @pattern }
 }
 
 // Works out the ends of these views' pieces, if the recorded ones are too narrow.

@@ -47,6 +47,10 @@ pub fn Ends.repeat(self, times: Int, width: Size, unit: ProofOnly<Expansion<T>>)
   ends
 }
 
+pub fn Ends.narrowed(self, width: Size) -> Ends<T> {
+  Ends { head: copy @head.first_items(width), tail: copy @tail.last_items(width) }
+}
+
 pub fn Ends.reversed(self) -> Ends<T> { Ends { head: @tail.reversed(), tail: @head.reversed() } }
 
 // Whether these are the ends of a list.

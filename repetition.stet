@@ -1,5 +1,5 @@
 // Sequences built from literals, concatenation, repetition and reversal, which can be indexed,
-// sliced and counted at astronomical lengths without being expanded.
+// sliced, counted and searched at astronomical lengths without being expanded.
 
 pub module
 
@@ -16,6 +16,7 @@ import ./graph { Graph, PieceId, Recipe }
 import ./groupings { can_fail, is_total, total_is_folded }
 import ./lists { first_of, folded, is_associative, last_of, occurrences, repeated }
 import ./paths
+import ./searches
 import ./slices
 
 pub type Piece = graph.Piece
@@ -192,6 +193,13 @@ fn Pieces.check_range(self, piece: Piece, from: Int, to: Int) fails Refusal {
   if not 0 <= from <= to <= length { fail :out_of_range(Bounds { from, to, length }) }
 }
 
+fn Pieces.check_search(self, piece: Piece, pattern: [T], from: Int, to: Int) fails Refusal {
+  require @has(piece)
+
+  if pattern.is_empty() { fail :empty_pattern }
+  @check_range(piece, from, to)
+}
+
 fn Pieces.check_free(self, name: Str?) fails Refusal {
   if name is some(text) and @named.has(text) { fail :name_taken(text) }
 }
@@ -333,6 +341,20 @@ pub fn Pieces.count<T: Owned + Copy + Equal>(self, piece: Piece, pattern: [T]) -
   // An empty pattern would match once more than there are items, which needn't fit in an Int.
   if pattern.is_empty() { fail :empty_pattern }
   counts.count(@graph, piece.id(), pattern)
+}
+
+// Counts the matches that lie wholly inside the positions from..to.
+pub fn Pieces.count_in<T: Owned + Copy + Equal>(
+  self,
+  piece: Piece,
+  pattern: [T],
+  from: Int,
+  to: Int,
+) -> Int fails Refusal {
+  require @has(piece)
+
+  @check_search(piece, pattern, from, to)
+  searches.count_in(@graph, piece.id(), pattern, from, to)
 }
 
 // Returns the path from a piece down to the literal that holds a position, or none if the piece has

@@ -11,6 +11,7 @@ type Use =
   | items
   | fold
   | count
+  | count_in
   | explain
   | describe
   | name_of
@@ -30,6 +31,7 @@ fn panics(pieces: Pieces<Text>, own: Piece, piece: Piece, use: Use) -> Bool {
       :items => _ = chart.items(piece, 0, 1)
       :fold => _ = chart.fold(piece, item => item, (a, _) => a)
       :count => _ = chart.count(piece, ["slip"])
+      :count_in => _ = chart.count_in(piece, ["slip"], 0, 1)
       :explain => _ = chart.explain(piece, 0)
       :describe => _ = chart.describe(piece, 0)
       :name_of => _ = chart.name_of(piece)

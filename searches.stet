@@ -1,0 +1,24 @@
+// Answers questions about where a pattern matches. A piece's matches are numbered from 0 in order
+// of position, so those in a range have consecutive numbers, which two counts of prefixes give.
+import ./counts { Tally }
+import ./graph { Graph, PieceId }
+
+pub fn count_in<T: Owned + Copy + Equal>(
+  graph: Graph<T>,
+  piece: PieceId,
+  pattern: [T],
+  from: Int,
+  to: Int,
+) -> Int {
+  require graph.has(piece), pattern.size > 0, 0 <= from <= to <= graph.length(piece)
+
+  if to - from < pattern.size { return 0 }
+  tally = Tally<T>.new(graph, piece, pattern)
+  tally.count_prefix(to) - starting_before(tally, from)
+}
+
+// Counts the matches that start before a position, wherever they end.
+fn starting_before<T: Owned + Copy + Equal>(tally: Tally<T>, position: Int) -> Int {
+  room = tally.graph.length(tally.whole.piece) - position
+  tally.count_prefix(position + min(tally.pattern.size - 1, room))
+}

@@ -1,0 +1,116 @@
+import repetition { Bounds, Piece, Pieces }
+import ./model { Build, Builds, Built, Call, EndSize, Letter, Word, build_all }
+
+const most = Int.max_value()
+
+fn matches_in(list: [Letter], pattern: [Letter], from: Int, to: Int) -> List<Int> {
+  var found = List<Int>()
+  for start in from..to {
+    if list[start..to].starts_with(pattern) { found.push(start) }
+  }
+
+  found
+}
+
+fn check_search(pieces: Pieces<Letter>, built: Built, pattern: [Letter], from: Int, to: Int) {
+  inside = matches_in(built.list, pattern, from, to)
+  expect pieces.count_in(built.piece, pattern, from, to) == inside.size
+}
+
+test "any pattern is found as in the expanded list" (
+  builds: Builds,
+  end_size: EndSize,
+  first: Letter,
+  rest: Word,
+  a: u16,
+  b: u16,
+) {
+  model = build_all(builds, end_size)
+  for built in model.built {
+    (from, to) = built.range(a, b)
+    check_search(model.pieces, built, [first].list() + rest, from, to)
+  }
+}
+
+// A long pattern seldom matches by chance, so these are taken from the list itself.
+test "so is a stretch of the list" (builds: Builds, end_size: EndSize, start: u16, a: u16, b: u16) {
+  model = build_all(builds, end_size)
+  for built in model.built {
+    if built.list.is_empty() { continue }
+    (from, to) = built.range(a, b)
+    for size in [1, 2, end_size + 1, end_size + 2, 20] {
+      pattern = built.list[Int(start) % built.list.size..].first_items(size)
+      check_search(model.pieces, built, pattern, from, to)
+      check_search(model.pieces, built, pattern, 0, built.list.size)
+    }
+  }
+}
+
+test "every range is searched, of a piece that uses its parts many times in both directions" {
+  builds: List<Build> = [
+    :literal([:a]),
+    :repeat(0, 4),
+    :literal([:a, :b, :a, :a]),
+    :concat([1, 0, 2]),
+    :reverse(0),
+    :repeat(0, 3),
+    :concat([2, 0, 4, 2]),
+    :reverse(0),
+  ]
+
+  model = build_all(builds.map(build => Call { build }), each(0, 3))
+  built = model.pick(each(0, 1))
+  pattern = built.list[each(0, 4)..].first_items(each(1, 2, 3, 6, 11))
+  for from in 0..=built.list.size {
+    for to in from..=built.list.size { check_search(model.pieces, built, pattern, from, to) }
+  }
+}
+
+// A piece, and the container that it's in, which the tests can only read.
+data Sample<T: Owned + Copy> { pieces: Pieces<T>, piece: Piece }
+
+fn four_of_ab() -> Sample<u8> {
+  var pieces = Pieces<u8>.new()
+  piece = pieces.repeat(pieces.literal(copy "ab".bytes), 4)
+  Sample { pieces, piece }
+}
+
+test "overlapping matches are found, and are in a range only if all their items are" {
+  Sample { pieces, piece } = four_of_ab()
+  expect pieces.count_in(piece, "aba", 1, 7) == 2
+  expect pieces.count_in(piece, "aba", 1, 6) == 1
+  expect pieces.count_in(piece, "aba", 3, 3) == 0
+}
+
+test "README.md's scarf is searched, and no piece is built" {
+  var chart = Pieces<Text>.new()
+  edge = chart.literal(["slip"])
+  rib = chart.literal(["knit", "purl"], name: "rib")
+  row = chart.concat([edge, chart.repeat(rib, 40)], name: "row")
+  scarf = chart.repeat(chart.concat([row, chart.reverse(row)]), 1_000_000_000_000)
+  piece_count = chart.piece_count()
+
+  slips: List<Text> = ["slip", "slip"]
+  expect chart.count_in(scarf, slips, 79, 100_000_000_000_000) == 617_283_950_617
+  expect chart.piece_count() == piece_count
+}
+
+test "a piece of the greatest length is searched to its end" {
+  var pieces = Pieces<u8>.new()
+  piece = pieces.concat([pieces.repeat(pieces.literal(['a']), most - 1), pieces.literal(['b'])])
+  expect pieces.count_in(piece, "aaa", 1, most) == most - 4
+  expect pieces.count_in(pieces.reverse(piece), "aaa", 2, most - 1) == most - 5
+}
+
+test "an empty pattern is refused before its range is" {
+  Sample { pieces, piece } = four_of_ab()
+  (from, to) = each((0, 8), (3, 3), (5, 99))
+  expect pieces.count_in(piece, "", from, to) fails :empty_pattern
+}
+
+test "a range that isn't inside the piece is refused" {
+  Sample { pieces, piece } = four_of_ab()
+  (from, to) = each((5, 99), (5, 4), (-1, 3), (Int.min_value(), most))
+  bounds = Bounds { from, to, length: 8 }
+  expect pieces.count_in(piece, "aba", from, to) fails :out_of_range(bounds)
+}
