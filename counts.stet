@@ -56,6 +56,12 @@ internal fn Tally.count(self, view: View) -> Int {
   @counts[view]
 }
 
+// As much of a view's ends as a match can reach from outside, in the order that it's read in.
+internal fn Tally.ends(self, view: View) -> Ends<T> {
+  ends = @graph.ends_of(view.piece, @wider).narrowed(@pattern.size - 1)
+  if view.is_backward { ends.reversed() } else { ends }
+}
+
 // The pattern to look for in a view's piece.
 pub fn Tally.pattern_for(self, view: View) -> [T] {
   if view.is_backward { @backward } else { @pattern }
@@ -205,7 +211,7 @@ fn across<T: Owned + Copy + Equal>(before: Ends<T>, after: Ends<T>, pattern: [T]
   scan(window, pattern)
 }
 
-fn scan<T: Owned + Copy + Equal>(items: [T], pattern: [T]) -> Int {
+pub fn scan<T: Owned + Copy + Equal>(items: [T], pattern: [T]) -> Int {
   require pattern.size > 0
   claim result == occurrences(items, pattern)
 

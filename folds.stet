@@ -2,7 +2,7 @@
 import ./graph { Graph, PieceId, end_of }
 import ./groupings { can_fail, failure_spreads, is_total, totals_join }
 import ./lists { Expansion, repeated, repeats_add, reversed_repeat }
-import ./views { View }
+import ./views { View, list_of }
 
 // Returns none for an empty piece.
 pub fn fold<T: Owned + Copy, R: Owned + Copy, E>(
@@ -180,10 +180,6 @@ fn total_of<R: Owned + Copy>(totals: Map<View, R>, view: View) -> read R {
 // that takes its caller's closures.
 fn not_as_listed() -> never {
   panic("a fold's views aren't empty, and come after those that they're made from")
-}
-
-spec fn list_of<T: Owned + Copy>(graph: Graph<T>, view: View) -> [T] {
-  if view.is_backward { graph.expanded(view.piece).reversed() } else { graph.expanded(view.piece) }
 }
 
 spec fn are_totals<T: Owned + Copy, R: Owned + Copy, E>(

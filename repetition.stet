@@ -357,6 +357,22 @@ pub fn Pieces.count_in<T: Owned + Copy + Equal>(
   searches.count_in(@graph, piece.id(), pattern, from, to)
 }
 
+// Returns the position of a range's match number n, counting from 0, or none if there's no such
+// match. A match's position is that of its first item, in the whole piece.
+pub fn Pieces.nth_match<T: Owned + Copy + Equal>(
+  self,
+  piece: Piece,
+  pattern: [T],
+  from: Int,
+  to: Int,
+  n: Int,
+) -> Int? fails Refusal {
+  require @has(piece)
+
+  @check_search(piece, pattern, from, to)
+  searches.nth(@graph, piece.id(), pattern, from, to, n)
+}
+
 // Returns the path from a piece down to the literal that holds a position, or none if the piece has
 // no such position.
 pub fn Pieces.explain(self, piece: Piece, position: Int) -> List<Step>? {

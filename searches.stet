@@ -2,6 +2,7 @@
 // of position, so those in a range have consecutive numbers, which two counts of prefixes give.
 import ./counts { Tally }
 import ./graph { Graph, PieceId }
+import ./runs
 
 pub fn count_in<T: Owned + Copy + Equal>(
   graph: Graph<T>,
@@ -15,6 +16,24 @@ pub fn count_in<T: Owned + Copy + Equal>(
   if to - from < pattern.size { return 0 }
   tally = Tally<T>.new(graph, piece, pattern)
   tally.count_prefix(to) - starting_before(tally, from)
+}
+
+pub fn nth<T: Owned + Copy + Equal>(
+  graph: Graph<T>,
+  piece: PieceId,
+  pattern: [T],
+  from: Int,
+  to: Int,
+  n: Int,
+) -> Int? {
+  require graph.has(piece), pattern.size > 0, 0 <= from <= to <= graph.length(piece)
+
+  if n < 0 or to - from < pattern.size { return none }
+  tally = Tally<T>.new(graph, piece, pattern)
+  first = starting_before(tally, from)
+  if n >= tally.count(tally.whole) - first { return none }
+  position = runs.positions(tally, first + n, first + n + 1)[0]
+  if position <= to - pattern.size { position } else { none }
 }
 
 // Counts the matches that start before a position, wherever they end.

@@ -124,6 +124,11 @@ internal fn last_uses<T: Owned + Copy>(graph: Graph<T>, views: [View]) -> Map<Vi
 
 // The claims above are written in terms of these definitions, which are never compiled.
 
+// A view's items, in the order that it reads them.
+pub spec fn list_of<T: Owned + Copy>(graph: Graph<T>, view: View) -> [T] {
+  if view.is_backward { graph.expanded(view.piece).reversed() } else { graph.expanded(view.piece) }
+}
+
 // Whether some of this view's items come straight from another.
 pub spec fn View.is_made_from<T: Owned + Copy>(self, inner: View, graph: Graph<T>) -> Bool {
   claim if result { inner.piece.index < @piece.index }

@@ -12,6 +12,7 @@ type Use =
   | fold
   | count
   | count_in
+  | nth_match
   | explain
   | describe
   | name_of
@@ -32,6 +33,7 @@ fn panics(pieces: Pieces<Text>, own: Piece, piece: Piece, use: Use) -> Bool {
       :fold => _ = chart.fold(piece, item => item, (a, _) => a)
       :count => _ = chart.count(piece, ["slip"])
       :count_in => _ = chart.count_in(piece, ["slip"], 0, 1)
+      :nth_match => _ = chart.nth_match(piece, ["slip"], 0, 1, 0)
       :explain => _ = chart.explain(piece, 0)
       :describe => _ = chart.describe(piece, 0)
       :name_of => _ = chart.name_of(piece)

@@ -15,6 +15,9 @@ fn matches_in(list: [Letter], pattern: [Letter], from: Int, to: Int) -> List<Int
 fn check_search(pieces: Pieces<Letter>, built: Built, pattern: [Letter], from: Int, to: Int) {
   inside = matches_in(built.list, pattern, from, to)
   expect pieces.count_in(built.piece, pattern, from, to) == inside.size
+  for n in [-1, 0, 1, inside.size / 2, inside.size - 1, inside.size, most] {
+    expect pieces.nth_match(built.piece, pattern, from, to, n) == inside.get(n)
+  }
 }
 
 test "any pattern is found as in the expanded list" (
@@ -80,6 +83,9 @@ test "overlapping matches are found, and are in a range only if all their items 
   expect pieces.count_in(piece, "aba", 1, 7) == 2
   expect pieces.count_in(piece, "aba", 1, 6) == 1
   expect pieces.count_in(piece, "aba", 3, 3) == 0
+  expect pieces.nth_match(piece, "aba", 1, 7, 0) == 2
+  expect pieces.nth_match(piece, "aba", 1, 7, 1) == 4
+  expect pieces.nth_match(piece, "aba", 1, 7, each(2, -1)) is none
 }
 
 test "README.md's scarf is searched, and no piece is built" {
@@ -92,6 +98,11 @@ test "README.md's scarf is searched, and no piece is built" {
 
   slips: List<Text> = ["slip", "slip"]
   expect chart.count_in(scarf, slips, 79, 100_000_000_000_000) == 617_283_950_617
+
+  length = chart.length(scarf)
+  expect chart.nth_match(scarf, slips, 0, length, 0) == 161
+  expect chart.nth_match(scarf, slips, 0, length, 999_999_999_998) == 161_999_999_999_837
+  expect chart.nth_match(scarf, slips, 0, length, 999_999_999_999) is none
   expect chart.piece_count() == piece_count
 }
 
@@ -100,12 +111,14 @@ test "a piece of the greatest length is searched to its end" {
   piece = pieces.concat([pieces.repeat(pieces.literal(['a']), most - 1), pieces.literal(['b'])])
   expect pieces.count_in(piece, "aaa", 1, most) == most - 4
   expect pieces.count_in(pieces.reverse(piece), "aaa", 2, most - 1) == most - 5
+  expect pieces.nth_match(piece, "a", 1, most, most - 3) == most - 2
 }
 
 test "an empty pattern is refused before its range is" {
   Sample { pieces, piece } = four_of_ab()
   (from, to) = each((0, 8), (3, 3), (5, 99))
   expect pieces.count_in(piece, "", from, to) fails :empty_pattern
+  expect pieces.nth_match(piece, "", from, to, each(-1, 0)) fails :empty_pattern
 }
 
 test "a range that isn't inside the piece is refused" {
@@ -113,4 +126,5 @@ test "a range that isn't inside the piece is refused" {
   (from, to) = each((5, 99), (5, 4), (-1, 3), (Int.min_value(), most))
   bounds = Bounds { from, to, length: 8 }
   expect pieces.count_in(piece, "aba", from, to) fails :out_of_range(bounds)
+  expect pieces.nth_match(piece, "aba", from, to, each(-1, 0)) fails :out_of_range(bounds)
 }
