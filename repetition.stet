@@ -373,6 +373,34 @@ pub fn Pieces.nth_match<T: Owned + Copy + Equal>(
   searches.nth(@graph, piece.id(), pattern, from, to, n)
 }
 
+// Returns the position of the first match that starts at or after a position, which may be from 0
+// to the piece's length.
+pub fn Pieces.next_match<T: Owned + Copy + Equal>(
+  self,
+  piece: Piece,
+  pattern: [T],
+  position: Int,
+) -> Int? fails Refusal {
+  require @has(piece)
+
+  @check_search(piece, pattern, position, position)
+  searches.nth(@graph, piece.id(), pattern, position, @length(piece), 0)
+}
+
+// Returns the position of the last match that starts before a position, wherever it ends. So from
+// the piece's length, it finds the last match of all.
+pub fn Pieces.previous_match<T: Owned + Copy + Equal>(
+  self,
+  piece: Piece,
+  pattern: [T],
+  position: Int,
+) -> Int? fails Refusal {
+  require @has(piece)
+
+  @check_search(piece, pattern, position, position)
+  searches.previous(@graph, piece.id(), pattern, position)
+}
+
 // Returns the path from a piece down to the literal that holds a position, or none if the piece has
 // no such position.
 pub fn Pieces.explain(self, piece: Piece, position: Int) -> List<Step>? {

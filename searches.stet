@@ -36,6 +36,20 @@ pub fn nth<T: Owned + Copy + Equal>(
   if position <= to - pattern.size { position } else { none }
 }
 
+pub fn previous<T: Owned + Copy + Equal>(
+  graph: Graph<T>,
+  piece: PieceId,
+  pattern: [T],
+  position: Int,
+) -> Int? {
+  require graph.has(piece), pattern.size > 0, 0 <= position <= graph.length(piece)
+
+  if graph.length(piece) < pattern.size { return none }
+  tally = Tally<T>.new(graph, piece, pattern)
+  before = starting_before(tally, position)
+  if before > 0 { runs.positions(tally, before - 1, before)[0] } else { none }
+}
+
 // Counts the matches that start before a position, wherever they end.
 fn starting_before<T: Owned + Copy + Equal>(tally: Tally<T>, position: Int) -> Int {
   room = tally.graph.length(tally.whole.piece) - position

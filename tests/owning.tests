@@ -13,6 +13,8 @@ type Use =
   | count
   | count_in
   | nth_match
+  | next_match
+  | previous_match
   | explain
   | describe
   | name_of
@@ -34,6 +36,8 @@ fn panics(pieces: Pieces<Text>, own: Piece, piece: Piece, use: Use) -> Bool {
       :count => _ = chart.count(piece, ["slip"])
       :count_in => _ = chart.count_in(piece, ["slip"], 0, 1)
       :nth_match => _ = chart.nth_match(piece, ["slip"], 0, 1, 0)
+      :next_match => _ = chart.next_match(piece, ["slip"], 0)
+      :previous_match => _ = chart.previous_match(piece, ["slip"], 1)
       :explain => _ = chart.explain(piece, 0)
       :describe => _ = chart.describe(piece, 0)
       :name_of => _ = chart.name_of(piece)

@@ -18,6 +18,14 @@ fn check_search(pieces: Pieces<Letter>, built: Built, pattern: [Letter], from: I
   for n in [-1, 0, 1, inside.size / 2, inside.size - 1, inside.size, most] {
     expect pieces.nth_match(built.piece, pattern, from, to, n) == inside.get(n)
   }
+
+  all = matches_in(built.list, pattern, 0, built.list.size)
+  for position in [from, to] {
+    expect pieces.next_match(built.piece, pattern, position)
+      == all.first_where(at => at >= position)
+    expect pieces.previous_match(built.piece, pattern, position)
+      == all.last_where(at => at < position)
+  }
 }
 
 test "any pattern is found as in the expanded list" (
@@ -86,6 +94,13 @@ test "overlapping matches are found, and are in a range only if all their items 
   expect pieces.nth_match(piece, "aba", 1, 7, 0) == 2
   expect pieces.nth_match(piece, "aba", 1, 7, 1) == 4
   expect pieces.nth_match(piece, "aba", 1, 7, each(2, -1)) is none
+  expect pieces.next_match(piece, "aba", 2) == 2
+  expect pieces.next_match(piece, "aba", 3) == 4
+  expect pieces.next_match(piece, "aba", each(5, 8)) is none
+  expect pieces.previous_match(piece, "aba", 0) is none
+  expect pieces.previous_match(piece, "aba", 2) == 0
+  expect pieces.previous_match(piece, "aba", 3) == 2
+  expect pieces.previous_match(piece, "aba", 8) == 4
 }
 
 test "README.md's scarf is searched, and no piece is built" {
@@ -103,6 +118,8 @@ test "README.md's scarf is searched, and no piece is built" {
   expect chart.nth_match(scarf, slips, 0, length, 0) == 161
   expect chart.nth_match(scarf, slips, 0, length, 999_999_999_998) == 161_999_999_999_837
   expect chart.nth_match(scarf, slips, 0, length, 999_999_999_999) is none
+  expect chart.next_match(scarf, slips, 100_000_000_000_000) == 100_000_000_000_115
+  expect chart.previous_match(scarf, slips, 100_000_000_000_000) == 99_999_999_999_953
   expect chart.piece_count() == piece_count
 }
 
@@ -112,6 +129,11 @@ test "a piece of the greatest length is searched to its end" {
   expect pieces.count_in(piece, "aaa", 1, most) == most - 4
   expect pieces.count_in(pieces.reverse(piece), "aaa", 2, most - 1) == most - 5
   expect pieces.nth_match(piece, "a", 1, most, most - 3) == most - 2
+  expect pieces.next_match(piece, "ab", 0) == most - 2
+  expect pieces.previous_match(piece, "ab", most) == most - 2
+  expect pieces.previous_match(piece, "aaa", most) == most - 4
+  expect pieces.next_match(piece, "a".repeat(19) + "b", 0) == most - 20
+  expect pieces.next_match(piece, "ba", 0) is none
 }
 
 test "an empty pattern is refused before its range is" {
@@ -119,6 +141,8 @@ test "an empty pattern is refused before its range is" {
   (from, to) = each((0, 8), (3, 3), (5, 99))
   expect pieces.count_in(piece, "", from, to) fails :empty_pattern
   expect pieces.nth_match(piece, "", from, to, each(-1, 0)) fails :empty_pattern
+  expect pieces.next_match(piece, "", to) fails :empty_pattern
+  expect pieces.previous_match(piece, "", to) fails :empty_pattern
 }
 
 test "a range that isn't inside the piece is refused" {
@@ -127,4 +151,21 @@ test "a range that isn't inside the piece is refused" {
   bounds = Bounds { from, to, length: 8 }
   expect pieces.count_in(piece, "aba", from, to) fails :out_of_range(bounds)
   expect pieces.nth_match(piece, "aba", from, to, each(-1, 0)) fails :out_of_range(bounds)
+}
+
+test "a position that isn't in the piece is refused as the range from it to itself" {
+  Sample { pieces, piece } = four_of_ab()
+  position = each(9, -1, Int.min_value(), most)
+  bounds = Bounds { from: position, to: position, length: 8 }
+  expect pieces.next_match(piece, "aba", position) fails :out_of_range(bounds)
+  expect pieces.previous_match(piece, "aba", position) fails :out_of_range(bounds)
+}
+
+test "an empty piece has no matches" {
+  var pieces = Pieces<u8>.new()
+  empty = pieces.concat([])
+  expect pieces.count_in(empty, "a", 0, 0) == 0
+  expect pieces.nth_match(empty, "a", 0, 0, 0) is none
+  expect pieces.next_match(empty, "a", 0) is none
+  expect pieces.previous_match(empty, "a", 0) is none
 }
