@@ -401,6 +401,21 @@ pub fn Pieces.previous_match<T: Owned + Copy + Equal>(
   searches.previous(@graph, piece.id(), pattern, position)
 }
 
+// Returns the positions of a range's first matches in rising order, and at most `limit` of them.
+pub fn Pieces.list_matches<T: Owned + Copy + Equal>(
+  self,
+  piece: Piece,
+  pattern: [T],
+  from: Int,
+  to: Int,
+  limit: Int,
+) -> List<Int> fails Refusal {
+  require @has(piece)
+
+  @check_search(piece, pattern, from, to)
+  searches.first_few(@graph, piece.id(), pattern, from, to, limit)
+}
+
 // Returns the path from a piece down to the literal that holds a position, or none if the piece has
 // no such position.
 pub fn Pieces.explain(self, piece: Piece, position: Int) -> List<Step>? {

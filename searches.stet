@@ -50,6 +50,22 @@ pub fn previous<T: Owned + Copy + Equal>(
   if before > 0 { runs.positions(tally, before - 1, before)[0] } else { none }
 }
 
+pub fn first_few<T: Owned + Copy + Equal>(
+  graph: Graph<T>,
+  piece: PieceId,
+  pattern: [T],
+  from: Int,
+  to: Int,
+  limit: Int,
+) -> List<Int> {
+  require graph.has(piece), pattern.size > 0, 0 <= from <= to <= graph.length(piece)
+
+  if limit <= 0 or to - from < pattern.size { return [] }
+  tally = Tally<T>.new(graph, piece, pattern)
+  first = starting_before(tally, from)
+  runs.positions(tally, first, first + min(limit, tally.count_prefix(to) - first))
+}
+
 // Counts the matches that start before a position, wherever they end.
 fn starting_before<T: Owned + Copy + Equal>(tally: Tally<T>, position: Int) -> Int {
   room = tally.graph.length(tally.whole.piece) - position

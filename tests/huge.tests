@@ -89,3 +89,37 @@ test "a huge piece is folded in a few calls for each piece, and agrees with a co
     expect calls <= 2 * 2 * 62 * huge.pieces.piece_count()
   }
 }
+
+test "a huge piece's matches are where its items and the counts of its slices say they are" (
+  builds: Builds,
+  end_size: EndSize,
+  number: u64,
+  a: u64,
+  b: u64,
+) {
+  Huge { pieces: earlier, built } = build_all(builds, end_size)
+  var pieces = earlier
+  for piece in built {
+    length = pieces.length(piece)
+    if length == 0 { continue }
+
+    start = position_in(length - 1, number)
+    pattern = pieces.items(piece, start, start + min(length - start, 5))
+    expect pieces.next_match(piece, pattern, start) == start
+    expect pieces.previous_match(piece, pattern, start + 1) == start
+
+    from = position_in(length, a)
+    to = length - position_in(length - from, b)
+    count = pieces.count(pieces.slice(piece, from, to), pattern)
+    expect pieces.count_in(piece, pattern, from, to) == count
+    expect pieces.nth_match(piece, pattern, from, to, count) is none
+
+    listed = pieces.list_matches(piece, pattern, from, to, 6)
+    expect listed.size == min(count, 6)
+    for n, position in listed {
+      expect pieces.items(piece, position, position + pattern.size) == pattern
+      expect pieces.count(pieces.slice(piece, from, position + pattern.size), pattern) == n + 1
+      expect pieces.nth_match(piece, pattern, from, to, n) == position
+    }
+  }
+}

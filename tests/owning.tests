@@ -15,6 +15,7 @@ type Use =
   | nth_match
   | next_match
   | previous_match
+  | list_matches
   | explain
   | describe
   | name_of
@@ -38,6 +39,7 @@ fn panics(pieces: Pieces<Text>, own: Piece, piece: Piece, use: Use) -> Bool {
       :nth_match => _ = chart.nth_match(piece, ["slip"], 0, 1, 0)
       :next_match => _ = chart.next_match(piece, ["slip"], 0)
       :previous_match => _ = chart.previous_match(piece, ["slip"], 1)
+      :list_matches => _ = chart.list_matches(piece, ["slip"], 0, 1, 1)
       :explain => _ = chart.explain(piece, 0)
       :describe => _ = chart.describe(piece, 0)
       :name_of => _ = chart.name_of(piece)

@@ -19,6 +19,10 @@ fn check_search(pieces: Pieces<Letter>, built: Built, pattern: [Letter], from: I
     expect pieces.nth_match(built.piece, pattern, from, to, n) == inside.get(n)
   }
 
+  for limit in [0, 1, inside.size / 2, most] {
+    expect pieces.list_matches(built.piece, pattern, from, to, limit) == inside.first_items(limit)
+  }
+
   all = matches_in(built.list, pattern, 0, built.list.size)
   for position in [from, to] {
     expect pieces.next_match(built.piece, pattern, position)
@@ -101,6 +105,19 @@ test "overlapping matches are found, and are in a range only if all their items 
   expect pieces.previous_match(piece, "aba", 2) == 0
   expect pieces.previous_match(piece, "aba", 3) == 2
   expect pieces.previous_match(piece, "aba", 8) == 4
+  expect pieces.list_matches(piece, "aba", 0, 8, most) == [0, 2, 4]
+  expect pieces.list_matches(piece, "aba", 0, 8, 2) == [0, 2]
+  expect pieces.list_matches(piece, "aba", 0, 8, each(0, -1, Int.min_value())) == []
+}
+
+test "a position under a reversal is counted from the start of the piece that's searched" {
+  var pieces = Pieces<u8>.new(end_size: each(8, 0))
+  twice = pieces.repeat(pieces.literal(copy "abb".bytes), 2)
+  piece =
+    pieces.reverse(pieces.concat([pieces.literal(copy "aab".bytes), pieces.concat([]), twice]))
+  expect pieces.list_matches(piece, "ba", 0, 9, 9) == [1, 4, 6]
+  expect pieces.list_matches(piece, "baa", 0, 9, 9) == [6]
+  expect pieces.list_matches(piece, "aab", 0, 9, 9) == []
 }
 
 test "README.md's scarf is searched, and no piece is built" {
@@ -120,6 +137,7 @@ test "README.md's scarf is searched, and no piece is built" {
   expect chart.nth_match(scarf, slips, 0, length, 999_999_999_999) is none
   expect chart.next_match(scarf, slips, 100_000_000_000_000) == 100_000_000_000_115
   expect chart.previous_match(scarf, slips, 100_000_000_000_000) == 99_999_999_999_953
+  expect chart.list_matches(scarf, ["purl", "purl"], 81, length, 3) == [242, 404, 566]
   expect chart.piece_count() == piece_count
 }
 
@@ -134,6 +152,8 @@ test "a piece of the greatest length is searched to its end" {
   expect pieces.previous_match(piece, "aaa", most) == most - 4
   expect pieces.next_match(piece, "a".repeat(19) + "b", 0) == most - 20
   expect pieces.next_match(piece, "ba", 0) is none
+  expect pieces.list_matches(piece, "aa", 0, most, 3) == [0, 1, 2]
+  expect pieces.list_matches(piece, "aa", most - 4, most, most) == [most - 4, most - 3]
 }
 
 test "an empty pattern is refused before its range is" {
@@ -143,6 +163,7 @@ test "an empty pattern is refused before its range is" {
   expect pieces.nth_match(piece, "", from, to, each(-1, 0)) fails :empty_pattern
   expect pieces.next_match(piece, "", to) fails :empty_pattern
   expect pieces.previous_match(piece, "", to) fails :empty_pattern
+  expect pieces.list_matches(piece, "", from, to, each(0, 1)) fails :empty_pattern
 }
 
 test "a range that isn't inside the piece is refused" {
@@ -151,6 +172,7 @@ test "a range that isn't inside the piece is refused" {
   bounds = Bounds { from, to, length: 8 }
   expect pieces.count_in(piece, "aba", from, to) fails :out_of_range(bounds)
   expect pieces.nth_match(piece, "aba", from, to, each(-1, 0)) fails :out_of_range(bounds)
+  expect pieces.list_matches(piece, "aba", from, to, each(0, 1)) fails :out_of_range(bounds)
 }
 
 test "a position that isn't in the piece is refused as the range from it to itself" {
@@ -168,4 +190,12 @@ test "an empty piece has no matches" {
   expect pieces.nth_match(empty, "a", 0, 0, 0) is none
   expect pieces.next_match(empty, "a", 0) is none
   expect pieces.previous_match(empty, "a", 0) is none
+  expect pieces.list_matches(empty, "a", 0, 0, 1) == []
+}
+
+test "items are compared by ==, so the two zeros match and NaN matches nothing" {
+  var pieces = Pieces<F64>.new()
+  piece = pieces.repeat(pieces.literal([0.0, 0.0 / 0.0]), 3)
+  expect pieces.list_matches(piece, [-0.0], 0, 6, 6) == [0, 2, 4]
+  expect pieces.list_matches(piece, [0.0 / 0.0], 0, 6, 6) == []
 }
