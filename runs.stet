@@ -13,31 +13,27 @@ type Source =
   | listed(List<Int>)
   // All of a view's matches.
   | inside(View)
+  // The matches whose numbers are lower by this much, which have already been found.
+  | earlier(Int)
+
+// Where a view was used: the number of its first match there, and the position of its first item.
+data Use { first: Int, offset: Int }
 
 // Returns the positions of the whole piece's matches numbered from..to.
 internal fn positions<T: Owned + Copy + Equal>(tally: Tally<T>, from: Int, to: Int) -> List<Int> {
-  var found = List<Int>()
+  whole = Run { first: 0, end: tally.count(tally.whole), source: :inside(tally.whole) }
 
   // A run is followed by those that it was split into, last first, so the next match is at the end.
-  var runs: List<Run> = [
-    Run { first: 0, end: tally.count(tally.whole), source: :inside(tally.whole) },
-  ]
+  var runs: List<Run> = [whole], uses = Map<View, Use>(), found = List<Int>()
   for number in from..to {
     while not runs[runs.size - 1].has(number) { _ = runs.pop() }
-    loop {
-      run = runs[runs.size - 1]
-      match run.source {
-        :listed(listed) => {
-          found.push(run.offset + listed[number - run.first])
-          break
-        }
-        :inside(view) => {
-          (first, offset) = (run.first, run.offset)
-          var inner = split(tally, view, number - first, min(to, run.end) - first)
-          while inner.pop() is some(next) { runs.push(next.moved(first, offset)) }
-        }
-      }
+    while runs[runs.size - 1].source is :inside(view) {
+      var inner = look_inside(tally, runs[runs.size - 1], view, edit uses, number, to, found.size)
+      inner.reverse()
+      runs.append(inner)
     }
+
+    found.push(runs[runs.size - 1].position(number, found))
   }
 
   found
@@ -45,21 +41,60 @@ internal fn positions<T: Owned + Copy + Equal>(tally: Tally<T>, from: Int, to: I
 
 fn Run.has(self, number: Int) -> Bool { @first <= number < @end }
 
+// Returns a match's position, given those of the matches just before it.
+fn Run.position(self, number: Int, found: [Int]) -> Int {
+  @offset + match @source {
+    :listed(listed) => listed[number - @first]
+    :earlier(back) => found[found.size - back]
+    :inside(_) => never
+  }
+}
+
+// Splits a run of the whole piece. If its view's matches were already found elsewhere, they're only
+// moved along, so a view is searched once where the list starts and once more at most.
+fn look_inside<T: Owned + Copy + Equal>(
+  tally: Tally<T>,
+  run: Run,
+  view: View,
+  edit uses: Map<View, Use>,
+  from: Int,
+  to: Int,
+  known: Int,
+) -> List<Run> {
+  Run { first, end, offset, .. } = run
+  if uses.get(view) is some(use) and 0 < first - use.first <= known {
+    return [Run { first, end, offset: offset - use.offset, source: :earlier(first - use.first) }]
+  }
+
+  if end < to { uses[view] = Use { first, offset } }
+  var runs = split(tally, view, from - first, min(to, end) - first, known)
+  for edit inner in runs { inner.move(first, offset) }
+  runs
+}
+
 // Turns a run of an inner view into one of the whole piece.
-fn Run.moved(take self, first: Int, offset: Int) -> Run {
-  Run { first: @first + first, end: @end + first, offset: @offset + offset, source: @source }
+fn Run.move(edit self, first: Int, offset: Int) {
+  @first += first
+  @end += first
+  if @source is not :earlier(_) { @offset += offset }
 }
 
 // Returns runs of a view's matches in order, starting with the one that has number `from`. None is
-// wholly past `to`, but they may stop short of it.
-fn split<T: Owned + Copy + Equal>(tally: Tally<T>, view: View, from: Int, to: Int) -> List<Run> {
+// wholly past `to`, but they may stop short of it. The `known` matches before `from` are found.
+fn split<T: Owned + Copy + Equal>(
+  tally: Tally<T>,
+  view: View,
+  from: Int,
+  to: Int,
+  known: Int,
+) -> List<Run> {
   match tally.graph.nodes[view.piece.index].shape {
     :literal(items) => {
       listed = scan_for(items, tally.pattern_for(view), from, to, view.is_backward)
       [Run { first: from, end: to, source: :listed(listed) }]
     }
     :concat(parts) => split_concat(tally, view, parts, from, to)
-    :repeat(unit, times) => [run_in_repeat(tally, view, unit, times, from, to)]
+    :repeat(unit, times) => [run_in_repeat(tally, view, unit, times, from, to, known)]
     :reversal(original) => [
       Run { first: 0, end: tally.count(view), source: :inside(view.of(original).reversed()) },
     ]
@@ -116,6 +151,7 @@ fn run_in_repeat<T: Owned + Copy + Equal>(
   times: Int,
   from: Int,
   to: Int,
+  known: Int,
 ) -> Run {
   inner = view.of(unit)
   ends = tally.ends(inner)
@@ -125,6 +161,15 @@ fn run_in_repeat<T: Owned + Copy + Equal>(
   // The same matches start in each copy, until they run off the end of the last.
   once = tally.count(inner)
   per_copy = once + scan(join, tally.pattern)
+  if per_copy <= min(from, known) {
+    return Run {
+      first: from,
+      end: to,
+      offset: tally.graph.length(unit),
+      source: :earlier(per_copy),
+    }
+  }
+
   first = from - from % per_copy
   offset = from / per_copy * tally.graph.length(unit)
   if from - first < once {

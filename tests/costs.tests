@@ -70,7 +70,7 @@ test "however a piece grew, reading a range doesn't go all the way down for each
   expect tasks.isolated(limits, () => grown.pieces.items(grown.piece, 5, to)) == grown.list[5..to]
 }
 
-type Question = get | items | describe | fold | count(Size)
+type Question = get | items | describe | fold | count(Size) | search(Size)
 
 // The row has to be 100 copies of 0, 1.
 fn is_answered(pieces: Pieces<Int>, row: Piece, question: Question) -> Bool {
@@ -80,6 +80,8 @@ fn is_answered(pieces: Pieces<Int>, row: Piece, question: Question) -> Bool {
     :describe => pieces.describe(row, 7) == "the 2nd item of the 4th repeat of the piece"
     :fold => pieces.fold(row, item => item, (a, b) => a + b) == 100
     :count(pairs) => pieces.count(row, List.filled_by(2 * pairs, at => at % 2)) == 101 - pairs
+    :search(pairs) =>
+      pieces.list_matches(row, List.filled_by(2 * pairs, at => at % 2), 7, 99, 2) == [8, 10]
   }
 }
 
@@ -87,6 +89,73 @@ test "no question about a piece pays for those that aren't inside it" {
   var pieces = Pieces<Int>.new()
   pair = pieces.literal([0, 1])
   rows = List.filled_by(100_000, _ => pieces.repeat(pair, 100))
-  question: Question = each(:get, :items, :describe, :fold, :count(1), :count(5), :count(10))
+  question: Question =
+    each(:get, :items, :describe, :fold, :count(1), :count(5), :count(10), :search(1), :search(10))
   expect tasks.isolated(limits, () => rows.all(row => is_answered(pieces, row, question)))
+}
+
+type Joining = onto_end | onto_front | all_at_once
+
+test "however 100,000 long blocks were joined, the matches between them are listed in little time" {
+  var pieces = Pieces<u8>.new()
+  block =
+    pieces.concat([pieces.repeat(pieces.literal(['a']), 1_000_000_000), pieces.literal(['b'])])
+  var piece = block
+  match each(Joining.all) {
+    :onto_end => for _ in 0..99_999 { piece = pieces.concat([piece, block]) }
+    :onto_front => for _ in 0..99_999 { piece = pieces.concat([block, piece]) }
+    :all_at_once => piece = pieces.concat(List.filled(100_000, block))
+  }
+
+  listed =
+    tasks.isolated(limits, () => pieces.list_matches(piece, "ba", 0, pieces.length(piece), 100_000))
+  expect listed[..2] == [1_000_000_000, 2_000_000_001] and listed.last() == 99_999_000_099_998
+  expect listed == List.filled_by(99_999, n => 1_000_000_000 + n * 1_000_000_001)
+}
+
+// The ways in which a piece's one match can be slow to reach.
+type Hiding = deep | wide | large
+
+// Builds a piece of zeros, with a 1 at half its length.
+fn hide(edit pieces: Pieces<Int>, hiding: Hiding) -> Piece {
+  (zero, one) = (pieces.literal([0]), pieces.literal([1]))
+  match hiding {
+    :deep => {
+      var piece = pieces.concat([zero, one])
+      for _ in 1..10_000 {
+        piece = pieces.reverse(pieces.concat([zero, pieces.reverse(pieces.repeat(piece, 1)), zero]))
+      }
+
+      piece
+    }
+    :wide => pieces.concat(List.filled_by(20_000, at => if at == 10_000 { one } else { zero }))
+    :large => pieces.literal(List.filled_by(1_000_000, at => Int(at == 500_000)))
+  }
+}
+
+// The ways in which a piece can be used many times.
+type Reuse = repeated | side_by_side | doubled | nested_repeats
+
+test "a list doesn't search a piece again each time that it's used" {
+  var pieces = Pieces<Int>.new()
+  var piece = hide(edit pieces, each(Hiding.all))
+  size = pieces.length(piece)
+  match each(Reuse.all) {
+    :repeated => piece = pieces.repeat(piece, 1 << 16)
+    :side_by_side => piece = pieces.concat(List.filled(1 << 16, piece))
+    :doubled => for _ in 0..16 { piece = pieces.concat([piece, piece]) }
+    :nested_repeats => for _ in 0..16 { piece = pieces.repeat(piece, 2) }
+  }
+
+  listed =
+    tasks.isolated(limits, () => pieces.list_matches(piece, [1], 0, size << 16, Int.max_value()))
+  expect listed == List.filled_by(1 << 16, n => n * size + size / 2)
+}
+
+test "nor does it search each join of a repeat for a long pattern" {
+  var pieces = Pieces<Int>.new()
+  zeros = pieces.repeat(pieces.literal([0]), Int.max_value())
+  pattern = List.filled(1000, 0)
+  listed = tasks.isolated(limits, () => pieces.list_matches(zeros, pattern, 7, 1 << 62, 500_000))
+  expect listed == List.filled_by(500_000, n => 7 + n)
 }
