@@ -116,7 +116,7 @@ fn split_concat<T: Owned + Copy + Equal>(
 
     inner = view.of(part.piece)
     ends = tally.ends(inner)
-    join = so_far.tail + ends.head
+    join = copy so_far.tail + ends.head
     first = number + scan(join, tally.pattern)
     end = first + tally.count(inner)
 

@@ -24,6 +24,9 @@ fn check_all(edit pieces: Pieces<Int>, piece: Piece, pairs: Int) {
   long_pattern = List.filled_by(20, at => at % 2)
   check("count a long pattern", () => pieces.count(piece, long_pattern) == pairs - 9)
 
+  check_searches(pieces, piece, [0, 1, 0, 1], "short")
+  check_searches(pieces, piece, long_pattern, "long")
+
   var slice = piece
   check("slice", () => {
     slice = pieces.slice(piece, 1, length - 1)
@@ -31,6 +34,27 @@ fn check_all(edit pieces: Pieces<Int>, piece: Piece, pairs: Int) {
   })
 
   check("count in the slice", () => pieces.count(slice, [0, 1]) == pairs - 2)
+}
+
+// The pattern has to match at every even position where it fits.
+fn check_searches(pieces: Pieces<Int>, piece: Piece, pattern: [Int], kind: Str) {
+  length = pieces.length(piece)
+  last = length - pattern.size
+  check(
+    "count in a range, {kind}",
+    () => pieces.count_in(piece, pattern, last - 9, length - 1) == 4,
+  )
+  check(
+    "nth match, {kind}",
+    () => pieces.nth_match(piece, pattern, 1, length, last / 2 - 1) == last,
+  )
+  check("next match, {kind}", () => pieces.next_match(piece, pattern, last - 3) == last - 2)
+  check("previous match, {kind}", () => pieces.previous_match(piece, pattern, 1) == 0)
+  check("no match, {kind}", () => pieces.next_match(piece, pattern + [1], 1) is none)
+  check("list a million matches, {kind}", () => {
+    pieces.list_matches(piece, pattern, 1, length, size)
+      == List.filled_by(min(size, last / 2), n => 2 * n + 2)
+  })
 }
 
 fn deep() {
