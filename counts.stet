@@ -4,8 +4,9 @@ import ./ends { Ends }
 import ./graph { Graph, Part, PieceId, end_of, part_at }
 import ./lists {
   Expansion, first_of, last_of, occurrences, occurrences_join, occurrences_of_repeat,
-  occurrences_reversed, repeated,
+  occurrences_reversed, repeated, repeats_add,
 }
+import ./matches { matches_before, range_is_counted }
 import ./views { View }
 
 part prefixes
@@ -20,6 +21,13 @@ pub type Tally<T: Owned + Copy + Equal> {
   wider: Map<PieceId, Ends<T>>,
   width: Size,
 }
+  claim 0 < @pattern.size <= @width + 1 and identical(@backward, @pattern.reversed())
+  claim @counts.has(@whole) and not @whole.is_backward and are_counts(@graph, @counts, @pattern)
+  claim every view, _ in @counts {
+    @graph.expanded(view.piece).size > 0
+      and view.is_ready(@counts, @graph)
+      and @graph.has_inner_ends(@graph.nodes[view.piece.index], @wider, @width)
+  }
 
 pub fn count<T: Owned + Copy + Equal>(graph: Graph<T>, piece: PieceId, pattern: [T]) -> Int {
   require graph.has(piece), pattern.size > 0
@@ -31,6 +39,8 @@ pub fn count<T: Owned + Copy + Equal>(graph: Graph<T>, piece: PieceId, pattern: 
 
 pub fn Tally.new(graph: Graph<T>, piece: PieceId, pattern: [T]) -> Tally<T> {
   require graph.has(piece), 0 < pattern.size <= graph.length(piece)
+  claim identical(result.graph, graph) and identical(result.pattern, pattern)
+  claim result.whole == View { piece }
 
   // A match across a join has at most `pattern.size - 1` items on either side.
   width = max(pattern.size - 1, graph.end_size)
@@ -52,6 +62,7 @@ pub fn Tally.new(graph: Graph<T>, piece: PieceId, pattern: [T]) -> Tally<T> {
 
 internal fn Tally.count(self, view: View) -> Int {
   proved require @covers(view)
+  claim result == occurrences(@graph.expanded(view.piece), facing(view, @pattern))
 
   @counts[view]
 }
@@ -118,7 +129,7 @@ fn count_view<T: Owned + Copy + Equal>(
   pattern = if view.is_backward { backward } else { forward }
   match graph.nodes[view.piece.index].shape {
     :literal(items) => scan(items, pattern)
-    :concat(parts) => count_parts(graph, view, parts, pattern, counts, wider).0
+    :concat(parts) => count_parts(graph, view, parts, pattern, counts, wider, width).0
     :repeat(unit, times) => count_copies(
       counts[view.of(unit)],
       graph.ends_of(unit, wider),
@@ -146,8 +157,20 @@ fn count_parts<T: Owned + Copy + Equal>(
   pattern: [T],
   counts: Map<View, Int>,
   wider: Map<PieceId, Ends<T>>,
+  width: Size,
 ) -> (Int, Ends<T>) {
+  proved require 0 < pattern.size <= width + 1 and graph.has(view.piece)
+  proved require graph.nodes[view.piece.index].shape is :concat(all) and parts.is_prefix_of(all)
+  proved require every part in parts {
+    graph.has_ends(part.piece, wider, width)
+      and (part.start == part.end
+        or (counts.get(view.of(part.piece)) is some(once)
+          and once == occurrences(graph.expanded(part.piece), pattern)))
+  }
+
   spec list = graph.expanded(view.piece)
+  spec joined = list[..end_of(parts, parts.size)]
+  claim result.0 == occurrences(joined, pattern) and result.1.describe(joined, pattern.size - 1)
 
   reach = pattern.size - 1
   var total = 0, so_far = Ends<T> {}

@@ -56,7 +56,7 @@ pub spec fn occurrences<T: Owned + Equal>(list: [T], pattern: [T]) -> Int {
 }
 
 // Where items hold floats, `==` on lists is ordinary code, which can't take a list of any length.
-spec fn matches<T: Owned + Equal>(stretch: [T], pattern: [T]) -> Bool {
+pub spec fn matches<T: Owned + Equal>(stretch: [T], pattern: [T]) -> Bool {
   stretch.size == pattern.size and every at, item in pattern { stretch[at] == item }
 }
 

@@ -6,23 +6,38 @@ data Prefix { view: View, size: Int }
 
 // Counts the matches in the whole piece's first `size` items.
 internal fn Tally.count_prefix(self, size: Int) -> Int {
+  spec list = @graph.expanded(@whole.piece)
+  proved require 0 <= size <= list.size
+  claim result == occurrences(list[..size], @pattern)
+
   if size == 0 { return 0 }
   if size == @graph.length(@whole.piece) { return @count(@whole) }
 
   // In a backward view, the prefix is on the far side of the cut, so its matches are taken away.
-  var total = 0, prefix = Prefix { view: @whole, size }
+  var total: i128 = 0, prefix = Prefix { view: @whole, size }
   loop {
+    invariant @has_prefix(prefix)
+    invariant occurrences(list[..size], @pattern) == total + @signed_count(prefix)
     decreases prefix.view.piece.index
 
     (count, rest) = @count_one_level(prefix)
     total += if prefix.view.is_backward { -count } else { count }
-    prefix = rest else return total
+    prefix = rest else return Int(total)
   }
 }
 
 // Counts all but the matches of one inner prefix, and returns that too. They're to be added, or
 // under a reversal taken away.
 fn Tally.count_one_level(self, prefix: Prefix) -> (Int, Prefix?) {
+  proved require @has_prefix(prefix)
+  claim if result.1 is some(rest) {
+    @has_prefix(rest) and rest.view.piece.index < prefix.view.piece.index
+  }
+
+  claim @signed_count(prefix)
+    == (if prefix.view.is_backward { -result.0 } else { result.0 })
+      + if result.1 is some(rest) { @signed_count(rest) } else { 0 }
+
   Prefix { view, size } = prefix
   pattern = @pattern_for(view)
   reach = pattern.size - 1
@@ -33,12 +48,26 @@ fn Tally.count_one_level(self, prefix: Prefix) -> (Int, Prefix?) {
     :concat(parts) => {
       n = part_at(parts, size - 1)
       rest = Prefix { view: view.of(parts[n].piece), size: size - parts[n].start }
-      (count, before) = count_parts(@graph, view, parts[..n], pattern, @counts, @wider)
+      prove every part in parts {
+        part.start == part.end or view.is_made_from(view.of(part.piece), @graph)
+      }
+
+      spec done = @graph.expanded(view.piece)[..parts[n].start]
+      prove @has_prefix(rest)
+      prove identical(@items_of(prefix), done + @items_of(rest))
+      proof occurrences_join(done, @items_of(rest), pattern)
+      (count, before) = count_parts(@graph, view, parts[..n], pattern, @counts, @wider, @width)
       (count + @count_into(before, rest), rest)
     }
-    :repeat(unit, _) => {
+    :repeat(unit, times) => {
       copies = (size - 1) / @graph.length(unit)
       rest = Prefix { view: view.of(unit), size: size - copies * @graph.length(unit) }
+      spec done = repeated(@graph.expanded(unit), copies)
+      prove view.is_made_from(rest.view, @graph)
+      proof prefix_of_repeat(@graph.expanded(unit), times, copies, rest.size)
+      prove @has_prefix(rest)
+      prove identical(@items_of(prefix), done + @items_of(rest))
+      proof occurrences_join(done, @items_of(rest), pattern)
       if copies == 0 { return (0, rest) }
 
       ends = @graph.ends_of(unit, @wider)
@@ -48,16 +77,68 @@ fn Tally.count_one_level(self, prefix: Prefix) -> (Int, Prefix?) {
       (count + @count_into(before, rest), rest)
     }
     // The matches that don't end by the cut are those that start before it in the original.
-    :reversal(original) => (
-      @count(view),
-      Prefix { view: view.of(original).reversed(), size: @graph.length(original) - size + reach },
-    )
+    :reversal(original) => {
+      cut = @graph.length(original) - size
+      rest = Prefix { view: view.of(original).reversed(), size: cut + reach }
+      prove view.is_made_from(rest.view, @graph)
+      proof {
+        prefix_of_reversal(@graph.expanded(original), pattern, size)
+        reversed_twice(@pattern)
+      }
+
+      (@count(view), rest)
+    }
   }
 }
 
 // Counts the matches that start before a prefix and end inside it.
 fn Tally.count_into(self, before: Ends<T>, prefix: Prefix) -> Int {
+  proved require @has_prefix(prefix) and @graph.has_ends(prefix.view.piece, @wider, @width)
+  claim result == occurrences(
+    before.tail + first_of(@items_of(prefix), @pattern.size - 1),
+    facing(prefix.view, @pattern),
+  )
+
   pattern = @pattern_for(prefix.view)
   ends = @graph.ends_of(prefix.view.piece, @wider)
   scan(before.tail + ends.head.first_items(min(prefix.size, pattern.size - 1)), pattern)
+}
+
+// The claims above are written in terms of these definitions, which are never compiled.
+
+spec fn Tally.has_prefix(self, prefix: Prefix) -> Bool {
+  @covers(prefix.view) and 0 <= prefix.size <= @graph.expanded(prefix.view.piece).size
+}
+
+spec fn Tally.items_of(self, prefix: Prefix) -> [T] {
+  first_of(@graph.expanded(prefix.view.piece), prefix.size)
+}
+
+// What a prefix's matches add to the total.
+spec fn Tally.signed_count(self, prefix: Prefix) -> Int {
+  count = occurrences(@items_of(prefix), facing(prefix.view, @pattern))
+  if prefix.view.is_backward { -count } else { count }
+}
+
+proof fn prefix_of_repeat<T: Owned>(unit: [T], times: Int, copies: Int, more: Int) {
+  require 0 <= copies < times, 0 <= more <= unit.size
+  claim identical(
+    repeated(unit, times)[..copies * unit.size + more],
+    repeated(unit, copies) + unit[..more],
+  )
+
+  repeats_add(unit, copies + 1, times - copies - 1)
+}
+
+proof fn prefix_of_reversal<T: Owned + Equal>(list: [T], pattern: [T], size: Int) {
+  require 0 < pattern.size <= size <= list.size
+  claim occurrences(list.reversed()[..size], pattern)
+    == occurrences(list.reversed(), pattern)
+      - matches_before(list, pattern.reversed(), list.size - size)
+
+  cut = list.size - size
+  prove identical(list.reversed()[..size], list[cut..].reversed())
+  occurrences_reversed(list, pattern)
+  occurrences_reversed(list[cut..], pattern)
+  range_is_counted(list, pattern.reversed(), cut, list.size)
 }

@@ -61,6 +61,7 @@ fn make_each_call<T: Owned + Copy + Equal>(
   _ = pieces.explain(piece, n)
   _ = pieces.describe(piece, n)
   _ = pieces.count(piece, items)
+  _ = pieces.count_in(piece, items, 1, n)
   _ = pieces.fold(piece, item => item, (_, last) => last)
 }
 

@@ -15,6 +15,7 @@ import ./folds
 import ./graph { Graph, PieceId, Recipe }
 import ./groupings { can_fail, is_total, total_is_folded }
 import ./lists { first_of, folded, is_associative, last_of, occurrences, repeated }
+import ./matches { matches_in }
 import ./paths
 import ./searches
 import ./slices
@@ -353,6 +354,12 @@ pub fn Pieces.count_in<T: Owned + Copy + Equal>(
 ) -> Int fails Refusal {
   require @has(piece)
 
+  spec list = @expanded(piece)
+  claim never panics
+  claim fails == (pattern.size == 0 or not 0 <= from <= to <= list.size)
+  claim if succeeds { result == matches_in(list, pattern, from, to).size }
+  claim if fails refusal { is_bad_search(refusal, pattern, from, to, list.size) }
+
   @check_search(piece, pattern, from, to)
   searches.count_in(@graph, piece.id(), pattern, from, to)
 }
@@ -479,6 +486,21 @@ pub spec fn is_out_of_range(refusal: Refusal, from: Int, to: Int, length: Int) -
     and bounds.to == to
     and bounds.length == length
     and not 0 <= from <= to <= length
+}
+
+// Whether a refusal gives the first thing that's wrong with a search.
+pub spec fn is_bad_search<T: Owned>(
+  refusal: Refusal,
+  pattern: [T],
+  from: Int,
+  to: Int,
+  length: Int,
+) -> Bool {
+  if pattern.size == 0 {
+    refusal is :empty_pattern
+  } else {
+    is_out_of_range(refusal, from, to, length)
+  }
 }
 
 // Whether each piece of an earlier container still has the same items, recipe and name.

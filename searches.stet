@@ -2,6 +2,7 @@
 // of position, so those in a range have consecutive numbers, which two counts of prefixes give.
 import ./counts { Tally }
 import ./graph { Graph, PieceId }
+import ./matches { matches_before, matches_in, range_is_counted }
 import ./runs
 
 pub fn count_in<T: Owned + Copy + Equal>(
@@ -12,9 +13,11 @@ pub fn count_in<T: Owned + Copy + Equal>(
   to: Int,
 ) -> Int {
   require graph.has(piece), pattern.size > 0, 0 <= from <= to <= graph.length(piece)
+  claim result == matches_in(graph.expanded(piece), pattern, from, to).size
 
   if to - from < pattern.size { return 0 }
   tally = Tally<T>.new(graph, piece, pattern)
+  proof range_is_counted(graph.expanded(piece), pattern, from, to)
   tally.count_prefix(to) - starting_before(tally, from)
 }
 
@@ -68,6 +71,10 @@ pub fn first_few<T: Owned + Copy + Equal>(
 
 // Counts the matches that start before a position, wherever they end.
 fn starting_before<T: Owned + Copy + Equal>(tally: Tally<T>, position: Int) -> Int {
+  spec list = tally.graph.expanded(tally.whole.piece)
+  proved require 0 <= position <= list.size
+  claim result == matches_before(list, tally.pattern, position)
+
   room = tally.graph.length(tally.whole.piece) - position
   tally.count_prefix(position + min(tally.pattern.size - 1, room))
 }
