@@ -7,7 +7,7 @@ import ./lists {
   occurrences_reversed, repeated, repeats_add,
 }
 import ./matches { matches_before, range_is_counted }
-import ./views { View }
+import ./views { View, list_of }
 
 part prefixes
 
@@ -63,12 +63,17 @@ pub fn Tally.new(graph: Graph<T>, piece: PieceId, pattern: [T]) -> Tally<T> {
 internal fn Tally.count(self, view: View) -> Int {
   proved require @covers(view)
   claim result == occurrences(@graph.expanded(view.piece), facing(view, @pattern))
+  claim result == occurrences(list_of(@graph, view), @pattern)
 
+  proof occurrences_reversed(@graph.expanded(view.piece), @pattern)
   @counts[view]
 }
 
 // As much of a view's ends as a match can reach from outside, in the order that it's read in.
 internal fn Tally.ends(self, view: View) -> Ends<T> {
+  proved require @has_ends(view)
+  claim result.describe(list_of(@graph, view), @pattern.size - 1)
+
   ends = @graph.ends_of(view.piece, @wider).narrowed(@pattern.size - 1)
   if view.is_backward { ends.reversed() } else { ends }
 }
@@ -253,6 +258,8 @@ pub fn scan<T: Owned + Copy + Equal>(items: [T], pattern: [T]) -> Int {
 // Whether a view adds items to the whole piece, and so was counted.
 pub spec fn Tally.covers(self, view: View) -> Bool { @counts.has(view) }
 
+pub spec fn Tally.has_ends(self, view: View) -> Bool { @graph.has_ends(view.piece, @wider, @width) }
+
 spec fn facing<T: Owned>(view: View, pattern: [T]) -> [T] {
   if view.is_backward { pattern.reversed() } else { pattern }
 }
@@ -265,6 +272,11 @@ spec fn are_counts<T: Owned + Copy + Equal>(
   every view, total in counts {
     total == occurrences(graph.expanded(view.piece), facing(view, pattern))
   }
+}
+
+pub proof fn inner_is_covered<T: Owned + Copy + Equal>(tally: Tally<T>, view: View, inner: View) {
+  require tally.covers(view), view.is_made_from(inner, tally.graph)
+  claim tally.covers(inner) and tally.has_ends(inner)
 }
 
 // The views leave out empty pieces, whose recorded ends are right at any width.

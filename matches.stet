@@ -21,6 +21,36 @@ pub spec fn matches_before<T: Owned + Equal>(list: [T], pattern: [T], position: 
   occurrences(first_of(list, position + pattern.size - 1), pattern)
 }
 
+// The position of a list's match number n.
+pub spec fn position_of<T: Owned + Equal>(list: [T], pattern: [T], n: Int) -> Int {
+  claim if 0 <= n < occurrences(list, pattern) { 0 <= result <= list.size - pattern.size }
+
+  if list.size == 0 { return 0 }
+  rest = list[..list.size - 1]
+  if n < occurrences(rest, pattern) {
+    position_of(rest, pattern, n)
+  } else {
+    list.size - pattern.size
+  }
+}
+
+// Whether a list's matches from number `first` on begin with an inner list's, moved by `offset`.
+pub spec fn has_matches_of<T: Owned + Equal>(
+  list: [T],
+  pattern: [T],
+  inner: [T],
+  first: Int,
+  offset: Int,
+) -> Bool {
+  end = first + occurrences(inner, pattern)
+  0 <= first
+    and end <= occurrences(list, pattern)
+    and 0 <= offset <= list.size - inner.size
+    and every n in first..end {
+      position_of(list, pattern, n) == offset + position_of(inner, pattern, n - first)
+    }
+}
+
 pub proof fn range_is_counted<T: Owned + Equal>(list: [T], pattern: [T], from: Int, to: Int) {
   require pattern.size > 0, 0 <= from <= to <= list.size
   claim matches_in(list, pattern, from, to).size == occurrences(list[from..to], pattern)
@@ -43,4 +73,88 @@ pub proof fn one_item_more<T: Owned + Equal>(list: [T], pattern: [T], from: Int,
 
   prove identical(list[from..to][..to - from - 1], list[from..to - 1])
   prove identical(last_of(list[from..to], pattern.size), list[to - pattern.size..to])
+}
+
+pub proof fn positions_in_prefix<T: Owned + Equal>(list: [T], pattern: [T], size: Int) {
+  require 0 <= size <= list.size
+  claim has_matches_of(list, pattern, list[..size], 0, 0)
+  decreases list.size
+
+  if size < list.size {
+    rest = list[..list.size - 1]
+    positions_in_prefix(rest, pattern, size)
+    prove identical(rest[..size], list[..size])
+  }
+}
+
+// The matches before a join come first, then those across it, and then those after it.
+pub proof fn positions_join<T: Owned + Equal>(a: [T], b: [T], pattern: [T]) {
+  require pattern.size > 0
+
+  spec tail = last_of(a, pattern.size - 1)
+  spec around = tail + first_of(b, pattern.size - 1)
+  spec before = occurrences(a, pattern)
+  claim has_matches_of(a + b, pattern, a, 0, 0)
+  claim has_matches_of(a + b, pattern, around, before, a.size - tail.size)
+  claim has_matches_of(a + b, pattern, b, before + occurrences(around, pattern), a.size)
+
+  positions_in_prefix(a + b, pattern, a.size)
+  prove identical((a + b)[..a.size], a)
+  occurrences_join(a, b, pattern)
+  positions_in_suffix(a + b, pattern, a.size)
+  prove identical((a + b)[a.size..], b)
+
+  head = first_of(b, pattern.size - 1)
+  occurrences_join(a, head, pattern)
+  prove identical(first_of(head, pattern.size - 1), head)
+  positions_in_suffix(a + head, pattern, a.size - tail.size)
+  prove identical((a + head)[a.size - tail.size..], around)
+  positions_in_prefix(a + b, pattern, a.size + head.size)
+  prove identical((a + b)[..a.size + head.size], a + head)
+}
+
+proof fn positions_in_suffix<T: Owned + Equal>(list: [T], pattern: [T], from: Int) {
+  require pattern.size > 0, 0 <= from <= list.size
+
+  spec first = occurrences(list, pattern) - occurrences(list[from..], pattern)
+  claim has_matches_of(list, pattern, list[from..], first, from)
+
+  decreases list.size
+
+  if list.size - from >= pattern.size {
+    rest = list[..list.size - 1]
+    positions_in_suffix(rest, pattern, from)
+    prove identical(list[from..][..list.size - from - 1], rest[from..])
+    prove identical(last_of(list[from..], pattern.size), last_of(list, pattern.size))
+  }
+}
+
+// A match's number is how many start before it.
+pub proof fn one_position_more<T: Owned + Equal>(list: [T], pattern: [T], position: Int) {
+  require pattern.size > 0, 0 <= position <= list.size - pattern.size
+
+  spec before = matches_before(list, pattern, position)
+  spec is_match = is_match_at(list, pattern, position)
+  claim matches_before(list, pattern, position + 1) == before + Int(is_match)
+  claim if is_match {
+    before < occurrences(list, pattern) and position_of(list, pattern, before) == position
+  }
+
+  end = position + pattern.size
+  one_item_more(list, pattern, 0, end)
+  positions_in_prefix(list, pattern, end)
+  prove identical(list[..end][..end - 1], list[..end - 1])
+  prove position_of(list[..end], pattern, before) == position
+}
+
+pub proof fn match_is_mirrored<T: Owned + Equal>(list: [T], pattern: [T], position: Int) {
+  require 0 <= position <= list.size - pattern.size
+
+  spec start = list.size - pattern.size - position
+  claim is_match_at(list.reversed(), pattern, position)
+    == is_match_at(list, pattern.reversed(), start)
+
+  stretch = list[start..start + pattern.size]
+  prove identical(list.reversed()[position..position + pattern.size], stretch.reversed())
+  prove matches(stretch.reversed(), pattern) == matches(stretch, pattern.reversed())
 }

@@ -1,10 +1,19 @@
 // Finds matches by their numbers. A view's matches fall into runs, each of which is either inside
 // one inner view or across one join, and a Tally says how many each has without looking inside it.
-import ./counts { Tally, scan }
+import ./counts { Tally, inner_is_covered, scan }
 import ./ends { Ends }
-import ./graph { Part, PieceId }
-import ./lists { Expansion }
+import ./graph { Graph, Part, PieceId, end_of }
+import ./lists {
+  Expansion, first_of, last_of, occurrences, occurrences_join, occurrences_of_repeat, repeated,
+  repeats_add, reversed_repeat,
+}
+import ./matches {
+  has_matches_of, is_match_at, match_is_mirrored, matches_before, one_position_more, position_of,
+  positions_in_prefix, positions_join,
+}
 import ./views { View, list_of }
+
+part run_lemmas
 
 // The matches numbered first..end. Their positions are their source's, moved along by `offset`.
 data Run { first: Int, end: Int, offset: Int = 0, source: Source }
@@ -21,34 +30,59 @@ data Use { first: Int, offset: Int }
 
 // Returns the positions of the whole piece's matches numbered from..to.
 internal fn positions<T: Owned + Copy + Equal>(tally: Tally<T>, from: Int, to: Int) -> List<Int> {
+  spec list = tally.graph.expanded(tally.whole.piece)
+  proved require 0 <= from <= to <= occurrences(list, tally.pattern)
+  claim result.size == to - from
+  claim every at, position in result { position == position_of(list, tally.pattern, from + at) }
+
   whole = Run { first: 0, end: tally.count(tally.whole), source: :inside(tally.whole) }
 
   // A run is followed by those that it was split into, last first, so the next match is at the end.
   var runs: List<Run> = [whole], uses = Map<View, Use>(), found = List<Int>()
   for number in from..to {
-    while not runs[runs.size - 1].has(number) { _ = runs.pop() }
+    invariant found.size == number - from
+    invariant every at, position in found {
+      position == position_of(list, tally.pattern, from + at)
+    }
+
+    invariant runs.size > 0 and runs[0].first == 0 and runs[0].end >= to
+    invariant every run in runs { run.is_right(tally, list) and run.needs() <= found.size }
+    invariant are_uses(tally, uses)
+
+    while not runs[runs.size - 1].has(number) {
+      invariant runs.size > 0 and runs[0].first == 0 and runs[0].end >= to
+      invariant every run in runs { run.is_right(tally, list) and run.needs() <= found.size }
+      decreases runs.size
+
+      _ = runs.pop()
+    }
+
     while runs[runs.size - 1].source is :inside(view) {
+      invariant runs.size > 0 and runs[0].first == 0 and runs[0].end >= to
+      invariant every run in runs { run.is_right(tally, list) and run.needs() <= found.size }
+      invariant runs[runs.size - 1].has(number) and are_uses(tally, uses)
+      decreases runs[runs.size - 1].height()
+
       var inner = look_inside(tally, runs[runs.size - 1], view, edit uses, number, to, found.size)
       inner.reverse()
       runs.append(inner)
     }
 
-    found.push(runs[runs.size - 1].position(number, found))
+    run = runs[runs.size - 1]
+    unmoved = match run.source {
+      :listed(listed) => listed[number - run.first]
+      :earlier(back) => found[found.size - back]
+      :inside(_) => never
+    }
+
+    prove run.offset + unmoved == position_of(list, tally.pattern, number)
+    found.push(run.offset + unmoved)
   }
 
   found
 }
 
 fn Run.has(self, number: Int) -> Bool { @first <= number < @end }
-
-// Returns a match's position, given those of the matches just before it.
-fn Run.position(self, number: Int, found: [Int]) -> Int {
-  @offset + match @source {
-    :listed(listed) => listed[number - @first]
-    :earlier(back) => found[found.size - back]
-    :inside(_) => never
-  }
-}
 
 // Splits a run of the whole piece. If its view's matches were already found elsewhere, they're only
 // moved along, so a view is searched once where the list starts and once more at most.
@@ -61,6 +95,14 @@ fn look_inside<T: Owned + Copy + Equal>(
   to: Int,
   known: Int,
 ) -> List<Run> {
+  spec list = tally.graph.expanded(tally.whole.piece)
+  proved require run.source == :inside(view) and run.is_right(tally, list) and are_uses(tally, uses)
+  proved require run.has(from) and from < to and known >= 0
+  claim result.size > 0 and result[0].has(from) and are_uses(tally, uses)
+  claim every inner in result {
+    inner.is_right(tally, list) and inner.needs() <= known and inner.height() < run.height()
+  }
+
   Run { first, end, offset, .. } = run
   if uses.get(view) is some(use) and 0 < first - use.first <= known {
     return [Run { first, end, offset: offset - use.offset, source: :earlier(first - use.first) }]
@@ -68,12 +110,36 @@ fn look_inside<T: Owned + Copy + Equal>(
 
   if end < to { uses[view] = Use { first, offset } }
   var runs = split(tally, view, from - first, min(to, end) - first, known)
-  for edit inner in runs { inner.move(first, offset) }
+  spec unmoved = runs
+  for at in 0..runs.size {
+    invariant runs.size == unmoved.size
+    invariant every n in at..runs.size { identical(runs[n], unmoved[n]) }
+    invariant every n in 0..at {
+      runs[n].is_right(tally, list) and runs[n].needs() <= known and runs[n].height() < run.height()
+    }
+
+    invariant at == 0 or runs[0].has(from)
+
+    runs[at].move(first, offset)
+    proof move_is_right(
+      tally,
+      list,
+      list_of(tally.graph, view),
+      first,
+      offset,
+      unmoved[at],
+      runs[at],
+    )
+  }
+
   runs
 }
 
 // Turns a run of an inner view into one of the whole piece.
 fn Run.move(edit self, first: Int, offset: Int) {
+  proved require first >= 0 and 0 <= @first <= @end <= Int.max_value() - first
+  proved require @source is :earlier(_) or 0 <= @offset + offset <= Int.max_value()
+
   @first += first
   @end += first
   if @source is not :earlier(_) { @offset += offset }
@@ -88,16 +154,23 @@ fn split<T: Owned + Copy + Equal>(
   to: Int,
   known: Int,
 ) -> List<Run> {
+  proved require has_numbers(tally, view, from, to) and known >= 0
+  claim result.size > 0 and result[0].has(from)
+  claim every run in result { run.is_part_of(tally, view) and run.needs() <= known }
+
   match tally.graph.nodes[view.piece.index].shape {
     :literal(items) => {
-      listed = scan_for(items, tally.pattern_for(view), from, to, view.is_backward)
+      listed = scan_for(tally, items, from, to, view.is_backward)
       [Run { first: from, end: to, source: :listed(listed) }]
     }
     :concat(parts) => split_concat(tally, view, parts, from, to)
     :repeat(unit, times) => [run_in_repeat(tally, view, unit, times, from, to, known)]
-    :reversal(original) => [
-      Run { first: 0, end: tally.count(view), source: :inside(view.of(original).reversed()) },
-    ]
+    :reversal(original) => {
+      inner = view.of(original).reversed()
+      proof inner_is_covered(tally, view, inner)
+      prove identical(list_of(tally.graph, view), list_of(tally.graph, inner))
+      [Run { first: 0, end: tally.count(view), source: :inside(inner) }]
+    }
   }
 }
 
@@ -108,13 +181,30 @@ fn split_concat<T: Owned + Copy + Equal>(
   from: Int,
   to: Int,
 ) -> List<Run> {
+  proved require has_numbers(tally, view, from, to) and tally.graph.has_parts(view.piece, parts)
+  claim result.size > 0 and result[0].has(from)
+  claim every run in result { run.is_part_of(tally, view) and run.needs() == 0 }
+
+  spec list = list_of(tally.graph, view)
   var runs = List<Run>(), number = 0, offset = 0, so_far = Ends<T> {}
   for at in 0..parts.size {
+    invariant offset == items_passed(view, parts, at) and 0 <= offset <= list.size
+    invariant number == occurrences(list[..offset], tally.pattern)
+    invariant so_far.describe(list[..offset], tally.pattern.size - 1)
+    invariant if number <= from { runs.size == 0 } else { runs.size > 0 and runs[0].has(from) }
+    invariant every run in runs { run.is_part_of(tally, view) and run.needs() == 0 }
+
     if number >= to { break }
+    proof next_part(tally.graph, view, parts, at)
     part = parts[view.index(at, parts.size)]
     if part.start == part.end { continue }
 
     inner = view.of(part.piece)
+    proof {
+      inner_is_covered(tally, view, inner)
+      matches_of_part(list, offset, list_of(tally.graph, inner), tally.pattern)
+    }
+
     ends = tally.ends(inner)
     join = copy so_far.tail + ends.head
     first = number + scan(join, tally.pattern)
@@ -122,7 +212,7 @@ fn split_concat<T: Owned + Copy + Equal>(
 
     (low, high) = (max(number, from), min(first, to))
     if low < high {
-      listed = scan_for(join, tally.pattern, low - number, high - number)
+      listed = scan_for(tally, join, low - number, high - number)
       runs.push(Run {
         first: low,
         end: high,
@@ -153,14 +243,31 @@ fn run_in_repeat<T: Owned + Copy + Equal>(
   to: Int,
   known: Int,
 ) -> Run {
+  proved require has_numbers(tally, view, from, to) and known >= 0
+  proved require tally.graph.recipe(view.piece) == :repeat(unit, times)
+  claim result.has(from) and result.is_part_of(tally, view) and result.needs() <= known
+
   inner = view.of(unit)
+  spec items = list_of(tally.graph, inner)
+  prove identical(list_of(tally.graph, view), repeated(items, times)) by {
+    reversed_repeat(tally.graph.expanded(unit), times)
+  }
+
+  prove times > 0 and items.size > 0
+  proof {
+    inner_is_covered(tally, view, inner)
+    matches_recur(items, times, tally.pattern)
+  }
+
   ends = tally.ends(inner)
-  expansion: ProofOnly<Expansion<T>> = proof_only(Expansion { items: list_of(tally.graph, inner) })
+  expansion: ProofOnly<Expansion<T>> = proof_only(Expansion { items })
   join = ends.tail + ends.repeat(times - 1, tally.pattern.size - 1, expansion).head
 
   // The same matches start in each copy, until they run off the end of the last.
   once = tally.count(inner)
   per_copy = once + scan(join, tally.pattern)
+  prove identical(join, first_join(items, times, tally.pattern))
+  prove per_copy == period_of(items, times, tally.pattern) and per_copy > 0
   if per_copy <= min(from, known) {
     return Run {
       first: from,
@@ -170,14 +277,17 @@ fn run_in_repeat<T: Owned + Copy + Equal>(
     }
   }
 
-  first = from - from % per_copy
-  offset = from / per_copy * tally.graph.length(unit)
+  copies = from / per_copy
+  first = copies * per_copy
+  prove first <= from < first + per_copy
+  proof copy_with_match(items, times, tally.pattern, copies)
+  offset = copies * tally.graph.length(unit)
   if from - first < once {
     return Run { first, end: first + once, offset, source: :inside(inner) }
   }
 
   end = first + min(per_copy, to - first)
-  listed = scan_for(join, tally.pattern, from - first - once, end - first - once)
+  listed = scan_for(tally, join, from - first - once, end - first - once)
   join_start = offset + (tally.graph.length(unit) - ends.tail.size)
   Run { first: from, end, offset: join_start, source: :listed(listed) }
 }
@@ -185,17 +295,30 @@ fn run_in_repeat<T: Owned + Copy + Equal>(
 // Returns the positions of the matches numbered from..to among some items. Going backward, both
 // numbers and positions are counted from the far end.
 fn scan_for<T: Owned + Copy + Equal>(
+  tally: Tally<T>,
   items: [T],
-  pattern: [T],
   from: Int,
   to: Int,
   is_backward: Bool = false,
 ) -> List<Int> {
+  spec list = if is_backward { items.reversed() } else { items }
+  proved require 0 <= from <= to <= occurrences(list, tally.pattern)
+  claim result.size == to - from
+  claim every at, position in result { position == position_of(list, tally.pattern, from + at) }
+
+  pattern = if is_backward { tally.backward[..] } else { tally.pattern }
   last = items.size - pattern.size
   var found = List<Int>(), number = 0
   for position in 0..last + 1 {
+    invariant number == matches_before(list, tally.pattern, position) and number <= to
+    invariant found.size == max(number - from, 0)
+    invariant every at, earlier in found { earlier == position_of(list, tally.pattern, from + at) }
+
     if number == to { break }
     start = if is_backward { last - position } else { position }
+    proof one_position_more(list, tally.pattern, position)
+    proof if is_backward { match_is_mirrored(items, tally.pattern, position) }
+    prove is_match_at(list, tally.pattern, position) == is_match_at(items, pattern, start)
     if items[start..start + pattern.size] == pattern {
       if number >= from { found.push(position) }
       number += 1
