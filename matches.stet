@@ -8,6 +8,19 @@ pub spec fn is_match_at<T: Owned + Equal>(list: [T], pattern: [T], position: Int
 
 // The positions of the matches that lie wholly inside from..to, found by trying each in turn.
 pub spec fn matches_in<T: Owned + Equal>(list: [T], pattern: [T], from: Int, to: Int) -> [Int] {
+  // No match is invented, missed or given twice.
+  claim every position in result {
+    from <= position <= to - pattern.size and is_match_at(list, pattern, position)
+  }
+
+  claim every position in from..to - pattern.size + 1 {
+    if is_match_at(list, pattern, position) { result.has(position) }
+  }
+
+  claim every at, position in result {
+    every earlier in result[..at] { earlier < position }
+  }
+
   decreases to - from + 1
 
   last = to - pattern.size
@@ -157,4 +170,42 @@ pub proof fn match_is_mirrored<T: Owned + Equal>(list: [T], pattern: [T], positi
   stretch = list[start..start + pattern.size]
   prove identical(list.reversed()[position..position + pattern.size], stretch.reversed())
   prove matches(stretch.reversed(), pattern) == matches(stretch, pattern.reversed())
+}
+
+pub proof fn range_is_numbered<T: Owned + Equal>(list: [T], pattern: [T], from: Int, to: Int) {
+  require pattern.size > 0, 0 <= from <= to <= list.size
+
+  spec first = matches_before(list, pattern, from)
+  claim every at, position in matches_in(list, pattern, from, to) {
+    position == position_of(list, pattern, first + at)
+  }
+
+  if to - from >= pattern.size {
+    range_is_numbered(list, pattern, from, to - 1)
+    range_is_counted(list, pattern, from, to - 1)
+    one_position_more(list, pattern, to - pattern.size)
+  }
+}
+
+// Match number n starts before a position exactly when more than n do.
+pub proof fn numbers_follow_positions<T: Owned + Equal>(
+  list: [T],
+  pattern: [T],
+  n: Int,
+  position: Int,
+) {
+  require pattern.size > 0, 0 <= n < occurrences(list, pattern), 0 <= position <= list.size
+  claim (position_of(list, pattern, n) < position) == (n < matches_before(list, pattern, position))
+  decreases list.size
+
+  end = position + pattern.size - 1
+  if end < list.size {
+    rest = list[..list.size - 1]
+    prove identical(first_of(rest, end), first_of(list, end))
+    if n < occurrences(rest, pattern) {
+      numbers_follow_positions(rest, pattern, n, position)
+    } else {
+      positions_in_prefix(rest, pattern, end)
+    }
+  }
 }

@@ -62,6 +62,10 @@ fn make_each_call<T: Owned + Copy + Equal>(
   _ = pieces.describe(piece, n)
   _ = pieces.count(piece, items)
   _ = pieces.count_in(piece, items, 1, n)
+  _ = pieces.nth_match(piece, items, 1, n, n)
+  _ = pieces.next_match(piece, items, n)
+  _ = pieces.previous_match(piece, items, n)
+  _ = pieces.list_matches(piece, items, 1, n, n)
   _ = pieces.fold(piece, item => item, (_, last) => last)
 }
 

@@ -15,7 +15,7 @@ import ./folds
 import ./graph { Graph, PieceId, Recipe }
 import ./groupings { can_fail, is_total, total_is_folded }
 import ./lists { first_of, folded, is_associative, last_of, occurrences, repeated }
-import ./matches { matches_in }
+import ./matches { is_match_at, matches_in }
 import ./paths
 import ./searches
 import ./slices
@@ -376,6 +376,12 @@ pub fn Pieces.nth_match<T: Owned + Copy + Equal>(
 ) -> Int? fails Refusal {
   require @has(piece)
 
+  spec list = @expanded(piece)
+  claim never panics
+  claim fails == (pattern.size == 0 or not 0 <= from <= to <= list.size)
+  claim if succeeds { result == matches_in(list, pattern, from, to).get(n) }
+  claim if fails refusal { is_bad_search(refusal, pattern, from, to, list.size) }
+
   @check_search(piece, pattern, from, to)
   searches.nth(@graph, piece.id(), pattern, from, to, n)
 }
@@ -389,6 +395,21 @@ pub fn Pieces.next_match<T: Owned + Copy + Equal>(
   position: Int,
 ) -> Int? fails Refusal {
   require @has(piece)
+
+  spec list = @expanded(piece)
+  claim never panics
+  claim fails == (pattern.size == 0 or not 0 <= position <= list.size)
+  claim if succeeds and result is some(found) {
+    found >= position and is_match_at(list, pattern, found)
+  }
+
+  claim if succeeds {
+    every passed in position..(result else list.size) { not is_match_at(list, pattern, passed) }
+  }
+
+  claim if fails refusal {
+    is_bad_search(refusal, pattern, position, position, list.size)
+  }
 
   @check_search(piece, pattern, position, position)
   searches.nth(@graph, piece.id(), pattern, position, @length(piece), 0)
@@ -404,6 +425,21 @@ pub fn Pieces.previous_match<T: Owned + Copy + Equal>(
 ) -> Int? fails Refusal {
   require @has(piece)
 
+  spec list = @expanded(piece)
+  claim never panics
+  claim fails == (pattern.size == 0 or not 0 <= position <= list.size)
+  claim if succeeds and result is some(found) {
+    found < position and is_match_at(list, pattern, found)
+  }
+
+  claim if succeeds {
+    every passed in (result else -1) + 1..position { not is_match_at(list, pattern, passed) }
+  }
+
+  claim if fails refusal {
+    is_bad_search(refusal, pattern, position, position, list.size)
+  }
+
   @check_search(piece, pattern, position, position)
   searches.previous(@graph, piece.id(), pattern, position)
 }
@@ -418,6 +454,13 @@ pub fn Pieces.list_matches<T: Owned + Copy + Equal>(
   limit: Int,
 ) -> List<Int> fails Refusal {
   require @has(piece)
+
+  spec list = @expanded(piece)
+  spec all = matches_in(list, pattern, from, to)
+  claim never panics
+  claim fails == (pattern.size == 0 or not 0 <= from <= to <= list.size)
+  claim if succeeds { result == all[..min(max(limit, 0), all.size)] }
+  claim if fails refusal { is_bad_search(refusal, pattern, from, to, list.size) }
 
   @check_search(piece, pattern, from, to)
   searches.first_few(@graph, piece.id(), pattern, from, to, limit)

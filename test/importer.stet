@@ -19,10 +19,18 @@ fn uses_of(program: Pieces<Move>, piece: Piece, move: Move) -> Int {
   program.count(piece, [move])
 }
 
+fn first_use_of(program: Pieces<Move>, piece: Piece, move: Move) -> Int? {
+  require program.has(piece)
+  claim succeeds and if result is some(position) { 0 <= position < program.length(piece) }
+
+  program.next_match(piece, [move], 0)
+}
+
 fn main() {
   var program = Pieces<Move>.new()
   cut = Move { code: "G1", feed: 1.5 }
   passes = program.repeat(program.literal([Move { code: "G0", feed: 0.0 }, cut]), 1 << 40)
   if first_code(program, passes) != "G0" { fail WrongAnswer {} }
   if uses_of(program, passes, cut) != 1 << 40 { fail WrongAnswer {} }
+  if first_use_of(program, passes, cut) != 1 { fail WrongAnswer {} }
 }
