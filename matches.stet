@@ -72,20 +72,7 @@ pub proof fn range_is_counted<T: Owned + Equal>(list: [T], pattern: [T], from: I
       == occurrences(list[..to], pattern) - matches_before(list, pattern, from)
   }
 
-  if to - from >= pattern.size {
-    range_is_counted(list, pattern, from, to - 1)
-    one_item_more(list, pattern, from, to)
-    one_item_more(list, pattern, 0, to)
-  }
-}
-
-pub proof fn one_item_more<T: Owned + Equal>(list: [T], pattern: [T], from: Int, to: Int) {
-  require pattern.size > 0, 0 <= from, from + pattern.size <= to <= list.size
-  claim occurrences(list[from..to], pattern)
-    == occurrences(list[from..to - 1], pattern) + Int(is_match_at(list, pattern, to - pattern.size))
-
-  prove identical(list[from..to][..to - from - 1], list[from..to - 1])
-  prove identical(last_of(list[from..to], pattern.size), list[to - pattern.size..to])
+  if to - from >= pattern.size { range_is_counted(list, pattern, from, to - 1) }
 }
 
 pub proof fn positions_in_prefix<T: Owned + Equal>(list: [T], pattern: [T], size: Int) {
@@ -96,7 +83,6 @@ pub proof fn positions_in_prefix<T: Owned + Equal>(list: [T], pattern: [T], size
   if size < list.size {
     rest = list[..list.size - 1]
     positions_in_prefix(rest, pattern, size)
-    prove identical(rest[..size], list[..size])
   }
 }
 
@@ -111,19 +97,13 @@ pub proof fn positions_join<T: Owned + Equal>(a: [T], b: [T], pattern: [T]) {
   claim has_matches_of(a + b, pattern, around, before, a.size - tail.size)
   claim has_matches_of(a + b, pattern, b, before + occurrences(around, pattern), a.size)
 
-  positions_in_prefix(a + b, pattern, a.size)
-  prove identical((a + b)[..a.size], a)
   occurrences_join(a, b, pattern)
   positions_in_suffix(a + b, pattern, a.size)
-  prove identical((a + b)[a.size..], b)
 
   head = first_of(b, pattern.size - 1)
   occurrences_join(a, head, pattern)
-  prove identical(first_of(head, pattern.size - 1), head)
   positions_in_suffix(a + head, pattern, a.size - tail.size)
-  prove identical((a + head)[a.size - tail.size..], around)
   positions_in_prefix(a + b, pattern, a.size + head.size)
-  prove identical((a + b)[..a.size + head.size], a + head)
 }
 
 proof fn positions_in_suffix<T: Owned + Equal>(list: [T], pattern: [T], from: Int) {
@@ -137,8 +117,6 @@ proof fn positions_in_suffix<T: Owned + Equal>(list: [T], pattern: [T], from: In
   if list.size - from >= pattern.size {
     rest = list[..list.size - 1]
     positions_in_suffix(rest, pattern, from)
-    prove identical(list[from..][..list.size - from - 1], rest[from..])
-    prove identical(last_of(list[from..], pattern.size), last_of(list, pattern.size))
   }
 }
 
@@ -152,12 +130,6 @@ pub proof fn one_position_more<T: Owned + Equal>(list: [T], pattern: [T], positi
   claim if is_match {
     before < occurrences(list, pattern) and position_of(list, pattern, before) == position
   }
-
-  end = position + pattern.size
-  one_item_more(list, pattern, 0, end)
-  positions_in_prefix(list, pattern, end)
-  prove identical(list[..end][..end - 1], list[..end - 1])
-  prove position_of(list[..end], pattern, before) == position
 }
 
 pub proof fn match_is_mirrored<T: Owned + Equal>(list: [T], pattern: [T], position: Int) {
@@ -166,10 +138,6 @@ pub proof fn match_is_mirrored<T: Owned + Equal>(list: [T], pattern: [T], positi
   spec start = list.size - pattern.size - position
   claim is_match_at(list.reversed(), pattern, position)
     == is_match_at(list, pattern.reversed(), start)
-
-  stretch = list[start..start + pattern.size]
-  prove identical(list.reversed()[position..position + pattern.size], stretch.reversed())
-  prove matches(stretch.reversed(), pattern) == matches(stretch, pattern.reversed())
 }
 
 pub proof fn range_is_numbered<T: Owned + Equal>(list: [T], pattern: [T], from: Int, to: Int) {
@@ -201,11 +169,6 @@ pub proof fn numbers_follow_positions<T: Owned + Equal>(
   end = position + pattern.size - 1
   if end < list.size {
     rest = list[..list.size - 1]
-    prove identical(first_of(rest, end), first_of(list, end))
-    if n < occurrences(rest, pattern) {
-      numbers_follow_positions(rest, pattern, n, position)
-    } else {
-      positions_in_prefix(rest, pattern, end)
-    }
+    if n < occurrences(rest, pattern) { numbers_follow_positions(rest, pattern, n, position) }
   }
 }

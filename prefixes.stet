@@ -126,8 +126,6 @@ proof fn prefix_of_repeat<T: Owned>(unit: [T], times: Int, copies: Int, more: In
     repeated(unit, times)[..copies * unit.size + more],
     repeated(unit, copies) + unit[..more],
   )
-
-  repeats_add(unit, copies + 1, times - copies - 1)
 }
 
 proof fn prefix_of_reversal<T: Owned + Equal>(list: [T], pattern: [T], size: Int) {

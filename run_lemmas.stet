@@ -169,7 +169,6 @@ proof fn copy_with_match<T: Owned + Equal>(unit: [T], times: Int, pattern: [T], 
   prove copies < times
   prove copies * unit.size + unit.size <= list.size
   if once > 0 and copies > 0 {
-    prove identical(repeated(unit, 1), unit)
     prove identical(
       first_of(repeated(unit, times - 1), pattern.size - 1),
       first_of(unit, pattern.size - 1),
@@ -178,8 +177,6 @@ proof fn copy_with_match<T: Owned + Equal>(unit: [T], times: Int, pattern: [T], 
     }
 
     occurrences_of_repeat(unit, 1, times, pattern)
-    prove occurrences(list, pattern) == once + (times - 1) * period
-    prove first <= (times - 1) * period
   }
 }
 
