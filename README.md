@@ -1,5 +1,5 @@
 # repetition
-Sequences built from literals, concatenation, repetition and reversal, which can be indexed, sliced and counted at astronomical lengths without being expanded. It suits knitting charts, test loads and machine programs, which are often a few short pieces repeated inside other repeats.
+Sequences built from literals, concatenation, repetition and reversal, which can be indexed, sliced, counted and searched at astronomical lengths without being expanded. It suits knitting charts, test loads and machine programs, which are often a few short pieces repeated inside other repeats.
 
 Add it to a Stet program with `stet add PATH/TO/THIS/FOLDER local/repetition`. It needs no grants.
 
@@ -28,6 +28,14 @@ fn main() {
 
   // the 2nd item of "rib", which is the 3rd repeat of the 2nd part of "row"
   if chart.describe(row, 6) is some(path) { Console.print(path) }
+
+  if chart.next_match(scarf, ["slip", "slip"], 100_000_000_000_000) is some(position) {
+    Console.print("{position}")  // 100000000000115
+
+    // the 1st item of the 1st part of "row", which is the reverse of the 2nd part of the
+    // 617,283,950,618th repeat of the piece
+    if chart.describe(scarf, position) is some(path) { Console.print(path) }
+  }
 }
 ```
 
@@ -57,14 +65,24 @@ Each of those also takes a `name:`. `find(name)` and `name_of(piece)` look names
 | `fold(piece, of_item, combine)` | The items' values combined in order, or none if there are no items | The distinct pieces inside, and their parts and literals |
 | `count(piece, pattern)` | The number of matches, which may overlap and cross joins | The same, and at worst the square of the pattern's size |
 
+| To search | It returns |
+|-|-|
+| `count_in(piece, pattern, from, to)` | The number of matches in a range |
+| `nth_match(piece, pattern, from, to, n)` | The position of the range's match number `n`, counting from 0, or none |
+| `next_match(piece, pattern, position)` | The position of the first match that starts at or after `position`, or none |
+| `previous_match(piece, pattern, position)` | The position of the last match that starts before `position`, wherever it ends, or none |
+| `list_matches(piece, pattern, from, to, limit)` | The positions of the range's first `limit` matches, in rising order |
+
+A match's position is that of its first item in the whole piece, and it's in a range only if all its items are. You can search from any position from 0 to the piece's length, and nothing wraps around. A search builds no piece, and takes at most a few times as long as `count`. A list also takes a little time and room for each position that it returns, but none for its limit.
+
 A call that's refused fails with a `Refusal`, and changes nothing. It's one of `:too_long`, `:negative_times`, `:name_taken`, `:out_of_range` and `:empty_pattern`.
 
 - **`combine` has to be associative,** which isn't checked. It needn't be commutative. A total can overflow where the length doesn't, so either function may fail, and `fold` passes that on, as in the example. With both positive and negative values, whether a sum overflows on the way depends on how the pieces group it. A sum of Ints in an `i128` never overflows.
-- **Patterns of up to 9 items** are counted from the recorded ends. A longer one works too, but each such call first works out wider ends, which takes room for twice the pattern for each distinct piece inside. If you count those often, record more, as in `Pieces<T>.new(end_size: 31)` for patterns of up to 32.
+- **Patterns of up to 9 items** are counted and found from the recorded ends. A longer one works too, but each such call first works out wider ends, which takes room for twice the pattern for each distinct piece inside. If you count those often, record more, as in `Pieces<T>.new(end_size: 31)` for patterns of up to 32.
 - **A Piece belongs to its container.** It also works with any later copy of that, and pieces are never removed. A call that's given another container's piece panics, and `has(piece)` tests for one.
 - **Give each container its own `id`,** as the example does, if your program has several. Containers with the same id, which includes two with none and two copies of one, are only told apart by the shapes and names that they've built. If they've made the same calls, with the same names and literals of the same sizes, a piece of one passes for the other's, whatever its items are. A copy can't be given an id of its own.
 
-With a million pieces, nested or side by side, a fold, a slice or a short count takes under a second (test/scale.stet).
+With a million pieces, nested or side by side, a fold, a slice, or a count or search for a short pattern takes under a second (test/scale.stet).
 
 ## What's proved
 - **Answers.** Each piece stands for the list that its builder describes. Its length, ends, items, slices and counts are that list's.
@@ -72,6 +90,7 @@ With a million pieces, nested or side by side, a fold, a slice or a short count 
 - **Names.** A name finds the piece that it was given to, and one that was never given finds nothing. Building a piece never changes an earlier piece's items, parts or name.
 - **Slices.** Named or not, a slice gets each item from the outermost piece that had it and lies wholly inside the range, so it only copies from a literal that an edge cuts. It builds at most one piece each time an edge passes through a piece, or two for a repeat, and one more if it's empty or named.
 - **Paths.** A path starts at the position that you asked about and ends in a literal, at the same item. Each step's position is where its turn puts the next step's, and its number counts in the parts that you gave to `concat`, or the copies that you asked of `repeat`.
+- **Searches.** Each count and position is the one that you'd get by trying every position of the expanded list, with no match missed, invented or given twice, and a list is in rising order. The next and previous matches are real ones that skip none, and are none only if there's no such match. A search is refused exactly when its pattern is empty or, failing that, its range or position isn't inside the piece, and the Refusal says which. It can't build a piece, since it's only given the container to read.
 - **Folds.** A fold's result comes from combining all the list's items in order, in some grouping. If `combine` is associative for all values and neither function can fail, that's what combining from left to right gives. A fold only fails if `of_item` does on an item of the list, or `combine` does on the totals of two stretches that are side by side in it.
 - **Totals.** A sum by `checked_add`, as in the example and the demo, is exact. If no weight is negative or fails, it fails exactly when the list's total overflows.
 - **Containers.** No piece passes for one of two containers that have different ids.
@@ -96,5 +115,8 @@ That each piece which you pass belongs to the container, as `has` says.
 - The wording of `describe` and of a Refusal.
 - That nothing is expanded, up to the greatest length and a million levels deep.
 - That a question costs nothing for pieces outside the one that it's about, that `items` doesn't go down from the top for each item, and that a fold drops the totals that it's done with.
+- That a list of matches doesn't count or go down from the top for each one, or search a piece again each time that it's used.
+
+That a search takes only a few counts was measured by hand, at up to 4 of them. test/scale.stet prints such times.
 
 The tests in tests/ also compare the answers with fully expanded lists, on generated pieces with and without names, and check each call that a fold makes.
