@@ -99,7 +99,7 @@ With a million pieces, nested or side by side, a fold, a slice, or a count or se
 Where the proofs stop:
 - They're checked for items of Int, u8, F64, Text, a variant and a record, and a fold's for any functions on Ints that don't panic or change anything (proved.stet).
 - They say nothing about time, or about running out of memory, as `items` would on a huge range.
-- `stet add` counts without the claims, so it lists 2 calls of `panic` and 6 loops that may not terminate. The loops are proved to end. One panic is proved unreachable, and the other is `concat`'s for a part from another container.
+- `stet add` counts without the claims, so it lists 2 calls of `panic` and 8 loops that may not terminate. The loops are proved to end. One panic is proved unreachable, and the other is `concat`'s for a part from another container.
 
 If your own program has proofs:
 - A claim of yours that calls the package has Stet prove the package again for your types and functions, as in test/importer.stet. That fails if any fold in your program is given a function that may panic, such as a plain `+` on Ints or Texts. Add with `checked_add`, as the example does.
