@@ -14,12 +14,16 @@ None.
 8. Every position and count that a search gives is the one that I'd get by searching the fully expanded list, with no match missed, invented or given twice.
 9. Searching builds no piece, and works on a container that I may only read.
 10. Searching expands nothing: its time and memory depend on the pieces inside the one that I search, the pattern and the size of the answer, and not on how long the pieces are.
+11. A unit that I repeat to a length has exactly that length, and its items are the unit's, going round and round from the start.
+12. Every whole copy of the unit in that piece is the unit itself, so a description of a position there still gives the unit's name.
 
 ## Other rules
 - A name is optional, and can be any text. Names are compared exactly, so "Row" isn't "row".
 - A repeat of 0 times, a concatenation of nothing and a slice from a position to itself are all empty pieces.
 - A slice whose range is exactly an earlier piece, read forward, returns that piece. Two reversals cancel out. If the slice is given a name, it's a new concatenation with that one part.
 - The pieces that a slice builds along its edges have no names, and a literal that an edge passes through has the items inside the slice copied.
+- Repeating to a length refuses a taken name first, then a negative length, then a start that isn't from 0 to the unit's length, even for a length of 0, and then an empty unit with a length above 0. No length is too long, whatever the start.
+- A unit that's repeated to a length is the end of one copy, the whole copies and the start of another, leaving out any that it doesn't need. The two ends are slices of the unit. If it all lies within one copy, it's just that slice, so it may be an earlier piece, such as the unit, unless I give it a name.
 - A path numbers parts, repeats and items in the order that each piece was built in, even under a reversal. `explain` counts them from 0, and `describe` from 1.
 - A fold only calls its functions on items that are in the sequence, and on stretches that really are side by side there.
 - A pattern's items are compared by `==`, so 0.0 matches -0.0, and NaN matches nothing.
