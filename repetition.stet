@@ -10,6 +10,7 @@ must only panic explicitly
 must terminate
 
 import ./counts
+import ./cycles
 import ./edges
 import ./folds
 import ./graph { Graph, PieceId, Recipe }
@@ -31,6 +32,8 @@ pub type Refusal =
   | name_taken(Text)
   | out_of_range(Bounds)
   | empty_pattern
+  | negative_length(Int)
+  | nothing_to_repeat
 
 // The positions from..to that were asked for, and the length of the piece.
 pub data Bounds { from: Int, to: Int, length: Int }
@@ -43,6 +46,8 @@ Refusal is Shown {
       :name_taken(name) => "there's already a piece named {name}"
       :out_of_range(b) => "{b.from}..{b.to} isn't a range within 0..{b.length}"
       :empty_pattern => "a pattern needs at least one item"
+      :negative_length(length) => "a piece can't have a length of {length}"
+      :nothing_to_repeat => "the unit is empty, so there's nothing to repeat"
     }
   }
 }
@@ -179,10 +184,27 @@ pub fn Pieces.slice(edit self, whole: Piece, from: Int, to: Int, name: Str? = no
   @check_range(whole, from, to)
   first_new = @piece_count()
   piece = slices.slice(edit @graph, whole.id(), from, to)
-  if name is none or piece.index >= first_new { return @give_name(piece, name) }
+  @name_or_wrap(piece, name, first_new)
+}
 
-  // The range is exactly an earlier piece. That can't be renamed, so the name goes to a wrapper.
-  @concat([@graph.handle(piece)], name)
+// Returns a piece of exactly this length, whose items are a unit's, going round and round from a
+// start. That may be from 0 to the unit's length. Each whole copy in the piece is the unit itself.
+pub fn Pieces.repeat_to(
+  edit self,
+  unit: Piece,
+  length: Int,
+  start: Int = 0,
+  name: Str? = none,
+) -> Piece fails Refusal {
+  require @has(unit)
+
+  @check_free(name)
+  if length < 0 { fail :negative_length(length) }
+  @check_range(unit, start, start)
+  if length > 0 and @length(unit) == 0 { fail :nothing_to_repeat }
+  first_new = @piece_count()
+  piece = cycles.repeat_to(edit @graph, unit.id(), length, start)
+  @name_or_wrap(piece, name, first_new)
 }
 
 fn foreign_part() -> never { panic("a part is from another container") }
@@ -216,6 +238,16 @@ fn Pieces.give_name(edit self, piece: PieceId, name: Str?) -> Piece {
   }
 
   @graph.handle(piece)
+}
+
+// A piece from before `first_new` can't be renamed, so the name goes to a wrapper around it.
+fn Pieces.name_or_wrap(edit self, piece: PieceId, name: Str?, first_new: Size) -> Piece
+    fails Refusal {
+  proved require @graph.has(piece) and not @is_taken(name)
+  proved require piece.index < first_new or not @names.has(piece)
+
+  if name is none or piece.index >= first_new { return @give_name(piece, name) }
+  @concat([@graph.handle(piece)], name)
 }
 
 // Returns the piece that has this name.

@@ -23,6 +23,7 @@ type Use =
   | repeat
   | reverse
   | slice
+  | repeat_to
 
 fn panics(pieces: Pieces<Text>, own: Piece, piece: Piece, use: Use) -> Bool {
   tasks.isolated(() => {
@@ -47,6 +48,7 @@ fn panics(pieces: Pieces<Text>, own: Piece, piece: Piece, use: Use) -> Bool {
       :repeat => _ = chart.repeat(piece, 2)
       :reverse => _ = chart.reverse(piece)
       :slice => _ = chart.slice(piece, 0, 1)
+      :repeat_to => _ = chart.repeat_to(piece, 0)
     }
 
     false
