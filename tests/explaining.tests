@@ -30,13 +30,14 @@ fn all_paths(model: Model, piece: Piece) -> List<List<Step>> {
       paths.push([Step { piece, position: paths.size, turn: :reversal }] + path)
     }
     :slice(_, _, _) => panic("slicing.tests checks the paths of slices")
+    :repeat_to(_, _, _) => panic("repeating.tests checks those of repeats to a length")
   }
 
   paths
 }
 
 test "a position's path is the one that its item took in the expansion" (builds: Builds) {
-  model = build_all(builds.filter(call => call.build is not :slice(_, _, _)))
+  model = build_all(builds.filter(call => call.build is not :slice(_, _, _) | :repeat_to(_, _, _)))
   for built in model.built {
     for position, path in all_paths(model, built.piece) {
       expect model.pieces.explain(built.piece, position) == path
@@ -45,7 +46,7 @@ test "a position's path is the one that its item took in the expansion" (builds:
 }
 
 test "a description gives the path's numbers and names, from the item outward" (builds: Builds) {
-  model = build_all(builds.filter(call => call.build is not :slice(_, _, _)))
+  model = build_all(builds.filter(call => call.build is not :slice(_, _, _) | :repeat_to(_, _, _)))
   for built in model.built {
     for position, path in all_paths(model, built.piece) {
       expect model.pieces.describe(built.piece, position) == in_words(model, path)

@@ -11,6 +11,7 @@ type Build =
   | repeat(u8, Power, u8)
   | reverse(u8)
   | slice(u8, u64, u64)
+  | repeat_to(u8, u64, u64)
 
 type Builds = List<Build> where it.size <= 16
 
@@ -20,7 +21,7 @@ fn build_all(builds: Builds, end_size: EndSize) -> Huge {
   var huge = Huge { pieces: Pieces<Letter>.new(end_size), built: [] }
   huge.built.push(huge.pieces.repeat(huge.pieces.literal([:a, :a, :b, :c]), 1_000_000_000_000))
   for build in builds {
-    piece = huge.build(build) catch :too_long { continue }
+    piece = huge.build(build) catch :too_long | :nothing_to_repeat { continue }
     huge.built.push(piece)
   }
 
@@ -41,6 +42,10 @@ fn Huge.build(edit self, build: Build) -> Piece fails Refusal {
       length = @pieces.length(@pick(pick))
       from = position_in(length, a)
       @pieces.slice(@pick(pick), from, length - position_in(length - from, b))
+    }
+    :repeat_to(pick, a, b) => {
+      start = position_in(@pieces.length(@pick(pick)), b)
+      @pieces.repeat_to(@pick(pick), position_in(Int.max_value(), a), start)
     }
   }
 }
@@ -120,6 +125,27 @@ test "a huge piece's matches are where its items and the counts of its slices sa
       expect pieces.items(piece, position, position + pattern.size) == pattern
       expect pieces.count(pieces.slice(piece, from, position + pattern.size), pattern) == n + 1
       expect pieces.nth_match(piece, pattern, from, to, n) == position
+    }
+  }
+}
+
+test "a huge unit is repeated to any length, and each item is the unit's" (
+  builds: Builds,
+  a: u64,
+  b: u64,
+  number: u64,
+) {
+  Huge { pieces: earlier, built } = build_all(builds, 2)
+  var pieces = earlier
+  for unit in built {
+    size = pieces.length(unit)
+    if size == 0 { continue }
+
+    (length, start) = (Int.max_value() - position_in(Int.max_value() - 1, a), position_in(size, b))
+    piece = pieces.repeat_to(unit, length, start)
+    expect pieces.length(piece) == length
+    for position in [0, position_in(length - 1, number), length - 1] {
+      expect pieces.get(piece, position) == pieces.get(unit, Int((i128(start) + position) % size))
     }
   }
 }

@@ -16,6 +16,7 @@ pub type Build =
   | repeat(u8, Times)
   | reverse(u8)
   | slice(u8, u16, u16)
+  | repeat_to(u8, u8, u16)
 
 // There are few names, so that a call often asks for one that's taken.
 pub const names: List<Text> = ["row", "Row", "row ", "", "rib", "\"é\""]
@@ -49,6 +50,9 @@ pub fn Built.range(self, a: u16, b: u16) -> (Int, Int) {
   (from, @list.size - Int(b) % (@list.size - from + 1))
 }
 
+// Makes a start in this unit, from 0 to its length, out of any number.
+pub fn Built.start(self, number: u16) -> Int { Int(number) % (@list.size + 1) }
+
 // If the name is taken, the call has to be refused, and is then made again with no name.
 fn Model.build(edit self, build: Build, name: Text?) {
   list: List<Letter> = match build {
@@ -60,6 +64,18 @@ fn Model.build(edit self, build: Build, name: Text?) {
       (from, to) = @pick(pick).range(a, b)
       copy @pick(pick).list[from..to]
     }
+    :repeat_to(pick, length, number) => {
+      unit = @pick(pick)
+      if unit.list.is_empty() and length > 0 {
+        expect @call(build, [unit.piece], none) fails :nothing_to_repeat
+        return
+      }
+
+      start = unit.start(number)
+      var enough = List<Letter>()
+      while enough.size < start + length { enough.extend(unit.list) }
+      copy enough[start..start + length]
+    }
   }
 
   if list.size > longest_list { return }
@@ -67,7 +83,9 @@ fn Model.build(edit self, build: Build, name: Text?) {
   inner: List<Piece> = match build {
     :literal(_) => []
     :concat(picks) => picks.map(pick => @pick(pick).piece)
-    :repeat(pick, _) | :reverse(pick) | :slice(pick, _, _) => [@pick(pick).piece]
+    :repeat(pick, _) | :reverse(pick) | :slice(pick, _, _) | :repeat_to(pick, _, _) => [
+      @pick(pick).piece,
+    ]
   }
 
   var free_name = name
@@ -92,5 +110,7 @@ fn Model.call(edit self, build: Build, inner: [Piece], name: Str?) -> Piece {
       (from, to) = @pick(pick).range(a, b)
       @pieces.slice(inner[0], from, to, name)
     }
+    :repeat_to(pick, length, number) =>
+      @pieces.repeat_to(inner[0], length, @pick(pick).start(number), name)
   }
 }

@@ -1,4 +1,5 @@
 import repetition { Bounds, Piece, Pieces }
+import ./model { Build, Builds, Built, Call, Letter, build_all }
 
 fn spelled(pieces: Pieces<u8>, piece: Piece) -> Text {
   pieces.items(piece, 0, pieces.length(piece)).utf8_lossy()
@@ -131,4 +132,56 @@ test "a taken name is refused first, then a negative length, and then a start ou
   })
 
   expect pieces.piece_count() == 1 and pieces.find("row") is none
+}
+
+// Compares the call with doing it by hand, by repeating the unit enough times and taking a slice.
+fn check_repeat_to(earlier: Pieces<Letter>, unit: Built, length: Int, start: Int, name: Str?) {
+  var pieces = earlier, by_hand = earlier
+  piece = pieces.repeat_to(unit.piece, length, start, name)
+  slice = by_hand.slice(by_hand.repeat(unit.piece, length + 2), start, start + length, name)
+  expect pieces.length(piece) == length
+  expect pieces.items(piece, 0, length) == by_hand.items(slice, 0, length)
+  expect pieces.piece_count() < by_hand.piece_count()
+
+  size = unit.list.size
+  for position in 0..length {
+    expect pieces.describe(piece, position) == by_hand.describe(slice, position)
+
+    // A path goes through the unit exactly if it's to an item of a whole copy.
+    in_unit = (start + position) % size
+    steps = pieces.explain(piece, position) else panic("the position is in the piece")
+    expect steps.any(step => step.piece == unit.piece and step.position == in_unit)
+      == (0 <= position - in_unit <= length - size)
+  }
+}
+
+test "it's like a slice of enough repeats, and each whole copy is the unit" (
+  builds: Builds,
+  length: u8,
+  number: u16,
+  is_named: Bool,
+) {
+  model = build_all(builds)
+  for unit in model.built {
+    if unit.list.is_empty() and length > 0 { continue }
+    check_repeat_to(
+      model.pieces,
+      unit,
+      length,
+      unit.start(number),
+      if is_named { "swatch" } else { none },
+    )
+  }
+}
+
+test "so it is for every start and short length, of a named unit with each kind of nesting" {
+  builds: List<Build> = [:repeat(0, 2), :reverse(0), :slice(2, 1, 1)]
+  model =
+    build_all(builds.map(build => Call { build }) + [Call { build: :concat([1, 0]), name: 4 }])
+  unit = model.pick(0)
+  expect unit.list.size == 10 and unit.name == "rib"
+  name: Str? = each(none, "swatch")
+  for start in 0..=10 {
+    for length in 0..=41 { check_repeat_to(model.pieces, unit, length, start, name) }
+  }
 }
