@@ -34,6 +34,15 @@ fn check_all(edit pieces: Pieces<Int>, piece: Piece, pairs: Int) {
   })
 
   check("count in the slice", () => pieces.count(slice, [0, 1]) == pairs - 2)
+
+  most = Int.max_value()
+  var longest = piece
+  check("repeat to the greatest length", () => {
+    longest = pieces.repeat_to(piece, most, start: 2)
+    pieces.length(longest) == most and pieces.items(longest, most - 3, most) == [0, 1, 0]
+  })
+
+  check("count in that", () => pieces.count(longest, [0, 1]) == most / 2)
 }
 
 // The pattern has to match at every even position where it fits.
