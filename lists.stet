@@ -24,6 +24,13 @@ pub spec fn repeated<T: Owned>(unit: [T], times: Int) -> [T] {
   if times <= 0 { [] } else { repeated(unit, times - 1) + unit }
 }
 
+// Whether a list's items are a unit's, going round and round from a start.
+pub spec fn goes_round<T: Owned>(list: [T], unit: [T], start: Int) -> Bool {
+  every at in 0..list.size {
+    unit.size > 0 and identical(list[at], unit[(start + at).floor_mod(unit.size)])
+  }
+}
+
 // Combines the values of a list's items, one at a time from the left.
 pub spec fn folded<T: Owned, R: Owned>(
   list: [T],
@@ -91,6 +98,22 @@ pub proof fn slice_of_repeat<T: Owned>(unit: [T], times: Int, from: Int, to: Int
 
   first = from.ceil_div(unit.size)
   if copies >= 0 { repeats_add(unit, first, copies) }
+}
+
+pub proof fn copies_go_round<T: Owned>(unit: [T], start: Int, copies: Int, end: Int) {
+  require 0 <= start <= unit.size, copies >= 0, 0 <= end < unit.size
+
+  spec first = if start > 0 { unit[start..] } else { [] }
+  spec list = first + repeated(unit, copies) + unit[..end]
+  claim goes_round(list, unit, start)
+
+  prove every at in 0..list.size {
+    identical(list[at], unit[(start + at).floor_mod(unit.size)])
+  } by {
+    if first.size <= at < list.size - end {
+      copy_of_repeat(unit, copies, (at - first.size) / unit.size)
+    }
+  }
 }
 
 pub proof fn reversed_repeat<T: Owned>(unit: [T], times: Int) {

@@ -51,6 +51,7 @@ fn make_each_call<T: Owned + Copy + Equal>(
   _ = pieces.repeat(piece, n, name)
   _ = pieces.reverse(piece, name)
   _ = pieces.slice(piece, 1, n, name)
+  _ = pieces.repeat_to(piece, n, 1, name)
   _ = pieces.find(name else "")
   _ = pieces.name_of(piece)
   _ = pieces.length(piece)

@@ -15,7 +15,7 @@ import ./edges
 import ./folds
 import ./graph { Graph, PieceId, Recipe }
 import ./groupings { can_fail, is_total, total_is_folded }
-import ./lists { first_of, folded, is_associative, last_of, occurrences, repeated }
+import ./lists { first_of, folded, goes_round, is_associative, last_of, occurrences, repeated }
 import ./matches { is_match_at, matches_in }
 import ./paths
 import ./searches
@@ -197,6 +197,27 @@ pub fn Pieces.repeat_to(
   name: Str? = none,
 ) -> Piece fails Refusal {
   require @has(unit)
+
+  spec list = (old self).expanded(unit)
+  claim never panics
+  claim if succeeds {
+    @has(result) and @expanded(result).size == length and goes_round(@expanded(result), list, start)
+  } else {
+    identical(self, old self)
+  }
+
+  claim if succeeds { @adds_name(name, result, old self) }
+  claim if (old self).is_taken(name) {
+    fails refusal and (old self).is_clash(refusal, name)
+  } else if length < 0 {
+    fails refusal and refusal == :negative_length(length)
+  } else if not 0 <= start <= list.size {
+    fails refusal and is_out_of_range(refusal, start, start, list.size)
+  } else if list.size == 0 and length > 0 {
+    fails :nothing_to_repeat
+  } else {
+    succeeds
+  }
 
   @check_free(name)
   if length < 0 { fail :negative_length(length) }
