@@ -206,6 +206,10 @@ pub fn Pieces.repeat_to(
     identical(self, old self)
   }
 
+  claim if succeeds {
+    cycles.keeps_whole_copies(@graph, result.id(), old @graph, unit.id(), start)
+  }
+
   claim if succeeds { @adds_name(name, result, old self) }
   claim if (old self).is_taken(name) {
     fails refusal and (old self).is_clash(refusal, name)

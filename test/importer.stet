@@ -26,6 +26,13 @@ fn first_use_of(program: Pieces<Move>, piece: Piece, move: Move) -> Int? {
   program.next_match(piece, [move], 0)
 }
 
+fn fill(edit program: Pieces<Move>, unit: Piece, length: Size) -> Piece {
+  require program.has(unit), program.length(unit) > 0
+  claim succeeds and program.has(result) and program.length(result) == length
+
+  program.repeat_to(unit, length, start: 1)
+}
+
 fn main() {
   var program = Pieces<Move>.new()
   cut = Move { code: "G1", feed: 1.5 }
@@ -33,4 +40,6 @@ fn main() {
   if first_code(program, passes) != "G0" { fail WrongAnswer {} }
   if uses_of(program, passes, cut) != 1 << 40 { fail WrongAnswer {} }
   if first_use_of(program, passes, cut) != 1 { fail WrongAnswer {} }
+  filled = fill(edit program, passes, 99)
+  if uses_of(program, filled, cut) != 50 { fail WrongAnswer {} }
 }
