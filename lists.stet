@@ -106,14 +106,6 @@ pub proof fn copies_go_round<T: Owned>(unit: [T], start: Int, copies: Int, end: 
   spec first = if start > 0 { unit[start..] } else { [] }
   spec list = first + repeated(unit, copies) + unit[..end]
   claim goes_round(list, unit, start)
-
-  prove every at in 0..list.size {
-    identical(list[at], unit[(start + at).floor_mod(unit.size)])
-  } by {
-    if first.size <= at < list.size - end {
-      copy_of_repeat(unit, copies, (at - first.size) / unit.size)
-    }
-  }
 }
 
 pub proof fn reversed_repeat<T: Owned>(unit: [T], times: Int) {
