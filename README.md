@@ -51,6 +51,7 @@ A `Pieces<T>` holds the pieces, and a `Piece` is a small handle to one. Position
 | `repeat(unit, times)` | Some copies of a piece |
 | `reverse(piece)` | A piece's items from last to first |
 | `slice(piece, from, to)` | A range of a piece. It reuses every piece that lies wholly inside the range, and builds new ones only along the two edges |
+| `repeat_to(unit, length, start = 0)` | Exactly `length` items, which are a piece's, going round and round from `start`. So "abc" to a length of 8 from 2 is "cabcabca". Each whole copy is the unit itself, and the partial ones at the two ends are slices of it |
 
 Each of those also takes a `name:`. `find(name)` and `name_of(piece)` look names up, and `piece_count()` says how many pieces there are.
 
@@ -75,20 +76,27 @@ Each of those also takes a `name:`. `find(name)` and `name_of(piece)` look names
 
 A match's position is that of its first item in the whole piece, and it's in a range only if all its items are. You can search from any position from 0 to the piece's length, and nothing wraps around. A search builds no piece, and takes at most a few times as long as `count`. A list also takes a little time and room for each position that it returns, but none for its limit.
 
-A call that's refused fails with a `Refusal`, and changes nothing. It's one of `:too_long`, `:negative_times`, `:name_taken`, `:out_of_range` and `:empty_pattern`.
+A call that's refused fails with a `Refusal`, and changes nothing. It's one of `:too_long`, `:negative_times`, `:name_taken`, `:out_of_range`, `:empty_pattern`, `:negative_length` and `:nothing_to_repeat`.
+
+`repeat_to` takes any length from 0 up, and any start from 0 to the unit's length, which gives the same items as 0. It's refused with the first of these that applies:
+1. `:name_taken`.
+2. `:negative_length`, which gives that length.
+3. `:out_of_range` for any other start, as the range from that start to itself in the unit's length.
+4. `:nothing_to_repeat`, if the unit is empty and the length is above 0.
 
 - **`combine` has to be associative,** which isn't checked. It needn't be commutative. A total can overflow where the length doesn't, so either function may fail, and `fold` passes that on, as in the example. With both positive and negative values, whether a sum overflows on the way depends on how the pieces group it. A sum of Ints in an `i128` never overflows.
 - **Patterns of up to 9 items** are counted and found from the recorded ends. A longer one works too, but each such call first works out wider ends, which takes room for twice the pattern for each distinct piece inside. If you count those often, record more, as in `Pieces<T>.new(end_size: 31)` for patterns of up to 32.
 - **A Piece belongs to its container.** It also works with any later copy of that, and pieces are never removed. A call that's given another container's piece panics, and `has(piece)` tests for one.
 - **Give each container its own `id`,** as the example does, if your program has several. Containers with the same id, which includes two with none and two copies of one, are only told apart by the shapes and names that they've built. If they've made the same calls, with the same names and literals of the same sizes, a piece of one passes for the other's, whatever its items are. A copy can't be given an id of its own.
 
-With a million pieces, nested or side by side, a fold, a slice, or a count or search for a short pattern takes under a second (test/scale.stet).
+With a million pieces, nested or side by side, a fold, a slice, a `repeat_to`, or a count or search for a short pattern takes under a second (test/scale.stet).
 
 ## What's proved
 - **Answers.** Each piece stands for the list that its builder describes. Its length, ends, items, slices and counts are that list's.
-- **Refusals.** A builder refuses exactly when the length would overflow, the name is taken, `times` is negative or the range isn't inside the piece. The Refusal names a reason that applies, and nothing changes.
+- **Refusals.** A builder other than `repeat_to` refuses exactly when the length would overflow, the name is taken, `times` is negative or the range isn't inside the piece. The Refusal names a reason that applies, and nothing changes.
 - **Names.** A name finds the piece that it was given to, and one that was never given finds nothing. Building a piece never changes an earlier piece's items, parts or name.
 - **Slices.** Named or not, a slice gets each item from the outermost piece that had it and lies wholly inside the range, so it only copies from a literal that an edge cuts. It builds at most one piece each time an edge passes through a piece, or two for a repeat, and one more if it's empty or named.
+- **Repeating to a length.** The piece has exactly that length, and its items are the unit's, going round and round from the start. Named or not, it gets each item of a whole copy from the unit itself. `repeat_to` is refused exactly when one of its four refusals applies, with the first that does, and then nothing changes. So it's never `:too_long`, even where enough whole copies would be.
 - **Paths.** A path starts at the position that you asked about and ends in a literal, at the same item. Each step's position is where its turn puts the next step's, and its number counts in the parts that you gave to `concat`, or the copies that you asked of `repeat`.
 - **Searches.** Each count and position is the one that you'd get by trying every position of the expanded list, with no match missed, invented or given twice, and a list is in rising order. The next and previous matches are real ones that skip none, and are none only if there's no such match. A search is refused exactly when its pattern is empty or, failing that, its range or position isn't inside the piece, and the Refusal says which. It can't build a piece, since it's only given the container to read.
 - **Folds.** A fold's result comes from combining all the list's items in order, in some grouping. If `combine` is associative for all values and neither function can fail, that's what combining from left to right gives. A fold only fails if `of_item` does on an item of the list, or `combine` does on the totals of two stretches that are side by side in it.
@@ -112,7 +120,8 @@ That each piece which you pass belongs to the container, as `has` says.
 - That containers with the same id are told apart once they've built different shapes or given different names. That rests on a 64-bit hash.
 - Folds whose functions can panic, as a plain `+` does when it overflows, or that change something, such as a counter.
 - That a slice which is exactly an earlier piece returns it, and that two reversals cancel out in a slice.
-- The wording of `describe` and of a Refusal.
+- That `repeat_to` builds fewer pieces than repeating and slicing by hand, describes each position the same way, and returns the unit for exactly one copy with no name.
+- The wording of a Refusal and of `describe`, including that it gives the unit's name in a whole copy.
 - That nothing is expanded, up to the greatest length and a million levels deep.
 - That a question costs nothing for pieces outside the one that it's about, that `items` doesn't go down from the top for each item, and that a fold drops the totals that it's done with.
 - That a list of matches doesn't count or go down from the top for each one, or search a piece again each time that it's used.
