@@ -95,17 +95,18 @@ With a million pieces, nested or side by side, a fold, a slice, a `repeat_to`, o
 - **Answers.** Each piece stands for the list that its builder describes. Its length, ends, items, slices and counts are that list's.
 - **Refusals.** A builder other than `repeat_to` refuses exactly when the length would overflow, the name is taken, `times` is negative or the range isn't inside the piece. The Refusal names a reason that applies, and nothing changes.
 - **Names.** A name finds the piece that it was given to, and one that was never given finds nothing. Building a piece never changes an earlier piece's items, parts or name.
-- **Slices.** Named or not, a slice gets each item from the outermost piece that had it and lies wholly inside the range, so it only copies from a literal that an edge cuts. It builds at most one piece each time an edge passes through a piece, or two for a repeat, and one more if it's empty or named.
+- **Slices.** Named or not, a slice reuses the outermost pieces that lie wholly inside its range, and only copies items from a literal that an edge cuts. Each edge builds at most one new piece for each piece that it cuts, or two for a repeat. An empty or named slice may take one more.
 - **Repeating to a length.** The piece has exactly that length, and its items are the unit's, going round and round from the start. Named or not, it gets each item of a whole copy from the unit itself. `repeat_to` is refused exactly when one of its four refusals applies, with the first that does, and then nothing changes. So it's never `:too_long`, even where enough whole copies would be.
-- **Paths.** A path starts at the position that you asked about and ends in a literal, at the same item. Each step's position is where its turn puts the next step's, and its number counts in the parts that you gave to `concat`, or the copies that you asked of `repeat`.
+- **Paths.** `explain` starts at the position that you asked about, and goes down one piece at a time to that very item in a literal. Each step gives the right position in its piece, and the right part or copy, numbered as you built them.
 - **Searches.** Each count and position is the one that you'd get by trying every position of the expanded list, with no match missed, invented or given twice, and a list is in rising order. The next and previous matches are real ones that skip none, and are none only if there's no such match. A search is refused exactly when its pattern is empty or, failing that, its range or position isn't inside the piece, and the Refusal says which. It can't build a piece, since it's only given the container to read.
 - **Folds.** A fold's result comes from combining all the list's items in order, in some grouping. If `combine` is associative for all values and neither function can fail, that's what combining from left to right gives. A fold only fails if `of_item` does on an item of the list, or `combine` does on the totals of two stretches that are side by side in it.
-- **Totals.** A sum by `checked_add`, as in the example and the demo, is exact. If no weight is negative or fails, it fails exactly when the list's total overflows.
-- **Containers.** No piece passes for one of two containers that have different ids.
+- **Totals.** If a fold adds with `checked_add`, any total that it returns is exact. If `of_item` never fails or gives a negative number, that fold fails exactly when the list's total overflows.
+- **Containers.** Two containers with different ids never accept the same piece.
 - **Every call ends, and none panics** if it's given its container's own pieces, and a fold's functions end and don't panic either.
 
 Where the proofs stop:
-- They're checked for items of Int, u8, F64, Text, a variant and a record, and a fold's for any functions on Ints that don't panic or change anything (proved.stet).
+- They're checked for items of Int, u8, F64, Text, one variant and one record (proved.stet).
+- What's said of folds and totals is proved only where the items and the totals are both Ints, and the functions don't panic or change anything. That leaves out the sums in the example and the demo, whose items aren't Ints.
 - They say nothing about time, or about running out of memory, as `items` would on a huge range.
 - `stet add` counts without the claims, so it lists 2 calls of `panic` and 8 loops that may not terminate. The loops are proved to end. One panic is proved unreachable, and the other is `concat`'s for a part from another container.
 
@@ -119,13 +120,13 @@ That each piece which you pass belongs to the container, as `has` says.
 ## What's only tested
 - That containers with the same id are told apart once they've built different shapes or given different names. That rests on a 64-bit hash.
 - Folds whose functions can panic, as a plain `+` does when it overflows, or that change something, such as a counter.
-- That a slice which is exactly an earlier piece returns it, and that two reversals cancel out in a slice.
+- That a slice which is exactly an earlier piece returns it, and that two reversals cancel out if a slice cuts both. A reversal that lies wholly inside the range is kept.
 - That `repeat_to` builds fewer pieces than repeating and slicing by hand, describes each position the same way, and returns the unit for exactly one copy with no name.
-- The wording of a Refusal and of `describe`, including that it gives the unit's name in a whole copy.
+- The wording of a Refusal, and all that `describe` says, including its numbers, its names and the unit's name in a whole copy.
 - That nothing is expanded, up to the greatest length and a million levels deep.
 - That a question costs nothing for pieces outside the one that it's about, that `items` doesn't go down from the top for each item, and that a fold drops the totals that it's done with.
 - That a list of matches doesn't count or go down from the top for each one, or search a piece again each time that it's used.
 
-That a search takes only a few counts was measured by hand, at up to 4 of them. test/scale.stet prints such times.
+That a search takes only a few counts is just measured by hand, and test/scale.stet prints such times. It doesn't yet hold for a long pattern in a reversed piece (REVIEWS.md).
 
 The tests in tests/ also compare the answers with fully expanded lists, on generated pieces with and without names, and check each call that a fold makes.
