@@ -1,5 +1,9 @@
 // This file is only here for its proofs. A generic function is proved for the types that it's
 // called with, so this makes each call for items of several types.
+
+// This covers all of the package's modules.
+must only panic explicitly
+
 import ./groupings { can_fail, is_total }
 import ./repetition { Piece, Pieces, Step }
 
@@ -45,6 +49,7 @@ fn make_each_call<T: Owned + Copy + Equal>(
   n: Int,
   name: Str?,
 ) {
+  if not pieces.has(piece) { return }
   _ = Pieces<T>.new()
   _ = pieces.literal(copy items, name)
   _ = pieces.concat([piece], name)

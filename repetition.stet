@@ -3,10 +3,9 @@
 
 pub module
 
-// `must not panic` would have each importer prove the package again for its own items, and can't
-// use claims for the guards in a fold. So panics are ruled out by `claim never panics` instead, on
-// each call here and, for a fold, in proved.stet.
-must only panic explicitly
+// A `must` line about panics would also bind each importer's release, which doesn't use the claims
+// that the guards here need. So that line is in proved.stet, which no importer reads. Panics are
+// ruled out by `claim never panics`, on each call here and, for a fold, in proved.stet.
 must terminate
 
 import ./counts
