@@ -108,11 +108,12 @@ Where the proofs stop:
 - They're checked for items of Int, u8, F64, Text, one variant and one record (proved.stet).
 - What's said of folds and totals is proved only where the items and the totals are both Ints, and the functions don't panic or change anything. That leaves out the sums in the example and the demo, whose items aren't Ints.
 - They say nothing about time, or about running out of memory, as `items` would on a huge range.
-- `stet add` counts without the claims, so it lists 2 calls of `panic` and 8 loops that may not terminate. The loops are proved to end. One panic is proved unreachable, and the other is `concat`'s for a part from another container.
+- `stet add` counts without the claims, so it lists 2 calls of `panic` and many unproved guards. One panic is proved unreachable, and the other is `concat`'s for a part from another container. Of the guards, only those that test for such a piece can fail.
 
-If your own program has proofs:
+A program that adds the package can be released (test/release.sh). If it has proofs of its own:
 - A claim of yours that calls the package has Stet prove the package again for your types and functions, as in test/importer.stet. That fails if any fold in your program is given a function that may panic, such as a plain `+` on Ints or Texts. Add with `checked_add`, as the example does.
 - Under `must only panic explicitly`, test `has(piece)` before you pass a piece.
+- `must terminate` needs nothing more. `must not panic` can't be used above a call of the package, since it rejects those guards.
 
 ## What's checked on every call
 That each piece which you pass belongs to the container, as `has` says.

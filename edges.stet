@@ -81,7 +81,7 @@ pub spec fn reuses<T: Owned + Copy>(
 // How many pieces a slice may build along the edge just before a position. That's one each time
 // the edge passes through a piece, and a second if that's a repeat, for the copies that are left.
 pub spec fn allowance<T: Owned + Copy>(graph: Graph<T>, piece: PieceId, edge: Int) -> Int {
-  claim result >= 0
+  claim 0 <= result <= 2 * (piece.index + 1)
   decreases piece.index
 
   if not 0 < edge < graph.expanded(piece).size { return 0 }

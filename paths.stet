@@ -1,5 +1,5 @@
 // Follows a position down through the pieces that hold it, to an item of a literal.
-import ./graph { Graph, Piece, PieceId, part_at }
+import ./graph { Graph, Piece, PieceId, check_less, part_at }
 import ./lists { copy_of_repeat, is_stretch }
 
 // Where a path goes from a piece. Parts and repeats are counted from 0, in the order that the piece
@@ -23,6 +23,7 @@ pub fn item_at<T: Owned + Copy>(graph: Graph<T>, piece: PieceId, position: Int) 
     invariant is_same_item(graph, here, at, piece, position)
     decreases here.index
 
+    check_less(inner.index, here.index)
     (here, at) = (inner, inner_at)
   }
 
@@ -58,6 +59,7 @@ pub fn items_in<T: Owned + Copy>(graph: Graph<T>, piece: PieceId, from: Int, to:
       invariant span.start <= position < span.end and span.fills(graph, list)
       decreases span.piece.index
 
+      check_less(inner.piece.index, span.piece.index)
       path.push(inner)
       span = inner
     }
@@ -108,6 +110,7 @@ pub fn path_to<T: Owned + Copy>(graph: Graph<T>, piece: PieceId, position: Int) 
 
     decreases here.index
 
+    check_less(inner.index, here.index)
     steps.push(Step { piece: graph.handle(here), position: at, turn })
     (here, at) = (inner, inner_at)
   }

@@ -22,7 +22,9 @@ internal fn Tally.count_prefix(self, size: Int) -> Int {
 
     (count, rest) = @count_one_level(prefix)
     total += if prefix.view.is_backward { -count } else { count }
-    prefix = rest else return Int(total)
+    inner = rest else return Int(total)
+    check_less(inner.view.piece.index, prefix.view.piece.index)
+    prefix = inner
   }
 }
 

@@ -2,7 +2,7 @@
 // one inner view or across one join, and a Tally says how many each has without looking inside it.
 import ./counts { Tally, inner_is_covered, scan }
 import ./ends { Ends }
-import ./graph { Graph, Part, PieceId, end_of }
+import ./graph { Graph, Part, PieceId, check_less, end_of }
 import ./lists {
   Expansion, first_of, last_of, occurrences, occurrences_join, occurrences_of_repeat, repeated,
   repeats_add, reversed_repeat,
@@ -57,12 +57,16 @@ internal fn positions<T: Owned + Copy + Equal>(tally: Tally<T>, from: Int, to: I
       _ = runs.pop()
     }
 
+    var outer_index = tally.graph.nodes.size
     while runs[runs.size - 1].source is :inside(view) {
       invariant runs.size > 0 and runs[0].first == 0 and runs[0].end >= to
       invariant every run in runs { run.is_right(tally, list) and run.needs() <= found.size }
       invariant runs[runs.size - 1].has(number) and are_uses(tally, uses)
-      decreases runs[runs.size - 1].height()
+      invariant runs[runs.size - 1].height() <= outer_index
+      decreases outer_index
 
+      check_less(view.piece.index, outer_index)
+      outer_index = view.piece.index
       var inner = look_inside(tally, runs[runs.size - 1], view, edit uses, number, to, found.size)
       inner.reverse()
       runs.append(inner)

@@ -3,7 +3,7 @@ import ./edges {
   Place, allowance, allowance_in_part, allowance_in_repeat, below_in_part, first_inside, first_old,
   reuse_is_kept, reuses,
 }
-import ./graph { Graph, Part, PieceId, are_parts_of, end_of, part_at, parts_ascend }
+import ./graph { Graph, Part, PieceId, are_parts_of, check_less, end_of, part_at, parts_ascend }
 import ./lists { repeated, slice_of_repeat }
 
 part slice_lemmas
@@ -46,8 +46,10 @@ pub fn slice<T: Owned + Copy>(edit graph: Graph<T>, piece: PieceId, from: Int, t
     }
 
     invariant plans.sum(new_pieces) + allowance_for(graph, cuts[plans.size..]) <= most
-    decreases allowance_for(graph, cuts[plans.size..])
+    invariant plans.size + allowance_for(graph, cuts[plans.size..]) <= most
+    decreases most_cuts(graph) - plans.size
 
+    check_less(plans.size, most_cuts(graph))
     plan = plan_cut(graph, cut)
     spec listed = cuts
     for at, segment in plan {
@@ -85,6 +87,9 @@ pub fn slice<T: Owned + Copy>(edit graph: Graph<T>, piece: PieceId, from: Int, t
   made[outermost]
 }
 
+// Each cut uses up some of a slice's allowance, which is at most two for each piece on each edge.
+fn most_cuts<T: Owned + Copy>(graph: Graph<T>) -> Int { 4 * graph.nodes.size }
+
 // Two reversals with nothing to build between them cancel out, so the plan leaves out both.
 fn plan_cut<T: Owned + Copy>(graph: Graph<T>, cut: Cut) -> List<Segment> {
   proved require cut.fits(graph)
@@ -95,13 +100,16 @@ fn plan_cut<T: Owned + Copy>(graph: Graph<T>, cut: Cut) -> List<Segment> {
   plan = plan_one_level(graph, cut)
   [:reversed_edge(first)] = plan else return plan
 
-  var mirrored = first
+  var mirrored = first, levels = 0
   loop {
     invariant mirrored.fits(graph) and is_plan_for(graph, [:reversed_edge(mirrored)], cut)
-    invariant allowance_for(graph, [mirrored]) < allowance_for(graph, [cut])
+    invariant levels >= 0
+      and levels + allowance_for(graph, [mirrored]) < allowance_for(graph, [cut])
     invariant Segment.reversed_edge(mirrored).keeps_sources(graph, cut, 0)
-    decreases allowance_for(graph, [mirrored])
+    decreases most_cuts(graph) - levels
 
+    check_less(levels, most_cuts(graph))
+    levels += 1
     match plan_one_level(graph, mirrored) {
       [:edge(inner)] => {
         prove allowance_for(graph, [inner]) < allowance_for(graph, [mirrored])

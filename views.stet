@@ -1,5 +1,5 @@
 // Lists the pieces that a fold or a count has to visit, so that it can visit each just once.
-import ./graph { Graph, PieceId }
+import ./graph { Graph, PieceId, check_less }
 
 // A piece, and the direction that it's read in. A piece may be needed in both, with a different
 // answer for each.
@@ -75,14 +75,14 @@ pub fn needed_for<T: Owned + Copy>(graph: Graph<T>, piece: PieceId) -> List<View
 
     decreases (2 * graph.nodes.size - found.size, waiting.size)
 
-    if graph.length(view.piece) == 0 or found.has(view) { continue }
-    found.add(view)
+    if graph.length(view.piece) == 0 or not found.add(view) { continue }
     proof pigeonhole_in_range(
       found.keys(),
       seen => 2 * seen.piece.index + Int(seen.is_backward),
       0,
       2 * graph.nodes.size,
     )
+    check_less(found.size, 2 * graph.nodes.size + 1)
     spec before = waiting
     inner_views = view.inner_views(graph)
     waiting.extend(inner_views)
