@@ -123,3 +123,21 @@ test "a copy has the pieces from before it was made, and not those that differ a
   _ = chart.reverse(twice)
   expect not draft.has(chart.reverse(rib)) and not chart.has(draft.reverse(rib))
 }
+
+test "after an undo, a piece isn't taken for the one that was built in its place" {
+  var chart = Pieces<Text>.new(id: 1)
+  edge = chart.literal(["slip"], name: "edge")
+  saved = copy chart
+  knit = chart.literal(["knit"])
+
+  var undone = copy saved
+  purl = undone.literal(["purl"])
+  expect not undone.has(knit) and not chart.has(purl)
+  sim.allow_panics(1)
+  expect panics(undone, edge, knit, :items)
+
+  expect chart.find("edge") == edge and undone.find("edge") == edge
+  expect chart.items(edge, 0, 1) == ["slip"] and undone.items(edge, 0, 1) == ["slip"]
+  row = undone.concat([edge, purl])
+  expect undone.items(row, 0, 2) == ["slip", "purl"]
+}
