@@ -54,7 +54,7 @@ pub fn Built.range(self, a: u16, b: u16) -> (Int, Int) {
 pub fn Built.start(self, number: u16) -> Int { Int(number) % (@list.size + 1) }
 
 // If the name is taken, the call has to be refused, and is then made again with no name.
-fn Model.build(edit self, build: Build, name: Text?) {
+pub fn Model.build(edit self, build: Build, name: Text?) {
   list: List<Letter> = match build {
     :literal(word) => word
     :concat(picks) => picks.flat_map(pick => @pick(pick).list)
