@@ -10,7 +10,7 @@ None.
 4. A slice reuses every piece that lies wholly inside it, and makes new ones only along its two edges.
 5. The path for a position leads to that very position.
 6. Nothing is expanded: a call's time and memory depend on the pieces that I built, and on the size of its pattern and answer, but not on how long the pieces are. Deep nesting doesn't crash it.
-7. A piece from another container panics, and doesn't get an answer, if the two have different ids or had built different shapes or given different names by then.
+7. A piece that another container built panics, and doesn't get an answer, if the two had different ids or had built different shapes or given different names by then. But a copy has the pieces from before it was made. So if I never reuse an id, and give a new one to every copy that I build in, a piece either reads its own items or isn't accepted.
 8. Every position and count that a search gives is the one that I'd get by searching the fully expanded list, with no match missed, invented or given twice.
 9. Searching builds no piece, and works on a container that I may only read.
 10. Searching expands nothing: its time and memory depend on the pieces inside the one that I search, the pattern and the size of the answer, and not on how long the pieces are.
@@ -19,6 +19,7 @@ None.
 13. A program that uses the package as README.md says can be released, and every call is proved to end, and not to panic on its container's own pieces.
 
 ## Other rules
+- A copy may be given any id, and none is refused. With its original's id, it's just a plain copy.
 - A name is optional, and can be any text. Names are compared exactly, so "Row" isn't "row".
 - A repeat of 0 times, a concatenation of nothing and a slice from a position to itself are all empty pieces.
 - A slice whose range is exactly an earlier piece, read forward, returns that piece. Two reversals cancel out. If the slice is given a name, it's a new concatenation with that one part.
@@ -38,6 +39,6 @@ None.
 - No pattern is refused for being long. One that's too long for the recorded ends is just slower.
 - Overlapping matches count: `aa` is in `aaa` twice.
 - A sum that can overflow is accepted as "associative", and a total that's returned is exact. But with values of both signs, a fold may overflow on the way where adding from left to right wouldn't, or the other way round.
-- The package needs no grant. So it can't draw a random id for each container, and the caller passes one. Without that, or between copies of one container, rule 7 misses two that differ only in their items.
+- The package needs no grant. So it can't draw a random id for each container, and the caller passes one. Without that, or between plain copies of one container, rule 7 misses two that differ only in their items.
 - `items` doesn't refuse a huge range, and runs out of memory.
 - `describe` puts each name in quotes as it is, so a name that has a quote or a line break can read like another path. `explain` is exact.

@@ -86,10 +86,30 @@ A call that's refused fails with a `Refusal`, and changes nothing. It's one of `
 
 - **`combine` has to be associative,** which isn't checked. It needn't be commutative. A total can overflow where the length doesn't, so either function may fail, and `fold` passes that on, as in the example. With both positive and negative values, whether a sum overflows on the way depends on how the pieces group it. A sum of Ints in an `i128` never overflows.
 - **Patterns of up to 9 items** are counted and found from the recorded ends. A longer one works too, but each such call first works out wider ends, which takes room for twice the pattern for each distinct piece inside. If you count those often, record more, as in `Pieces<T>.new(end_size: 31)` for patterns of up to 32.
-- **A Piece belongs to its container.** It also works with any later copy of that, and pieces are never removed. A call that's given another container's piece panics, and `has(piece)` tests for one.
-- **Give each container its own `id`,** as the example does, if your program has several. Containers with the same id, which includes two with none and two copies of one, are only told apart by the shapes and names that they've built. If they've made the same calls, with the same names and literals of the same sizes, a piece of one passes for the other's, whatever its items are. A copy can't be given an id of its own.
+- **A Piece belongs to its container.** It also works with any later copy of that, plain or with a new id, and pieces are never removed. A call that's given another container's piece panics, and `has(piece)` tests for one.
+- **Give each container its own `id`,** as the example does, if your program has several. Containers with the same id, which includes two with none, are only told apart by the shapes and names that they've built. If those are the same, with literals of the same sizes, a piece of one passes for the other's, whatever its items are.
+- **A plain copy keeps its original's id,** so if you build in both, a piece of one can read the other's items with no warning. Even different calls can be confused, as the slices 0..2 and 2..4 of one literal are. Only build in a copy that has a new id, as below.
 
 With a million pieces, nested or side by side, a fold, a slice, a `repeat_to`, or a count or search for a short pattern takes under a second (test/scale.stet).
+
+## Copies and undo
+`copy_with_id(id)` returns a copy that has a new id. It keeps the end size and all the pieces and names so far, so the pieces that you hold work in both. If you never reuse an id, neither container accepts a piece that the other builds afterward, even by the same calls, and that goes for copies of copies too. Nothing checks that an id is new, so count them up or draw them at random.
+
+```stet
+import local/repetition { Pieces }
+
+fn main() {
+  var chart = Pieces<Text>.new(id: 1)
+  edge = chart.literal(["slip"])
+  saved = copy chart  // A plain copy is safe, so long as nothing is built in it.
+  knit = chart.literal(["knit"])
+
+  chart = saved.copy_with_id(2)  // Each undo takes a new id, even to the same saved copy.
+  row = chart.concat([edge, chart.literal(["purl"])])
+  Console.print(chart.items(row, 0, 2).join(" "))  // slip purl
+  Console.print("{chart.has(knit)}")  // false
+}
+```
 
 ## What's proved
 - **Answers.** Each piece stands for the list that its builder describes. Its length, ends, items, slices and counts are that list's.
@@ -101,7 +121,7 @@ With a million pieces, nested or side by side, a fold, a slice, a `repeat_to`, o
 - **Searches.** Each count and position is the one that you'd get by trying every position of the expanded list, with no match missed, invented or given twice, and a list is in rising order. The next and previous matches are real ones that skip none, and are none only if there's no such match. A search is refused exactly when its pattern is empty or, failing that, its range or position isn't inside the piece, and the Refusal says which. It can't build a piece, since it's only given the container to read.
 - **Folds.** A fold's result comes from combining all the list's items in order, in some grouping. If `combine` is associative for all values and neither function can fail, that's what combining from left to right gives. A fold only fails if `of_item` does on an item of the list, or `combine` does on the totals of two stretches that are side by side in it.
 - **Totals.** If a fold adds with `checked_add`, any total that it returns is exact. If `of_item` never fails or gives a negative number, that fold fails exactly when the list's total overflows.
-- **Containers.** Two containers with different ids never accept the same piece.
+- **Containers and copies.** `copy_with_id` keeps the end size, and just the pieces and names so far. If two copies, or copies of those, never build under the same id, they share only the pieces from before they parted, and those have the same items in both. Containers that were made separately share no piece, on the same condition.
 - **Every call ends, and none panics** if it's given its container's own pieces, and a fold's functions end and don't panic either.
 
 Where the proofs stop:

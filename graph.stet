@@ -11,7 +11,7 @@ pub type PieceId { pub readonly index: Size }
 
 // Refers to a piece from outside, so it also has what a container needs to tell if it's one of its
 // own. Use it only with the container that it came from, or with a later copy of that.
-pub type Piece { pub readonly index: Size, container_id: Int, stamp: u64 }
+pub type Piece { pub readonly index: Size, builder_id: Int, stamp: u64 }
 
 pub Piece is Equal
 
@@ -35,8 +35,10 @@ pub type Graph<T: Owned + Copy> {
   pub readonly ends: List<Ends<T>>,
   pub readonly id: Int,
   stamps: List<u64>,
+  // For each piece from before this container got its id, the id of the one that built it.
+  inherited: List<Int>,
 }
-  claim @stamps.size == @nodes.size
+  claim @stamps.size == @nodes.size and @inherited.size <= @nodes.size
   claim every index, node in @nodes { follows_shape(node, @nodes, index) }
   claim @ends.size == @nodes.size
     and every index, ends in @ends { ends.describe(@nodes[index].expansion.items, @end_size) }
@@ -44,7 +46,16 @@ pub type Graph<T: Owned + Copy> {
 pub fn Graph.new(end_size: Size, id: Int) -> Graph<T> {
   claim result.nodes.size == 0 and result.end_size == end_size and result.id == id
 
-  Graph { nodes: [], end_size, ends: [], id, stamps: [] }
+  Graph { nodes: [], end_size, ends: [], id, stamps: [], inherited: [] }
+}
+
+pub fn Graph.copy_with_id(self, id: Int) -> Graph<T> {
+  claim identical(result.nodes, @nodes) and result.end_size == @end_size and result.id == id
+  claim every piece: Piece { result.owns(piece) == @owns(piece) }
+
+  var inherited = copy @inherited
+  inherited.grow_to(@nodes.size, @id)
+  Graph { ..self, id, inherited }
 }
 
 pub fn Graph.has(self, piece: PieceId) -> Bool { piece.index < @nodes.size }
@@ -53,12 +64,16 @@ pub fn Graph.has(self, piece: PieceId) -> Bool { piece.index < @nodes.size }
 pub fn Graph.handle(self, piece: PieceId) -> Piece {
   require @has(piece)
 
-  Piece { index: piece.index, container_id: @id, stamp: @stamps[piece.index] }
+  Piece { index: piece.index, builder_id: @builder_id(piece), stamp: @stamps[piece.index] }
 }
 
 pub fn Graph.owns(self, piece: Piece) -> Bool {
-  piece.index < @nodes.size and piece.container_id == @id and piece.stamp == @stamps[piece.index]
+  piece.index < @nodes.size
+    and piece.builder_id == @builder_id(piece.id())
+    and piece.stamp == @stamps[piece.index]
 }
+
+fn Graph.builder_id(self, piece: PieceId) -> Int { @inherited.get(piece.index) else @id }
 
 pub fn Graph.length(self, piece: PieceId) -> Int {
   require @has(piece)
@@ -222,6 +237,9 @@ pub fn part_at(parts: [Part], position: Int) -> Size {
 
 // The claims above are written in terms of these definitions, which are never compiled.
 
+// Whether the container that built a piece had one of these ids at the time.
+pub spec fn Piece.is_built_by(self, ids: [Int]) -> Bool { ids.has(@builder_id) }
+
 pub spec fn Graph.expanded(self, piece: PieceId) -> [T] {
   if piece.index < @nodes.size { @nodes[piece.index].expansion.items } else { [] }
 }
@@ -253,6 +271,7 @@ pub spec fn Graph.extends(self, earlier: Graph<T>) -> Bool {
     and earlier.stamps.is_prefix_of(@stamps)
     and @end_size == earlier.end_size
     and @id == earlier.id
+    and @inherited == earlier.inherited
 }
 
 // Whether this is an earlier graph with just one more piece.

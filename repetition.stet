@@ -61,19 +61,32 @@ pub type Pieces<T: Owned + Copy> {
   claim every name, piece in @named { @graph.has(piece) and @names.get(piece) == name }
   claim every piece, name in @names { @named.get(name) == piece }
   claim every pub method {
-    @keeps_pieces_of(old self) and @end_size() == (old self).end_size() and @id() == (old self).id()
+    @descends_from(old self, [@id()])
+      and @end_size() == (old self).end_size()
+      and @id() == (old self).id()
   }
 
 // The container records `end_size` items from each end of each piece.
 //
-// Containers with different ids never accept each other's pieces, so if a program has several, give
-// each its own, such as a random number. The package can't draw one itself without a grant.
+// Containers that are made with different ids never accept each other's pieces, so if a program has
+// several, give each its own, such as a random number. The package can't draw one without a grant.
 pub fn Pieces.new(end_size: Size = 8, id: Int = 0) -> Pieces<T> {
   claim never panics
   claim result.piece_count() == 0 and result.end_size() == end_size and result.id() == id
   claim every name: Text { result.find(name) is none }
 
   Pieces { graph: Graph<T>.new(end_size, id), named: Map(), names: Map() }
+}
+
+// Returns a copy that has all the pieces and names so far, and an id of its own. If that id has
+// never been used, neither container accepts a piece that the other builds from now on.
+pub fn Pieces.copy_with_id(self, id: Int) -> Pieces<T> {
+  claim never panics
+  claim result.piece_count() == @piece_count() and result.end_size() == @end_size()
+  claim result.id() == id and result.descends_from(self, [])
+  claim every name: Text { result.find(name) == @find(name) }
+
+  Pieces { graph: @graph.copy_with_id(id), named: @named, names: @names }
 }
 
 // Builds a piece that has just these items.
@@ -296,8 +309,8 @@ pub fn Pieces.piece_count(self) -> Size { @graph.nodes.size }
 
 // Whether a piece is one of this container's. Any other call panics if it's given one that isn't.
 //
-// A piece from another container only passes if that has the same id, and built the same shapes
-// with the same names in the same order up to that piece, whatever their items.
+// A copy has the pieces from before it was made. Any other piece only passes if both containers
+// built that one under the same id, and had the same shapes and names up to it, whatever the items.
 pub fn Pieces.has(self, piece: Piece) -> Bool { @graph.owns(piece) }
 
 pub fn Pieces.id(self) -> Int { @graph.id }
@@ -611,5 +624,12 @@ pub spec fn Pieces.keeps_pieces_of(self, earlier: Pieces<T>) -> Bool {
         and @graph.recipe(piece.id()) == earlier.graph.recipe(piece.id())
         and @name_of(piece) == earlier.name_of(piece)
     }
+  }
+}
+
+// Whether this has all of an earlier container's pieces, and any others were built under these ids.
+pub spec fn Pieces.descends_from(self, earlier: Pieces<T>, ids: [Int]) -> Bool {
+  @keeps_pieces_of(earlier) and every piece: Piece {
+    if @has(piece) { earlier.has(piece) or piece.is_built_by(ids) }
   }
 }

@@ -46,15 +46,21 @@ length_program "must terminate" "$print_length" | release "one that has to end" 
 length_program "must only panic explicitly" "if pieces.has(rib) { $print_length }" |
   release "one that may only panic explicitly" 2
 
-readme_example() { awk '/^```/ { if (inside) exit; inside = 1; next } inside' "$package/README.md"; }
+# Prints README.md's example with this number, counting from 1.
+readme_example() {
+  awk -v n="$1" '/^```/ { fences += 1; next } fences == 2 * n - 1' "$package/README.md"
+}
 
-readme_example | release "README.md's example" '162000000000000
+readme_example 1 | release "README.md's example" '162000000000000
 999999999999
 80000000000000
 knit purl purl knit
 the 2nd item of "rib", which is the 3rd repeat of the 2nd part of "row"
 100000000000115
 the 1st item of the 1st part of "row", which is the reverse of the 2nd part of the 617,283,950,618th repeat of the piece'
+
+readme_example 2 | release "README.md's undo" 'slip purl
+false'
 
 release "a program that makes every call, under both of those lines" '8 [2, 1, 1] [1, 2, 1]
 2 [1, 1, 2]
@@ -89,7 +95,7 @@ fn build(edit pieces: Pieces<Int>) -> Piece? {
 }
 
 fn main() {
-  var pieces = Pieces<Int>.new(end_size: 3, id: 1)
+  var pieces = Pieces<Int>.new(end_size: 3, id: 1).copy_with_id(2)
   band = build(edit pieces) else return
   if not pieces.has(band) { return }
   Console.print("{pieces.length(band)} {pieces.head(band)} {pieces.tail(band)}")

@@ -21,7 +21,7 @@ fn Family.apply(edit self, event: Event) {
     :save(pick) => @members.push(Member { ..@members[@pick(pick)], is_plain_copy: true })
     :branch(pick) => {
       Member { model, origins, .. } = @members[@pick(pick)]
-      pieces = copy model.pieces
+      pieces = model.pieces.copy_with_id(new_id)
       @members.push(Member { model: Model { pieces, built: model.built }, origins })
     }
     :build(pick, call) => @build(@pick(pick), call)

@@ -130,8 +130,9 @@ test "after an undo, a piece isn't taken for the one that was built in its place
   saved = copy chart
   knit = chart.literal(["knit"])
 
-  var undone = copy saved
+  var undone = saved.copy_with_id(2)
   purl = undone.literal(["purl"])
+  expect undone.id() == 2 and chart.id() == 1
   expect not undone.has(knit) and not chart.has(purl)
   sim.allow_panics(1)
   expect panics(undone, edge, knit, :items)
@@ -140,4 +141,27 @@ test "after an undo, a piece isn't taken for the one that was built in its place
   expect chart.items(edge, 0, 1) == ["slip"] and undone.items(edge, 0, 1) == ["slip"]
   row = undone.concat([edge, purl])
   expect undone.items(row, 0, 2) == ["slip", "purl"]
+}
+
+test "copies with ids of their own, and copies of those, share only what was built before" {
+  var first = Pieces<Int>.new(end_size: 3, id: 1)
+  whole = first.literal([1, 2, 3, 4])
+  var second = first.copy_with_id(2)
+  (front, back) = (first.slice(whole, 0, 2), second.slice(whole, 2, 4))
+  expect first.items(front, 0, 2) == [1, 2] and second.items(back, 0, 2) == [3, 4]
+  expect not first.has(back) and not second.has(front)
+
+  var third = second.copy_with_id(3)
+  expect third.end_size() == 3 and third.head(whole) == [1, 2, 3]
+  expect third.items(back, 0, 2) == [3, 4] and not third.has(front)
+
+  (second_five, third_five) = (second.literal([5]), third.literal([5]))
+  expect not second.has(third_five) and not third.has(second_five)
+}
+
+test "plain copies can confuse even different calls, as README.md warns" {
+  var first = Pieces<Int>.new(id: 1)
+  whole = first.literal([1, 2, 3, 4])
+  var second = copy first
+  expect first.slice(whole, 0, 2) == second.slice(whole, 2, 4)
 }
