@@ -54,4 +54,88 @@ fn reversed_load() {
   if not is_right { fail WrongAnswer {} }
 }
 
-fn main() { reversed_load() }
+// The sizes of the parts that are joined, and of the pattern that's looked for in them.
+data Body { name: Text, sizes: List<Int>, pattern_size: Int }
+
+const bodies: List<Body> = [
+  Body { name: "long parts", sizes: List.filled(30, 1000), pattern_size: 1000 },
+  Body { name: "short parts", sizes: List.filled(3000, 1), pattern_size: 1000 },
+  Body { name: "short, then long", sizes: List.filled(500, 1) + [5000], pattern_size: 5000 },
+  Body { name: "long, then short", sizes: [5000].list() + List.filled(500, 1), pattern_size: 5000 },
+  Body { name: "one large part", sizes: [30_000], pattern_size: 1000 },
+  Body { name: "one part that just fits", sizes: [4000], pattern_size: 4000 },
+  Body { name: "one small part", sizes: [100], pattern_size: 2000 },
+]
+
+// Where a list of zeros has a 1. In a pattern, that sets how far a comparison gets from each end.
+type Mark = nowhere | first | middle | last
+
+type Layout = once | repeated | there_and_back | nested
+
+fn marked(size: Int, mark: Mark) -> List<Int> {
+  List.filled_by(size, at => Int(match mark {
+    :nowhere => false
+    :first => at == 0
+    :middle => at == size / 2
+    :last => at == size - 1
+  }))
+}
+
+fn build(edit pieces: Pieces<Int>, body: Body, mark: Mark, layout: Layout) -> Piece {
+  items = marked(body.sizes.sum(), mark)
+  var parts = List<Piece>(), start = 0
+  for size in body.sizes {
+    parts.push(pieces.literal(copy items[start..start + size]))
+    start += size
+  }
+
+  var piece = pieces.concat(parts)
+  match layout {
+    :once => {}
+    :repeated => piece = pieces.repeat(piece, 1_000_000)
+    :there_and_back => piece = pieces.concat([piece, pieces.reverse(piece)])
+    :nested => for _ in 0..3 { piece = pieces.reverse(pieces.repeat(piece, 3)) }
+  }
+
+  piece
+}
+
+// Searches for the matches at each end of the piece, and from inside it.
+fn check_searches(case: Str, pieces: Pieces<Int>, piece: Piece, pattern: [Int]) {
+  length = pieces.length(piece)
+  var total = 0
+  count_nanos = nanos_for(() => total = pieces.count(piece, pattern))
+  for search in Search.all {
+    for from in [0, length / 3 + 1] {
+      check_time(case, search, count_nanos, () => match search {
+        :count_in => _ = pieces.count_in(piece, pattern, from, length - 1)
+        :nth => _ = pieces.nth_match(piece, pattern, from, length, total / 2)
+        :next => _ = pieces.next_match(piece, pattern, from)
+        :previous => _ = pieces.previous_match(piece, pattern, length - from)
+        :list => _ = pieces.list_matches(piece, pattern, from, length - 1, 10)
+      })
+    }
+  }
+}
+
+fn every_way(body: Body, mark: Mark, layout: Layout) {
+  var pieces = Pieces<Int>.new()
+  forward = build(edit pieces, body, mark, layout)
+  backward = pieces.reverse(forward)
+  for pattern_mark in Mark.all {
+    pattern = marked(body.pattern_size, pattern_mark)
+    case = "{body.name}, {layout}, with a 1 {mark} in it and {pattern_mark} in the pattern"
+    check_searches(case, pieces, forward, pattern)
+    check_searches("the reverse of {case}", pieces, backward, pattern)
+  }
+}
+
+fn main() {
+  for body in bodies {
+    for mark in Mark.all {
+      for layout in Layout.all { every_way(body, mark, layout) }
+    }
+  }
+
+  reversed_load()
+}
