@@ -31,7 +31,7 @@ None.
 - A pattern's items are compared by `==`, so 0.0 matches -0.0, and NaN matches nothing.
 - A match's position is that of its first item in the whole piece that I ask about, even within a range or under reversals. It's in a range only if all its items are, but the previous match only has to start before my position.
 - A search refuses an empty pattern first, and then a range that isn't inside the piece, whatever its number or limit is. A position is refused as the range from it to itself would be.
-- A count in a range, or a search for one match, takes no longer than a few counts of the whole piece. A list doesn't pay for a count, or a walk down from the top, for each match.
+- A count in a range, or a search for one match, takes no longer than a few counts of the whole piece, whichever way its pieces are read and however long the pattern is. A list doesn't pay for a count, or a walk down from the top, for each match.
 
 ### Settled by the owner
 - A length is an Int, so the longest piece has 2^63 - 1 items.

@@ -147,7 +147,6 @@ That each piece which you pass belongs to the container, as `has` says.
 - That nothing is expanded, up to the greatest length and a million levels deep.
 - That a question costs nothing for pieces outside the one that it's about, that `items` doesn't go down from the top for each item, and that a fold drops the totals that it's done with.
 - That a list of matches doesn't count or go down from the top for each one, or search a piece again each time that it's used.
-
-That a search takes only a few counts is just measured by hand, and test/scale.stet prints such times. It doesn't yet hold for a long pattern in a reversed piece (REVIEWS.md).
+- That a search takes only a few counts, whichever way its pieces are read and however long its pattern is. Most take one to four, and a list in a repeat can take about eight. test/search_times.stet fails at over twelve.
 
 The tests in tests/ also compare the answers with fully expanded lists, on generated pieces with and without names, and check each call that a fold makes.

@@ -6,7 +6,7 @@ import ./lists {
   Expansion, first_of, last_of, occurrences, occurrences_join, occurrences_of_repeat,
   occurrences_reversed, repeated, repeats_add,
 }
-import ./matches { matches_before, range_is_counted }
+import ./matches { prefix_of_reversal }
 import ./views { View, list_of }
 
 part prefixes
@@ -16,7 +16,7 @@ pub type Tally<T: Owned + Copy + Equal> {
   pub readonly graph: read Graph<T>,
   pub readonly whole: View,
   pub readonly pattern: [T],
-  pub readonly backward: List<T>,
+  backward: List<T>,
   counts: Map<View, Int>,
   wider: Map<PieceId, Ends<T>>,
   width: Size,

@@ -1,5 +1,5 @@
 // What the claims say about where a pattern matches in a plain list. None of this is compiled.
-import ./lists { first_of, last_of, matches, occurrences, occurrences_join }
+import ./lists { first_of, last_of, matches, occurrences, occurrences_join, occurrences_reversed }
 
 pub spec fn is_match_at<T: Owned + Equal>(list: [T], pattern: [T], position: Int) -> Bool {
   0 <= position <= list.size - pattern.size
@@ -170,5 +170,63 @@ pub proof fn numbers_follow_positions<T: Owned + Equal>(
   if end < list.size {
     rest = list[..list.size - 1]
     if n < occurrences(rest, pattern) { numbers_follow_positions(rest, pattern, n, position) }
+  }
+}
+
+pub proof fn prefix_of_reversal<T: Owned + Equal>(list: [T], pattern: [T], size: Int) {
+  require pattern.size > 0, pattern.size - 1 <= size <= list.size
+  claim occurrences(list.reversed()[..size], pattern)
+    == occurrences(list.reversed(), pattern)
+      - matches_before(list, pattern.reversed(), list.size - size)
+
+  cut = list.size - size
+  prove identical(list.reversed()[..size], list[cut..].reversed())
+  occurrences_reversed(list, pattern)
+  occurrences_reversed(list[cut..], pattern)
+  range_is_counted(list, pattern.reversed(), cut, list.size)
+}
+
+// Reversing a list and a pattern reverses the order of the matches.
+proof fn position_is_mirrored<T: Owned + Equal>(list: [T], pattern: [T], n: Int) {
+  spec total = occurrences(list.reversed(), pattern)
+
+  require pattern.size > 0, 0 <= n < total
+
+  spec position = position_of(list.reversed(), pattern, n)
+  spec start = list.size - pattern.size - position
+  claim position_of(list, pattern.reversed(), total - 1 - n) == start
+
+  occurrences_reversed(list, pattern)
+  numbers_follow_positions(list.reversed(), pattern, n, position)
+  numbers_follow_positions(list.reversed(), pattern, n, position + 1)
+  prefix_of_reversal(list, pattern, position + pattern.size - 1)
+  prefix_of_reversal(list, pattern, position + pattern.size)
+  numbers_follow_positions(list, pattern.reversed(), total - 1 - n, start)
+  numbers_follow_positions(list, pattern.reversed(), total - 1 - n, start + 1)
+}
+
+pub proof fn matches_are_mirrored<T: Owned + Equal>(
+  list: [T],
+  pattern: [T],
+  inner: [T],
+  first: Int,
+  offset: Int,
+) {
+  require pattern.size > 0, has_matches_of(list, pattern.reversed(), inner, first, offset)
+
+  spec count = occurrences(inner, pattern.reversed())
+  spec later = occurrences(list, pattern.reversed()) - first - count
+  spec start = list.size - offset - inner.size
+  claim has_matches_of(list.reversed(), pattern, inner.reversed(), later, start)
+  claim occurrences(inner.reversed(), pattern) == count
+
+  occurrences_reversed(list, pattern)
+  occurrences_reversed(inner, pattern)
+  prove every n in later..later + count {
+    position_of(list.reversed(), pattern, n)
+      == start + position_of(inner.reversed(), pattern, n - later)
+  } by {
+    position_is_mirrored(list, pattern, n)
+    position_is_mirrored(inner, pattern, n - later)
   }
 }

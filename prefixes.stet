@@ -129,16 +129,3 @@ proof fn prefix_of_repeat<T: Owned>(unit: [T], times: Int, copies: Int, more: In
     repeated(unit, copies) + unit[..more],
   )
 }
-
-proof fn prefix_of_reversal<T: Owned + Equal>(list: [T], pattern: [T], size: Int) {
-  require 0 < pattern.size <= size <= list.size
-  claim occurrences(list.reversed()[..size], pattern)
-    == occurrences(list.reversed(), pattern)
-      - matches_before(list, pattern.reversed(), list.size - size)
-
-  cut = list.size - size
-  prove identical(list.reversed()[..size], list[cut..].reversed())
-  occurrences_reversed(list, pattern)
-  occurrences_reversed(list[cut..], pattern)
-  range_is_counted(list, pattern.reversed(), cut, list.size)
-}

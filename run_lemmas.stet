@@ -50,42 +50,59 @@ spec fn has_numbers<T: Owned + Copy + Equal>(
   tally.covers(view) and 0 <= from < to <= occurrences(list_of(tally.graph, view), tally.pattern)
 }
 
-// How many items a view of a concatenation reads in the first few parts that it comes to.
-spec fn items_passed(view: View, parts: [Part], count: Int) -> Int {
-  if view.is_backward {
-    end_of(parts, parts.size) - end_of(parts, parts.size - count)
-  } else {
-    end_of(parts, count)
-  }
+// Whether a view has the matches of a stretch of its piece, given where the piece itself has them.
+spec fn has_stretch<T: Owned + Copy + Equal>(
+  tally: Tally<T>,
+  view: View,
+  stretch: [T],
+  first: Int,
+  start: Int,
+) -> Bool {
+  list = list_of(tally.graph, view)
+  count = occurrences(stretch, tally.pattern_for(view))
+  occurrences(view.reading(stretch), tally.pattern) == count
+    and has_matches_of(
+      list,
+      tally.pattern,
+      view.reading(stretch),
+      if view.is_backward { occurrences(list, tally.pattern) - first - count } else { first },
+      if view.is_backward { list.size - start - stretch.size } else { start },
+    )
 }
 
-proof fn next_part<T: Owned + Copy>(graph: Graph<T>, view: View, parts: [Part], at: Int) {
-  require graph.has_parts(view.piece, parts), 0 <= at < parts.size
+proof fn matches_of_part<T: Owned + Copy + Equal>(
+  tally: Tally<T>,
+  view: View,
+  parts: [Part],
+  at: Int,
+) {
+  require tally.covers(view), tally.graph.has_parts(view.piece, parts)
+  require 0 <= at < parts.size, parts[at].start < parts[at].end
 
-  spec list = list_of(graph, view)
-  spec part = parts[view.index(at, parts.size)]
-  spec start = items_passed(view, parts, at)
-  spec end = items_passed(view, parts, at + 1)
-  claim 0 <= start <= end <= list.size and end - start == part.end - part.start
-  claim identical(list[..end], list[..start] + list_of(graph, view.of(part.piece)))
-  claim start == end or view.is_made_from(view.of(part.piece), graph)
-}
-
-proof fn matches_of_part<T: Owned + Equal>(list: [T], start: Int, part: [T], pattern: [T]) {
-  require pattern.size > 0, 0 <= start <= list.size - part.size
-  require identical(list[..start + part.size], list[..start] + part)
-
-  spec tail = last_of(list[..start], pattern.size - 1)
-  spec join = tail + first_of(part, pattern.size - 1)
-  spec before = occurrences(list[..start], pattern)
+  spec pattern = tally.pattern_for(view)
+  spec built = tally.graph.expanded(view.piece)
+  spec part = parts[at]
+  spec items = tally.graph.expanded(part.piece)
+  spec tail = last_of(built[..part.start], pattern.size - 1)
+  spec join = tail + first_of(items, pattern.size - 1)
+  spec before = occurrences(built[..part.start], pattern)
   spec first = before + occurrences(join, pattern)
-  claim has_matches_of(list, pattern, join, before, start - tail.size)
-  claim has_matches_of(list, pattern, part, first, start)
-  claim occurrences(list[..start + part.size], pattern) == first + occurrences(part, pattern)
+  claim tally.covers(view.of(part.piece)) and tally.has_ends(view.of(part.piece))
+  claim identical(built[..part.end], built[..part.start] + items)
+  claim has_stretch(tally, view, join, before, part.start - tail.size)
+  claim has_stretch(tally, view, items, first, part.start)
+  claim occurrences(built[..part.end], pattern) == first + occurrences(items, pattern)
 
-  occurrences_join(list[..start], part, pattern)
-  positions_join(list[..start], part, pattern)
-  positions_in_prefix(list, pattern, start + part.size)
+  inner_is_covered(tally, view, view.of(part.piece))
+  prove identical(built[..part.end], built[..part.start] + items)
+  occurrences_join(built[..part.start], items, pattern)
+  positions_join(built[..part.start], items, pattern)
+  positions_in_prefix(built, pattern, part.end)
+  if view.is_backward {
+    occurrences_reversed(built, tally.pattern)
+    matches_are_mirrored(built, tally.pattern, join, before, part.start - tail.size)
+    matches_are_mirrored(built, tally.pattern, items, first, part.start)
+  }
 }
 
 // The items around the join after a repeat's first copy.

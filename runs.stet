@@ -1,15 +1,18 @@
 // Finds matches by their numbers. A view's matches fall into runs, each of which is either inside
 // one inner view or across one join, and a Tally says how many each has without looking inside it.
+//
+// A search may only take a few times as long as a count, whose time depends on the order in which
+// it joins parts and compares items. So both do that in the order that each piece was built in.
 import ./counts { Tally, inner_is_covered, scan }
 import ./ends { Ends }
 import ./graph { Graph, Part, PieceId, check_less, end_of }
 import ./lists {
-  Expansion, first_of, last_of, occurrences, occurrences_join, occurrences_of_repeat, repeated,
-  repeats_add, reversed_repeat,
+  Expansion, first_of, last_of, occurrences, occurrences_join, occurrences_of_repeat,
+  occurrences_reversed, repeated, repeats_add, reversed_repeat,
 }
 import ./matches {
-  has_matches_of, is_match_at, match_is_mirrored, matches_before, one_position_more, position_of,
-  positions_in_prefix, positions_join,
+  has_matches_of, is_match_at, match_is_mirrored, matches_are_mirrored, matches_before,
+  one_position_more, position_of, positions_in_prefix, positions_join,
 }
 import ./views { View, list_of }
 
@@ -164,7 +167,7 @@ fn split<T: Owned + Copy + Equal>(
 
   match tally.graph.nodes[view.piece.index].shape {
     :literal(items) => {
-      listed = scan_for(tally, items, from, to, view.is_backward)
+      listed = scan_for(tally, view, items, from, to)
       [Run { first: from, end: to, source: :listed(listed) }]
     }
     :concat(parts) => split_concat(tally, view, parts, from, to)
@@ -189,51 +192,57 @@ fn split_concat<T: Owned + Copy + Equal>(
   claim result.size > 0 and result[0].has(from)
   claim every run in result { run.is_part_of(tally, view) and run.needs() == 0 }
 
-  spec list = list_of(tally.graph, view)
-  var runs = List<Run>(), number = 0, offset = 0, so_far = Ends<T> {}
-  for at in 0..parts.size {
-    invariant offset == items_passed(view, parts, at) and 0 <= offset <= list.size
-    invariant number == occurrences(list[..offset], tally.pattern)
-    invariant so_far.describe(list[..offset], tally.pattern.size - 1)
-    invariant if number <= from { runs.size == 0 } else { runs.size > 0 and runs[0].has(from) }
-    invariant every run in runs { run.is_part_of(tally, view) and run.needs() == 0 }
+  pattern = tally.pattern_for(view)
+  (total, length) = (tally.count(view), tally.graph.length(view.piece))
+  (wanted_from, wanted_to) = view.range(from, to, total)
 
-    if number >= to { break }
-    proof next_part(tally.graph, view, parts, at)
-    part = parts[view.index(at, parts.size)]
+  spec built = tally.graph.expanded(view.piece)
+  var runs = List<Run>(), number = 0, so_far = Ends<T> {}
+  for at, part in parts {
+    spec done = built[..end_of(parts, at)]
+
+    invariant number == occurrences(done, pattern) and so_far.describe(done, pattern.size - 1)
+    invariant every run in runs { run.is_part_of(tally, view) and run.needs() == 0 }
+    invariant (runs.size > 0) == (number > wanted_from)
+    invariant runs.size == 0
+      or if view.is_backward {
+        runs[runs.size - 1].has(max(from, total - number))
+      } else {
+        runs[0].has(from)
+      }
+
+    if number >= wanted_to { break }
     if part.start == part.end { continue }
 
     inner = view.of(part.piece)
-    proof {
-      inner_is_covered(tally, view, inner)
-      matches_of_part(list, offset, list_of(tally.graph, inner), tally.pattern)
-    }
-
-    ends = tally.ends(inner)
+    proof matches_of_part(tally, view, parts, at)
+    ends = tally.ends(View { piece: part.piece })
     join = copy so_far.tail + ends.head
-    first = number + scan(join, tally.pattern)
+    first = number + scan(join, pattern)
     end = first + tally.count(inner)
 
-    (low, high) = (max(number, from), min(first, to))
-    if low < high {
-      listed = scan_for(tally, join, low - number, high - number)
+    if max(number, wanted_from) < min(first, wanted_to) {
+      (low, high) = view.range(number, first, total)
+      start = part.start - so_far.tail.size
       runs.push(Run {
-        first: low,
-        end: high,
-        offset: offset - so_far.tail.size,
-        source: :listed(listed),
+        first: max(low, from),
+        end: min(high, to),
+        offset: view.range(start, start + join.size, length).0,
+        source: :listed(scan_for(tally, view, join, max(low, from) - low, min(high, to) - low)),
       })
     }
 
-    if max(first, from) < min(end, to) {
-      runs.push(Run { first, end, offset, source: :inside(inner) })
+    if max(first, wanted_from) < min(end, wanted_to) {
+      (low, high) = view.range(first, end, total)
+      offset = view.range(part.start, part.end, length).0
+      runs.push(Run { first: low, end: high, offset, source: :inside(inner) })
     }
 
-    so_far.append(ends, tally.pattern.size - 1)
-    offset += part.end - part.start
+    so_far.append(ends, pattern.size - 1)
     number = end
   }
 
+  if view.is_backward { runs.reverse() }
   runs
 }
 
@@ -265,12 +274,16 @@ fn run_in_repeat<T: Owned + Copy + Equal>(
 
   ends = tally.ends(inner)
   expansion: ProofOnly<Expansion<T>> = proof_only(Expansion { items })
-  join = ends.tail + ends.repeat(times - 1, tally.pattern.size - 1, expansion).head
+  var join = ends.tail + ends.repeat(times - 1, tally.pattern.size - 1, expansion).head
+  spec as_read = join
+  if view.is_backward { join.reverse() }
 
   // The same matches start in each copy, until they run off the end of the last.
   once = tally.count(inner)
-  per_copy = once + scan(join, tally.pattern)
-  prove identical(join, first_join(items, times, tally.pattern))
+  per_copy = once + scan(join, tally.pattern_for(view))
+  prove identical(as_read, first_join(items, times, tally.pattern))
+  prove identical(view.reading(join), as_read)
+  proof occurrences_reversed(join, tally.pattern)
   prove per_copy == period_of(items, times, tally.pattern) and per_copy > 0
   if per_copy <= min(from, known) {
     return Run {
@@ -291,26 +304,26 @@ fn run_in_repeat<T: Owned + Copy + Equal>(
   }
 
   end = first + min(per_copy, to - first)
-  listed = scan_for(tally, join, from - first - once, end - first - once)
+  listed = scan_for(tally, view, join, from - first - once, end - first - once)
   join_start = offset + (tally.graph.length(unit) - ends.tail.size)
   Run { first: from, end, offset: join_start, source: :listed(listed) }
 }
 
-// Returns the positions of the matches numbered from..to among some items. Going backward, both
-// numbers and positions are counted from the far end.
+// Returns the positions of the matches numbered from..to among some items of a view's piece. In a
+// backward view, both numbers and positions are counted from the far end.
 fn scan_for<T: Owned + Copy + Equal>(
   tally: Tally<T>,
+  view: View,
   items: [T],
   from: Int,
   to: Int,
-  is_backward: Bool = false,
 ) -> List<Int> {
-  spec list = if is_backward { items.reversed() } else { items }
+  spec list = view.reading(items)
   proved require 0 <= from <= to <= occurrences(list, tally.pattern)
   claim result.size == to - from
   claim every at, position in result { position == position_of(list, tally.pattern, from + at) }
 
-  pattern = if is_backward { tally.backward[..] } else { tally.pattern }
+  pattern = tally.pattern_for(view)
   last = items.size - pattern.size
   var found = List<Int>(), number = 0
   for position in 0..last + 1 {
@@ -319,9 +332,9 @@ fn scan_for<T: Owned + Copy + Equal>(
     invariant every at, earlier in found { earlier == position_of(list, tally.pattern, from + at) }
 
     if number == to { break }
-    start = if is_backward { last - position } else { position }
+    start = if view.is_backward { last - position } else { position }
     proof one_position_more(list, tally.pattern, position)
-    proof if is_backward { match_is_mirrored(items, tally.pattern, position) }
+    proof if view.is_backward { match_is_mirrored(items, tally.pattern, position) }
     prove is_match_at(list, tally.pattern, position) == is_match_at(items, pattern, start)
     if items[start..start + pattern.size] == pattern {
       if number >= from { found.push(position) }

@@ -16,6 +16,13 @@ pub fn View.index(self, skipped: Int, count: Int) -> Int {
   if @is_backward { count - 1 - skipped } else { skipped }
 }
 
+// Where this view comes to the things numbered from..to, out of `count`.
+pub fn View.range(self, from: Int, to: Int, count: Int) -> (Int, Int) {
+  require 0 <= from <= to <= count
+
+  if @is_backward { (count - to, count - from) } else { (from, to) }
+}
+
 // The views that this one is made from, along with any empty ones that it names.
 internal fn View.inner_views<T: Owned + Copy>(self, graph: Graph<T>) -> List<View> {
   proved require graph.has(@piece)
@@ -127,6 +134,11 @@ internal fn last_uses<T: Owned + Copy>(graph: Graph<T>, views: [View]) -> Map<Vi
 // A view's items, in the order that it reads them.
 pub spec fn list_of<T: Owned + Copy>(graph: Graph<T>, view: View) -> [T] {
   if view.is_backward { graph.expanded(view.piece).reversed() } else { graph.expanded(view.piece) }
+}
+
+// Some items of a view's piece, in the order that it reads them.
+pub spec fn View.reading<T: Owned>(self, items: [T]) -> [T] {
+  if @is_backward { items.reversed() } else { items }
 }
 
 // Whether some of this view's items come straight from another.

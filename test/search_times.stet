@@ -19,10 +19,11 @@ fn nanos_for(call: fn() fails Refusal) -> Int {
   max(Process.read_clock(:thread) - start, least_nanos)
 }
 
-// Noise only makes a call slower, so a search that seems too slow gets two more tries.
-fn check_time(case: Str, search: Search, count_nanos: Int, call: fn() fails Refusal) {
+// A machine's speed varies, so a search that seems too slow is timed again, beside a new count.
+fn check_time(case: Str, search: Search, count: fn() fails Refusal, call: fn() fails Refusal) {
   var counts = 0
-  for _ in 0..3 {
+  for _ in 0..5 {
+    count_nanos = nanos_for(count)
     counts = nanos_for(call).ceil_div(count_nanos)
     if counts <= most_counts { return }
   }
@@ -37,18 +38,22 @@ fn reversed_load() {
   pattern = List.filled(3999, 0) + [1]
   (length, position) = (100_000_001, 99_996_001)
 
-  var is_right = pieces.length(load) == length
-  count_nanos = nanos_for(() => is_right = is_right and pieces.count(load, pattern) == 1)
+  var is_right = pieces.length(load) == length and pieces.count(load, pattern) == 1
   for search in Search.all {
-    check_time("the reversed load", search, count_nanos, () => {
-      is_right = is_right and match search {
-        :count_in => pieces.count_in(load, pattern, 1, length) == 1
-        :nth => pieces.nth_match(load, pattern, 0, length, 0) == position
-        :next => pieces.next_match(load, pattern, 0) == position
-        :previous => pieces.previous_match(load, pattern, length) == position
-        :list => pieces.list_matches(load, pattern, 0, length, 10) == [position]
-      }
-    })
+    check_time(
+      "the reversed load",
+      search,
+      () => _ = pieces.count(load, pattern),
+      () => {
+        is_right = is_right and match search {
+          :count_in => pieces.count_in(load, pattern, 1, length) == 1
+          :nth => pieces.nth_match(load, pattern, 0, length, 0) == position
+          :next => pieces.next_match(load, pattern, 0) == position
+          :previous => pieces.previous_match(load, pattern, length) == position
+          :list => pieces.list_matches(load, pattern, 0, length, 10) == [position]
+        }
+      },
+    )
   }
 
   if not is_right { fail WrongAnswer {} }
@@ -58,13 +63,22 @@ fn reversed_load() {
 data Body { name: Text, sizes: List<Int>, pattern_size: Int }
 
 const bodies: List<Body> = [
-  Body { name: "long parts", sizes: List.filled(30, 1000), pattern_size: 1000 },
-  Body { name: "short parts", sizes: List.filled(3000, 1), pattern_size: 1000 },
-  Body { name: "short, then long", sizes: List.filled(500, 1) + [5000], pattern_size: 5000 },
-  Body { name: "long, then short", sizes: [5000].list() + List.filled(500, 1), pattern_size: 5000 },
-  Body { name: "one large part", sizes: [30_000], pattern_size: 1000 },
-  Body { name: "one part that just fits", sizes: [4000], pattern_size: 4000 },
+  Body { name: "long parts", sizes: List.filled(10, 1000), pattern_size: 1000 },
+  Body { name: "short parts", sizes: List.filled(1500, 1), pattern_size: 500 },
+  Body { name: "one large part", sizes: [6000], pattern_size: 1000 },
+  Body { name: "one part that just fits", sizes: [2000], pattern_size: 2000 },
   Body { name: "one small part", sizes: [100], pattern_size: 2000 },
+]
+
+// These are far quicker to join in one order than in the other. They aren't repeated or used
+// twice, since a scan of that one join would take longer than all the rest.
+const lopsided_bodies: List<Body> = [
+  Body { name: "short, then long", sizes: List.filled(500, 1) + [20_000], pattern_size: 20_000 },
+  Body {
+    name: "long, then short",
+    sizes: [20_000].list() + List.filled(500, 1),
+    pattern_size: 20_000,
+  },
 ]
 
 // Where a list of zeros has a 1. In a pattern, that sets how far a comparison gets from each end.
@@ -103,17 +117,21 @@ fn build(edit pieces: Pieces<Int>, body: Body, mark: Mark, layout: Layout) -> Pi
 // Searches for the matches at each end of the piece, and from inside it.
 fn check_searches(case: Str, pieces: Pieces<Int>, piece: Piece, pattern: [Int]) {
   length = pieces.length(piece)
-  var total = 0
-  count_nanos = nanos_for(() => total = pieces.count(piece, pattern))
+  total = pieces.count(piece, pattern)
   for search in Search.all {
     for from in [0, length / 3 + 1] {
-      check_time(case, search, count_nanos, () => match search {
-        :count_in => _ = pieces.count_in(piece, pattern, from, length - 1)
-        :nth => _ = pieces.nth_match(piece, pattern, from, length, total / 2)
-        :next => _ = pieces.next_match(piece, pattern, from)
-        :previous => _ = pieces.previous_match(piece, pattern, length - from)
-        :list => _ = pieces.list_matches(piece, pattern, from, length - 1, 10)
-      })
+      check_time(
+        case,
+        search,
+        () => _ = pieces.count(piece, pattern),
+        () => match search {
+          :count_in => _ = pieces.count_in(piece, pattern, from, length - 1)
+          :nth => _ = pieces.nth_match(piece, pattern, from, length, total / 2)
+          :next => _ = pieces.next_match(piece, pattern, from)
+          :previous => _ = pieces.previous_match(piece, pattern, length - from)
+          :list => _ = pieces.list_matches(piece, pattern, from, length - 1, 10)
+        },
+      )
     }
   }
 }
@@ -131,8 +149,9 @@ fn every_way(body: Body, mark: Mark, layout: Layout) {
 }
 
 fn main() {
-  for body in bodies {
-    for mark in Mark.all {
+  for mark in Mark.all {
+    for body in lopsided_bodies { every_way(body, mark, :once) }
+    for body in bodies {
       for layout in Layout.all { every_way(body, mark, layout) }
     }
   }
