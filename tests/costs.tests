@@ -159,3 +159,15 @@ test "nor does it search each join of a repeat for a long pattern" {
   listed = tasks.isolated(limits, () => pieces.list_matches(zeros, pattern, 7, 1 << 62, 500_000))
   expect listed == List.filled_by(500_000, n => 7 + n)
 }
+
+test "rows that were each turned from the last are read in little time" {
+  var pieces = Pieces<Int>.new()
+  var rows: List<Piece> = [pieces.literal([0, 1, 1])]
+  for at in 1..200_000 { rows.push(pieces.reverse(rows[at - 1])) }
+  chart = pieces.concat(rows)
+  expect pieces.items(chart, 300_001, 300_008) == [1, 1, 1, 1, 0, 0, 1]
+
+  piece = if each(false, true) { pieces.reverse(chart) } else { chart }
+  items = tasks.isolated(limits, () => pieces.items(piece, 0, 600_000))
+  expect items == List.filled_by(600_000, at => Int(0 < at % 6 < 5))
+}
