@@ -171,3 +171,53 @@ test "rows that were each turned from the last are read in little time" {
   items = tasks.isolated(limits, () => pieces.items(piece, 0, 600_000))
   expect items == List.filled_by(600_000, at => Int(0 < at % 6 < 5))
 }
+
+// The ways in which a row can be built from the last without adding an item.
+type Wrapping = turn | repeat_once | only_part | among_empty_parts | named_slice
+type Wrappings = List<Wrapping> where 1 <= it.size <= 4
+
+// The ways in which a chart can use such rows.
+type Stacking = each_row | last_row_repeated | last_row_doubled
+
+test "however rows were wrapped and used, reading doesn't go all the way down for each row" (
+  wrappings: Wrappings,
+  stacking: Stacking,
+  is_reversed: Bool,
+  skipped: u8,
+) {
+  var pieces = Pieces<Int>.new()
+  empty = pieces.concat([])
+  var row_items: List<Int> = [0, 1, 2], rows = List<Piece>(), list = List<Int>()
+  var row = pieces.literal(row_items)
+  for at in 0..4096 {
+    wrapping = wrappings[at % wrappings.size]
+    row = match wrapping {
+      :turn => pieces.reverse(row)
+      :repeat_once => pieces.repeat(row, 1)
+      :only_part => pieces.concat([row])
+      :among_empty_parts => pieces.concat([empty, row, empty])
+      :named_slice => pieces.slice(row, 0, 3, name: "row {at}")
+    }
+
+    if wrapping is :turn { row_items.reverse() }
+    rows.push(row)
+    list.extend(row_items)
+  }
+
+  var chart = row
+  match stacking {
+    :each_row => chart = pieces.concat(rows)
+    :last_row_repeated => chart = pieces.repeat(row, 4096)
+    :last_row_doubled => for _ in 0..12 { chart = pieces.concat([chart, chart]) }
+  }
+
+  if stacking is not :each_row { list = List.filled_by(list.size, at => row_items[at % 3]) }
+  if is_reversed {
+    chart = pieces.reverse(chart)
+    list.reverse()
+  }
+
+  (from, to) = (Int(skipped), list.size - skipped)
+  brief = tasks.Limits { ..limits, cpu: :total(100ms) }
+  expect tasks.isolated(brief, () => pieces.items(chart, from, to)) == list[from..to]
+}
