@@ -60,7 +60,7 @@ Each of those also takes a `name:`. `find(name)` and `name_of(piece)` look names
 | `length(piece)` | The number of items | Nothing |
 | `head(piece)`, `tail(piece)` | The recorded ends, of up to `end_size` items each | Nothing |
 | `get(piece, position)` | An item, or none | How deeply the pieces nest |
-| `items(piece, from, to)` | A range as a plain list, so keep it small | The range's size, and how often it enters a piece |
+| `items(piece, from, to)` | A range as a plain list, so keep it small | The range's size, plus the distinct pieces that it passes through and their parts within it |
 | `explain(piece, position)` | The path to an item, as a list of `Step`s, or none | How deeply the pieces nest |
 | `describe(piece, position)` | That path in words, or none | How deeply the pieces nest |
 | `fold(piece, of_item, combine)` | The items' values combined in order, or none if there are no items | The distinct pieces inside, and their parts and literals |
@@ -145,7 +145,7 @@ That each piece which you pass belongs to the container, as `has` says.
 - That `repeat_to` builds fewer pieces than repeating and slicing by hand, describes each position the same way, and returns the unit for exactly one copy with no name.
 - The wording of a Refusal, and all that `describe` says, including its numbers, its names and the unit's name in a whole copy.
 - That nothing is expanded, up to the greatest length and a million levels deep.
-- That a question costs nothing for pieces outside the one that it's about, that `items` doesn't go down from the top for each item, and that a fold drops the totals that it's done with.
+- That a question costs nothing for pieces outside the one that it's about, that `items` doesn't go down from the top for each item or all the way down for each row, and that a fold drops the totals that it's done with.
 - That a list of matches doesn't count or go down from the top for each one, or search a piece again each time that it's used.
 - That a search takes only a few counts, whichever way its pieces are read and however long its pattern is. Most take one to four, and a list in a repeat can take about eight. test/search_times.stet fails at over twelve.
 

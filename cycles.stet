@@ -2,7 +2,7 @@
 // another. A slice of a longer repeat wouldn't do, since that repeat may be too long to build.
 import ./edges { Place, below_in_part, first_old }
 import ./graph { Graph, Part, PieceId }
-import ./lists { copies_go_round, goes_round }
+import ./lists { copies_go_round, goes_round, repeated }
 import ./slices
 
 pub fn repeat_to<T: Owned + Copy>(
@@ -31,18 +31,17 @@ pub fn repeat_to<T: Owned + Copy>(
   if copies == 1 { parts.push(unit) }
   if copies > 1 { parts.push(graph.repeat(unit, copies) else never) }
   if to > 0 { parts.push(slices.slice(edit graph, unit, 0, to)) }
+
+  // The whole copies are all in one part, which comes after the end of a copy if there is one.
+  proof whole_copies_are_together(size, start, copies, to)
   if parts is [only] { return only }
 
   piece = graph.concat(parts) else never
-
-  // The whole copies are all in one part, which comes after the end of a copy if there is one.
-  spec first = length - rest
-  prove every at in 0..length {
-    position = (start + at).floor_mod(size)
-    if 0 <= at - position <= length - size {
-      first <= at < length - to and position == (at - first) % size
-    }
-  }
+  spec items = (old graph).expanded(unit)
+  prove identical(
+    graph.expanded(piece),
+    (if start > 0 { items[start..] } else { [] }) + repeated(items, copies) + items[..to],
+  )
 
   proof if copies > 0 and graph.nodes[piece.index].shape is :concat(placed) {
     copies_lead_to_unit(graph, piece, placed, Int(from > 0), unit, (old graph).nodes.size)
@@ -65,6 +64,19 @@ pub spec fn keeps_whole_copies<T: Owned + Copy>(
     position = (start + at).floor_mod(size)
     if 0 <= at - position <= length - size {
       first_old(graph, piece, earlier.nodes.size, at) == Place { piece: unit, position }
+    }
+  }
+}
+
+proof fn whole_copies_are_together(size: Int, start: Int, copies: Int, end: Int) {
+  require 0 <= start <= size, copies >= 0, 0 <= end < size
+
+  spec first = if start > 0 { size - start } else { 0 }
+  spec length = first + copies * size + end
+  claim every at in 0..length {
+    position = (start + at).floor_mod(size)
+    if 0 <= at - position <= length - size {
+      first <= at < length - end and position == (at - first) % size
     }
   }
 }

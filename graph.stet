@@ -29,10 +29,16 @@ pub type Shape<T: Owned> =
 // The expansion is the piece's whole list. Only proofs see it, and it's never worked out.
 pub data Node<T: Owned> { shape: Shape<T>, length: Int, expansion: ProofOnly<Expansion<T>> }
 
+// A piece that gets all its items from one use of another only wraps that one. Its core is the
+// first piece down that doesn't, along with the direction that it's read in. Any other is its own
+// core.
+pub data Core { piece: PieceId, is_backward: Bool = false }
+
 pub type Graph<T: Owned + Copy> {
   pub readonly nodes: List<Node<T>>,
   pub readonly end_size: Size,
   pub readonly ends: List<Ends<T>>,
+  pub readonly cores: List<Core>,
   pub readonly id: Int,
   stamps: List<u64>,
   // For each piece from before this container got its id, the id of the one that built it.
@@ -42,11 +48,14 @@ pub type Graph<T: Owned + Copy> {
   claim every index, node in @nodes { follows_shape(node, @nodes, index) }
   claim @ends.size == @nodes.size
     and every index, ends in @ends { ends.describe(@nodes[index].expansion.items, @end_size) }
+  claim @cores.size == @nodes.size and every index, core in @cores {
+    core.piece.index <= index and core.fills(@nodes[index], @nodes)
+  }
 
 pub fn Graph.new(end_size: Size, id: Int) -> Graph<T> {
   claim result.nodes.size == 0 and result.end_size == end_size and result.id == id
 
-  Graph { nodes: [], end_size, ends: [], id, stamps: [], inherited: [] }
+  Graph { nodes: [], end_size, ends: [], cores: [], id, stamps: [], inherited: [] }
 }
 
 pub fn Graph.copy_with_id(self, id: Int) -> Graph<T> {
@@ -159,10 +168,32 @@ fn Graph.add(edit self, take node: Node<T>) -> PieceId {
   claim @added(result, old self) and identical(@nodes[result.index], node)
 
   ends = @ends_for(node, Map(), @end_size)
+  piece = PieceId { index: @nodes.size }
+  core = @wrapped_core(node) else Core { piece }
   @stamps.push(next_stamp(node.shape, @stamps.last() else 0))
   @nodes.push(node)
   @ends.push(ends)
-  PieceId { index: @nodes.size - 1 }
+  @cores.push(core)
+  piece
+}
+
+// Returns none if the node isn't a wrapper.
+fn Graph.wrapped_core(self, node: Node<T>) -> Core? {
+  proved require follows_shape(node, @nodes, @nodes.size)
+  claim if result is some(core) { core.fills(node, @nodes) }
+
+  match node.shape {
+    :literal(_) => none
+    :concat(parts) => {
+      only = try parts.first_where(part => part.start == 0 and part.end == node.length)
+      @cores[only.piece.index]
+    }
+    :repeat(unit, times) => if times == 1 { @cores[unit.index] } else { none }
+    :reversal(original) => {
+      core = @cores[original.index]
+      Core { ..core, is_backward: not core.is_backward }
+    }
+  }
 }
 
 // Adds a name to a piece's stamp. That would disown any Piece for it that a caller already has.
@@ -290,6 +321,13 @@ spec fn follows_shape<T: Owned>(node: Node<T>, nodes: [Node<T>], count: Int) -> 
     :reversal(original) => original.index < count <= nodes.size
       and identical(node.expansion.items, nodes[original.index].expansion.items.reversed())
   }
+}
+
+// Whether reading a core gives all of a node's items.
+spec fn Core.fills<T: Owned>(self, node: Node<T>, nodes: [Node<T>]) -> Bool {
+  inner = nodes.get(@piece.index) else return false
+  items = inner.expansion.items
+  identical(node.expansion.items, if @is_backward { items.reversed() } else { items })
 }
 
 pub spec fn are_parts_of<T: Owned>(

@@ -70,7 +70,9 @@ pub fn items_in<T: Owned + Copy>(graph: Graph<T>, piece: PieceId, from: Int, to:
   items
 }
 
-// Goes down one level, to the span that holds a position. Returns none for a literal.
+// Goes down one level, to the span that holds a position, and on past any wrappers there. So each
+// span below the first is a literal or splits its items, and there are at most about two for each
+// item that's read, apart from those on the range's edges. Returns none for a literal.
 fn span_below<T: Owned + Copy>(graph: Graph<T>, span: Span, position: Int) -> Span? {
   proved require 0 <= span.start <= position < span.end
   proved require span.end - span.start == graph.expanded(span.piece).size
@@ -87,7 +89,13 @@ fn span_below<T: Owned + Copy>(graph: Graph<T>, span: Span, position: Int) -> Sp
   is_backward = span.is_backward != (turn is :reversal)
   length = graph.length(piece)
   start = position - if is_backward { length - 1 - at } else { at }
-  Span { piece, start, end: start + length, is_backward }
+  core = graph.cores[piece.index]
+  Span {
+    piece: core.piece,
+    start,
+    end: start + length,
+    is_backward: is_backward != core.is_backward,
+  }
 }
 
 // Lists the steps from a piece down to a literal.
