@@ -22,7 +22,8 @@ None.
 - A copy may be given any id, and none is refused. With its original's id, it's just a plain copy.
 - A name is optional, and can be any text. Names are compared exactly, so "Row" isn't "row".
 - A repeat of 0 times, a concatenation of nothing and a slice from a position to itself are all empty pieces.
-- A slice whose range is exactly an earlier piece, read forward, returns that piece. Two reversals cancel out. If the slice is given a name, it's a new concatenation with that one part.
+- Two reversals cancel out just when a slice cuts both, and spans no join between them, so that all it takes from the outer one comes from one use of the inner. They pair off from the outside in. A reversal that lies wholly inside the range is reused like any other piece, and keeps its name.
+- A slice returns an earlier piece just when it has no name, and the outermost piece that fills its range exactly is under an even number of reversals, or none. With a name, it's a new concatenation with that one part. Under an odd number, it's a new reversal of that piece, even if that's a reversal itself. An empty slice is new, unless it's all of an empty piece.
 - The pieces that a slice builds along its edges have no names, and a literal that an edge passes through has the items inside the slice copied.
 - Repeating to a length refuses a taken name first, then a negative length, then a start that isn't from 0 to the unit's length, even for a length of 0, and then an empty unit with a length above 0. No length is too long, whatever the start.
 - A unit that's repeated to a length is the end of one copy, the whole copies and the start of another, leaving out any that it doesn't need. The two ends are slices of the unit. If it all lies within one copy, it's just that slice, so it may be an earlier piece, such as the unit, unless I give it a name.

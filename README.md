@@ -92,6 +92,11 @@ A call that's refused fails with a `Refusal`, and changes nothing. It's one of `
 
 With a million pieces, nested or side by side, a fold, a slice, a `repeat_to`, or a count or search for a short pattern takes under a second (test/scale.stet).
 
+## Slices and reversals
+A slice *cuts* a piece if it takes some of its items, but not all.
+- **Two reversals cancel out just when a slice cuts both, and spans no join between them.** That is, all that it takes from the outer one comes from one use of the inner. They pair off from the outside in, so one of three is left. A reversal that lies wholly inside the range is reused like any other piece, and keeps its name, and `reverse` itself never cancels one.
+- **A slice returns an earlier piece just when it has no name, and the outermost piece that fills its range exactly is under an even number of reversals, or none.** With a name, it's a new concatenation with that one part. Under an odd number, it's a new reversal of that piece, even if that's a reversal itself. An empty slice is new, unless it's all of an empty piece.
+
 ## Copies and undo
 `copy_with_id(id)` returns a copy that has a new id. It keeps the end size and all the pieces and names so far, so the pieces that you hold work in both. If you never reuse an id, neither container accepts a piece that the other builds afterward, even by the same calls, and that goes for copies of copies too. Nothing checks that an id is new, so count them up or draw them at random.
 
@@ -141,7 +146,7 @@ That each piece which you pass belongs to the container, as `has` says.
 ## What's only tested
 - That containers with the same id are told apart once they've built different shapes or given different names. That rests on a 64-bit hash.
 - Folds whose functions can panic, as a plain `+` does when it overflows, or that change something, such as a counter.
-- That a slice which is exactly an earlier piece returns it, and that two reversals cancel out if a slice cuts both. A reversal that lies wholly inside the range is kept.
+- When two reversals cancel out, and when a slice returns an earlier piece. The rules above are checked on drawn pieces.
 - That `repeat_to` builds fewer pieces than repeating and slicing by hand, describes each position the same way, and returns the unit for exactly one copy with no name.
 - The wording of a Refusal, and all that `describe` says, including its numbers, its names and the unit's name in a whole copy.
 - That nothing is expanded, up to the greatest length and a million levels deep.
