@@ -16,7 +16,7 @@ None.
 10. Searching expands nothing: its time and memory depend on the pieces inside the one that I search, the pattern and the size of the answer, and not on how long the pieces are.
 11. A unit that I repeat to a length has exactly that length, and its items are the unit's, going round and round from the start.
 12. Every whole copy of the unit in that piece is the unit itself, so a description of a position there still gives the unit's name.
-13. A program that uses the package as README.md says can be released, and every call is proved to end, and not to panic on its container's own pieces.
+13. A program that uses the package as README.md says can be released, and every call ends, and doesn't panic on its container's own pieces.
 
 ## Other rules
 - A copy may be given any id, and none is refused. With its original's id, it's just a plain copy.

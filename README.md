@@ -88,7 +88,7 @@ A call that's refused fails with a `Refusal`, and changes nothing. It's one of `
 - **Patterns of up to 9 items** are counted and found from the recorded ends. A longer one works too, but each such call first works out wider ends, which takes room for twice the pattern for each distinct piece inside. If you count those often, record more, as in `Pieces<T>.new(end_size: 31)` for patterns of up to 32.
 - **A Piece belongs to its container.** It also works with any later copy of that, plain or with a new id, and pieces are never removed. A call that's given another container's piece panics, and `has(piece)` tests for one.
 - **Give each container its own `id`,** as the example does, if your program has several. Containers with the same id, which includes two with none, are only told apart by the shapes and names that they've built. If those are the same, with literals of the same sizes, a piece of one passes for the other's, whatever its items are.
-- **A plain copy keeps its original's id,** so if you build in both, a piece of one can read the other's items with no warning. Even different calls can be confused, as the slices 0..2 and 2..4 of one literal are. Only build in a copy that has a new id, as below.
+- **A plain copy keeps its original's id,** so if you build in both, a piece of one can read the other's items with no warning. Even different calls can be confused, as the slices 0..2 and 2..4 of one literal are. To build in a copy, give it a new id, as below.
 
 With a million pieces, nested or side by side, a fold, a slice, a `repeat_to`, or a count or search for a short pattern takes under a second (test/scale.stet).
 
@@ -137,7 +137,7 @@ Where the proofs stop:
 
 A program that adds the package can be released (test/release.sh). If it has proofs of its own:
 - A claim of yours that calls the package has Stet prove the package again for your types and functions, as in test/importer.stet. That fails if any fold in your program is given a function that may panic, such as a plain `+` on Ints or Texts. Add with `checked_add`, as the example does.
-- Under `must only panic explicitly`, test `has(piece)` before you pass a piece.
+- Under `must only panic explicitly`, test `has(piece)` before you pass a piece, even one that you've just built.
 - `must terminate` needs nothing more. `must not panic` can't be used above a call of the package, since it rejects those guards.
 
 ## What's checked on every call

@@ -29,9 +29,8 @@ pub type Shape<T: Owned> =
 // The expansion is the piece's whole list. Only proofs see it, and it's never worked out.
 pub data Node<T: Owned> { shape: Shape<T>, length: Int, expansion: ProofOnly<Expansion<T>> }
 
-// A piece that gets all its items from one use of another only wraps that one. Its core is the
-// first piece down that doesn't, along with the direction that it's read in. Any other is its own
-// core.
+// A wrapper is a piece that gets all its items from one use of another. A piece's core is the first
+// that isn't a wrapper, going down from the piece itself, and the direction that it's read in.
 pub data Core { piece: PieceId, is_backward: Bool = false }
 
 pub type Graph<T: Owned + Copy> {
@@ -117,6 +116,8 @@ internal fn Graph.concat(edit self, pieces: [PieceId]) -> PieceId? {
   var parts = List<Part>(), length = 0
   for at, piece in pieces {
     invariant length == @joined(pieces[..at]).size
+
+    // The parts so far fill the list of the pieces so far, with no gap.
     invariant are_parts_of(parts, @joined(pieces[..at]), @nodes, @nodes.size)
 
     end = try length.checked_add(@length(piece))
