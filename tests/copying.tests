@@ -1,4 +1,5 @@
 // Draws families of containers, in which no id is used twice, and no plain copy is built in.
+import repetition { Pieces }
 import ./model { Call, Model, build_all, names }
 
 // A u8 picks one of the containers. Making a call in all of them keeps their shapes alike.
@@ -57,4 +58,31 @@ test "a container has just the pieces that it built or inherited, and reads each
       }
     }
   }
+}
+
+test "a copy that's given its original's id is a plain copy" {
+  var original = Pieces<Int>.new(id: 7)
+  pair = original.literal([1, 2])
+  var same = original.copy_with_id(7)
+  expect same.has(pair) and same.items(pair, 0, 2) == [1, 2]
+
+  (five, six) = (original.literal([5]), same.literal([6]))
+  expect five == six and same.items(five, 0, 1) == [6]
+}
+
+test "a copy can have any id, inherits the names so far, and keeps its later ones to itself" {
+  var original = Pieces<Int>.new()
+  rib = original.literal([1, 2], name: "rib")
+  var least = original.copy_with_id(Int.min_value())
+  var greatest = original.copy_with_id(Int.max_value())
+  expect least.id() == Int.min_value() and greatest.id() == Int.max_value()
+
+  twice = least.repeat(rib, 2, name: "row")
+  back = greatest.reverse(rib, name: "row")
+  expect least.find("row") == twice and least.length(twice) == 4
+  expect least.items(twice, 0, 4) == [1, 2, 1, 2]
+  expect greatest.find("row") == back and greatest.length(back) == 2
+  expect greatest.items(back, 0, 2) == [2, 1]
+  expect original.find("row") is none
+  expect least.literal([3], name: "rib") fails :name_taken("rib")
 }

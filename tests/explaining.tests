@@ -1,4 +1,4 @@
-import repetition { Piece, Step }
+import repetition { Piece, Pieces, Step }
 import ./model { Builds, Built, Model, build_all }
 
 fn find_built(model: Model, piece: Piece) -> Built {
@@ -73,4 +73,30 @@ fn in_words(model: Model, path: [Step]) -> Text {
   }
 
   words
+}
+
+test "reversing twice builds two pieces, and a path goes through both" {
+  var pieces = Pieces<Int>.new()
+  rib = pieces.literal([1, 2], name: "rib")
+  twice = pieces.reverse(pieces.reverse(rib))
+  expect pieces.piece_count() == 1 + 2 and twice != rib
+  expect pieces.describe(twice, 0)
+    == `the 1st item of "rib", which is the reverse of the reverse of the piece`
+}
+
+test "a path skips no level, even one that adds no item" {
+  var pieces = Pieces<Int>.new()
+  back = pieces.reverse(pieces.literal([1, 2], name: "rib"), name: "back")
+  once = pieces.repeat(back, 1, name: "once")
+  row = pieces.concat([pieces.concat([]), once], name: "row")
+  expect pieces.length(row) == 2 and pieces.items(row, 0, 2) == [2, 1]
+  expect pieces.describe(row, 0)
+    == `the 2nd item of "rib", which is the reverse of "back", which is the 1st repeat of "once", `
+      + `which is the 2nd part of "row"`
+}
+
+test "a description gives a name as it is, with nothing escaped" {
+  var pieces = Pieces<Int>.new()
+  piece = pieces.literal([1], name: "a\"b\nc")
+  expect pieces.describe(piece, 0) == "the 1st item of \"a\"b\nc\""
 }

@@ -99,6 +99,15 @@ test "exactly one copy is the unit itself, unless it needs a name" {
   expect pieces.describe(row, 0) == `the 1st item of "rib", which is the 1st part of "row"`
 }
 
+test "a length that covers just one part of the unit returns that part, and builds nothing" {
+  var pieces = Pieces<Int>.new()
+  middle = pieces.literal([1, 2, 3])
+  unit = pieces.concat([pieces.literal([0]), middle, pieces.literal([9])])
+  count = pieces.piece_count()
+  expect pieces.repeat_to(unit, 3, start: 1) == middle
+  expect pieces.piece_count() == count
+}
+
 test "an empty unit can only be repeated to a length of 0, from 0" {
   var pieces = Pieces<u8>.new()
   empty = pieces.literal([])

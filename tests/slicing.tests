@@ -219,6 +219,16 @@ test "two reversals that are cut cancel out, unless the slice spans a join betwe
   expect pieces.describe(within, 0) == "the 1st item of the piece"
 }
 
+test "of three reversals that a slice cuts, one is left" {
+  var pieces = Pieces<Int>.new()
+  var piece = pieces.literal([1, 2, 3, 4])
+  for _ in 0..3 { piece = pieces.reverse(piece) }
+  count = pieces.piece_count()
+  slice = pieces.slice(piece, 1, 3)
+  expect pieces.piece_count() == count + 2 and pieces.items(slice, 0, 2) == [3, 2]
+  expect pieces.describe(slice, 0) == "the 2nd item of the reverse of the piece"
+}
+
 test "a range that's exactly an earlier piece is that piece, under two reversals that it cuts" {
   var pieces = Pieces<Int>.new()
   rib = pieces.literal([1, 2], name: "rib")
