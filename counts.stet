@@ -62,7 +62,7 @@ pub fn Tally.new(graph: Graph<T>, piece: PieceId, pattern: [T]) -> Tally<T> {
 
 internal fn Tally.count(self, view: View) -> Int {
   proved require @covers(view)
-  claim result == occurrences(@graph.expanded(view.piece), facing(view, @pattern))
+  claim result == occurrences(@graph.expanded(view.piece), view.reading(@pattern))
   claim result == occurrences(list_of(@graph, view), @pattern)
 
   proof occurrences_reversed(@graph.expanded(view.piece), @pattern)
@@ -128,7 +128,7 @@ fn count_view<T: Owned + Copy + Equal>(
   proved require view.is_ready(counts, graph)
   proved require identical(backward, forward.reversed()) and are_counts(graph, counts, forward)
   spec list = graph.expanded(view.piece)
-  claim result == occurrences(list, facing(view, forward))
+  claim result == occurrences(list, view.reading(forward))
 
   // Looking for a pattern in a backward view is looking for its reverse in the piece itself.
   pattern = if view.is_backward { backward } else { forward }
@@ -260,17 +260,13 @@ pub spec fn Tally.covers(self, view: View) -> Bool { @counts.has(view) }
 
 pub spec fn Tally.has_ends(self, view: View) -> Bool { @graph.has_ends(view.piece, @wider, @width) }
 
-spec fn facing<T: Owned>(view: View, pattern: [T]) -> [T] {
-  if view.is_backward { pattern.reversed() } else { pattern }
-}
-
 spec fn are_counts<T: Owned + Copy + Equal>(
   graph: Graph<T>,
   counts: Map<View, Int>,
   pattern: [T],
 ) -> Bool {
   every view, total in counts {
-    total == occurrences(graph.expanded(view.piece), facing(view, pattern))
+    total == occurrences(graph.expanded(view.piece), view.reading(pattern))
   }
 }
 

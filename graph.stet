@@ -5,6 +5,7 @@
 import splitmix
 import ./ends { Ends }
 import ./lists { Expansion, repeated }
+import ./views { View }
 
 // Refers to a piece from inside its container.
 pub type PieceId { pub readonly index: Size }
@@ -29,15 +30,13 @@ pub type Shape<T: Owned> =
 // The expansion is the piece's whole list. Only proofs see it, and it's never worked out.
 pub data Node<T: Owned> { shape: Shape<T>, length: Int, expansion: ProofOnly<Expansion<T>> }
 
-// A wrapper is a piece that gets all its items from one use of another. A piece's core is the first
-// that isn't a wrapper, going down from the piece itself, and the direction that it's read in.
-pub data Core { piece: PieceId, is_backward: Bool = false }
-
 pub type Graph<T: Owned + Copy> {
   pub readonly nodes: List<Node<T>>,
   pub readonly end_size: Size,
   pub readonly ends: List<Ends<T>>,
-  pub readonly cores: List<Core>,
+  // A wrapper is a piece that gets all its items from one use of another. A piece's core is its
+  // view of the first that isn't a wrapper, going down from the piece itself.
+  pub readonly cores: List<View>,
   pub readonly id: Int,
   stamps: List<u64>,
   // For each piece from before this container got its id, the id of the one that built it.
@@ -48,7 +47,7 @@ pub type Graph<T: Owned + Copy> {
   claim @ends.size == @nodes.size
     and every index, ends in @ends { ends.describe(@nodes[index].expansion.items, @end_size) }
   claim @cores.size == @nodes.size and every index, core in @cores {
-    core.piece.index <= index and core.fills(@nodes[index], @nodes)
+    core.piece.index <= index and gives_items_of(core, @nodes[index], @nodes)
   }
 
 pub fn Graph.new(end_size: Size, id: Int) -> Graph<T> {
@@ -170,7 +169,7 @@ fn Graph.add(edit self, take node: Node<T>) -> PieceId {
 
   ends = @ends_for(node, Map(), @end_size)
   piece = PieceId { index: @nodes.size }
-  core = @wrapped_core(node) else Core { piece }
+  core = @wrapped_core(node) else View { piece }
   @stamps.push(next_stamp(node.shape, @stamps.last() else 0))
   @nodes.push(node)
   @ends.push(ends)
@@ -179,9 +178,9 @@ fn Graph.add(edit self, take node: Node<T>) -> PieceId {
 }
 
 // Returns none if the node isn't a wrapper.
-fn Graph.wrapped_core(self, node: Node<T>) -> Core? {
+fn Graph.wrapped_core(self, node: Node<T>) -> View? {
   proved require follows_shape(node, @nodes, @nodes.size)
-  claim if result is some(core) { core.fills(node, @nodes) }
+  claim if result is some(core) { gives_items_of(core, node, @nodes) }
 
   match node.shape {
     :literal(_) => none
@@ -190,10 +189,7 @@ fn Graph.wrapped_core(self, node: Node<T>) -> Core? {
       @cores[only.piece.index]
     }
     :repeat(unit, times) => if times == 1 { @cores[unit.index] } else { none }
-    :reversal(original) => {
-      core = @cores[original.index]
-      Core { ..core, is_backward: not core.is_backward }
-    }
+    :reversal(original) => @cores[original.index].reversed()
   }
 }
 
@@ -324,11 +320,10 @@ spec fn follows_shape<T: Owned>(node: Node<T>, nodes: [Node<T>], count: Int) -> 
   }
 }
 
-// Whether reading a core gives all of a node's items.
-spec fn Core.fills<T: Owned>(self, node: Node<T>, nodes: [Node<T>]) -> Bool {
-  inner = nodes.get(@piece.index) else return false
-  items = inner.expansion.items
-  identical(node.expansion.items, if @is_backward { items.reversed() } else { items })
+// Whether reading a view gives all of a node's items.
+spec fn gives_items_of<T: Owned>(view: View, node: Node<T>, nodes: [Node<T>]) -> Bool {
+  inner = nodes.get(view.piece.index) else return false
+  identical(node.expansion.items, view.reading(inner.expansion.items))
 }
 
 pub spec fn are_parts_of<T: Owned>(

@@ -1,6 +1,7 @@
 // Follows a position down through the pieces that hold it, to an item of a literal.
 import ./graph { Graph, Piece, PieceId, check_less, part_at }
 import ./lists { copy_of_repeat, is_stretch }
+import ./views { View, list_of }
 
 // Where a path goes from a piece. Parts and repeats are counted from 0, in the order that the piece
 // was built in, even if a reversal further up reads it backward.
@@ -31,14 +32,14 @@ pub fn item_at<T: Owned + Copy>(graph: Graph<T>, piece: PieceId, position: Int) 
   items[at]
 }
 
-// A piece that fills the positions start..end of an outer one.
-data Span { piece: PieceId, start: Int, end: Int, is_backward: Bool = false }
+// A view that fills the positions start..end of an outer piece.
+data Span { view: View, start: Int, end: Int }
 
-// Turns a position of the outer piece into one of the span's own.
+// Turns a position of the outer piece into one of the span's own piece.
 fn Span.inner_position(self, position: Int) -> Int {
   proved require 0 <= @start <= position < @end
 
-  if @is_backward { @end - 1 - position } else { position - @start }
+  @view.index(position - @start, @end - @start)
 }
 
 // Keeps the path to each item, and goes back up it only as far as the next item needs.
@@ -48,7 +49,7 @@ pub fn items_in<T: Owned + Copy>(graph: Graph<T>, piece: PieceId, from: Int, to:
   spec list = graph.expanded(piece)
   claim identical(result, list[from..to])
 
-  whole = Span { piece, start: 0, end: graph.length(piece) }
+  whole = Span { view: View { piece }, start: 0, end: graph.length(piece) }
   var items = List<T>(), path = List<Span>()
   for position in from..to {
     invariant every outer in path { outer.start <= position and outer.fills(graph, list) }
@@ -57,14 +58,14 @@ pub fn items_in<T: Owned + Copy>(graph: Graph<T>, piece: PieceId, from: Int, to:
     var span = path.last() else whole
     while span_below(graph, span, position) is some(inner) {
       invariant span.start <= position < span.end and span.fills(graph, list)
-      decreases span.piece.index
+      decreases span.view.piece.index
 
-      check_less(inner.piece.index, span.piece.index)
+      check_less(inner.view.piece.index, span.view.piece.index)
       path.push(inner)
       span = inner
     }
 
-    items.push(item_at(graph, span.piece, span.inner_position(position)))
+    items.push(item_at(graph, span.view.piece, span.inner_position(position)))
   }
 
   items
@@ -75,27 +76,22 @@ pub fn items_in<T: Owned + Copy>(graph: Graph<T>, piece: PieceId, from: Int, to:
 // item that's read, apart from those on the range's edges. Returns none for a literal.
 fn span_below<T: Owned + Copy>(graph: Graph<T>, span: Span, position: Int) -> Span? {
   proved require 0 <= span.start <= position < span.end
-  proved require span.end - span.start == graph.expanded(span.piece).size
+  proved require span.end - span.start == graph.expanded(span.view.piece).size
   claim if result is some(inner) {
-    inner.piece.index < span.piece.index
+    inner.view.piece.index < span.view.piece.index
       and span.start <= inner.start <= position < inner.end <= span.end
       and identical(
-        inner.list(graph),
-        span.list(graph)[inner.start - span.start..inner.end - span.start],
+        list_of(graph, inner.view),
+        list_of(graph, span.view)[inner.start - span.start..inner.end - span.start],
       )
   }
 
-  (turn, piece, at) = try step_in(graph, span.piece, span.inner_position(position))
-  is_backward = span.is_backward != (turn is :reversal)
+  (turn, piece, at) = try step_in(graph, span.view.piece, span.inner_position(position))
+  view = if turn is :reversal { span.view.of(piece).reversed() } else { span.view.of(piece) }
   length = graph.length(piece)
-  start = position - if is_backward { length - 1 - at } else { at }
+  start = position - view.index(at, length)
   core = graph.cores[piece.index]
-  Span {
-    piece: core.piece,
-    start,
-    end: start + length,
-    is_backward: is_backward != core.is_backward,
-  }
+  Span { view: if view.is_backward { core.reversed() } else { core }, start, end: start + length }
 }
 
 // Lists the steps from a piece down to a literal.
@@ -257,11 +253,8 @@ spec fn is_same_item<T: Owned + Copy>(
     and identical(graph.expanded(a)[a_at], graph.expanded(b)[b_at])
 }
 
-spec fn Span.list<T: Owned + Copy>(self, graph: Graph<T>) -> [T] {
-  if @is_backward { graph.expanded(@piece).reversed() } else { graph.expanded(@piece) }
-}
-
 // Whether a span has the same items as its positions of a list.
 spec fn Span.fills<T: Owned + Copy>(self, graph: Graph<T>, list: [T]) -> Bool {
-  @end - @start == graph.expanded(@piece).size and is_stretch(@list(graph), list, @start)
+  @end - @start == graph.expanded(@view.piece).size
+    and is_stretch(list_of(graph, @view), list, @start)
 }

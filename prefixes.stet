@@ -98,7 +98,7 @@ fn Tally.count_into(self, before: Ends<T>, prefix: Prefix) -> Int {
   proved require @has_prefix(prefix) and @graph.has_ends(prefix.view.piece, @wider, @width)
   claim result == occurrences(
     before.tail + first_of(@items_of(prefix), @pattern.size - 1),
-    facing(prefix.view, @pattern),
+    prefix.view.reading(@pattern),
   )
 
   pattern = @pattern_for(prefix.view)
@@ -118,7 +118,7 @@ spec fn Tally.items_of(self, prefix: Prefix) -> [T] {
 
 // What a prefix's matches add to the total.
 spec fn Tally.signed_count(self, prefix: Prefix) -> Int {
-  count = occurrences(@items_of(prefix), facing(prefix.view, @pattern))
+  count = occurrences(@items_of(prefix), prefix.view.reading(@pattern))
   if prefix.view.is_backward { -count } else { count }
 }
 

@@ -1,4 +1,5 @@
-// Lists the pieces that a fold or a count has to visit, so that it can visit each just once.
+// Reads a piece in either direction, and lists the views that a fold or a count has to visit, so
+// that it can visit each just once.
 import ./graph { Graph, PieceId, check_less }
 
 // A piece, and the direction that it's read in. A piece may be needed in both, with a different
@@ -131,14 +132,14 @@ internal fn last_uses<T: Owned + Copy>(graph: Graph<T>, views: [View]) -> Map<Vi
 
 // The claims above are written in terms of these definitions, which are never compiled.
 
-// A view's items, in the order that it reads them.
-pub spec fn list_of<T: Owned + Copy>(graph: Graph<T>, view: View) -> [T] {
-  if view.is_backward { graph.expanded(view.piece).reversed() } else { graph.expanded(view.piece) }
-}
-
-// Some items of a view's piece, in the order that it reads them.
+// Some items, in the order that this view reads them.
 pub spec fn View.reading<T: Owned>(self, items: [T]) -> [T] {
   if @is_backward { items.reversed() } else { items }
+}
+
+// All of a view's items, in that order.
+pub spec fn list_of<T: Owned + Copy>(graph: Graph<T>, view: View) -> [T] {
+  view.reading(graph.expanded(view.piece))
 }
 
 // Whether some of this view's items come straight from another.
