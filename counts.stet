@@ -1,7 +1,7 @@
 // Counts a pattern in a piece. A match is either inside one of the piece's parts, which are counted
 // first, or across a join, where it shows in the ends of the parts on either side.
 import ./ends { Ends }
-import ./graph { Graph, Part, PieceId, check_less, end_of, part_at }
+import ./graph { Graph, Part, Slot, check_less, end_of, part_at }
 import ./lists {
   Expansion, first_of, last_of, occurrences, occurrences_join, occurrences_of_repeat,
   occurrences_reversed, repeated, repeats_add,
@@ -18,7 +18,7 @@ pub type Tally<T: Owned + Copy + Equal> {
   pub readonly pattern: [T],
   backward: List<T>,
   counts: Map<View, Int>,
-  wider: Map<PieceId, Ends<T>>,
+  wider: Map<Slot, Ends<T>>,
   width: Size,
 }
   claim 0 < @pattern.size <= @width + 1 and identical(@backward, @pattern.reversed())
@@ -29,7 +29,7 @@ pub type Tally<T: Owned + Copy + Equal> {
       and @graph.has_inner_ends(@graph.nodes[view.piece.index], @wider, @width)
   }
 
-pub fn count<T: Owned + Copy + Equal>(graph: Graph<T>, piece: PieceId, pattern: [T]) -> Int {
+pub fn count<T: Owned + Copy + Equal>(graph: Graph<T>, piece: Slot, pattern: [T]) -> Int {
   require graph.has(piece), pattern.size > 0
   claim result == occurrences(graph.expanded(piece), pattern)
 
@@ -37,7 +37,7 @@ pub fn count<T: Owned + Copy + Equal>(graph: Graph<T>, piece: PieceId, pattern: 
   Tally<T>.new(graph, piece, pattern).count(View { piece })
 }
 
-pub fn Tally.new(graph: Graph<T>, piece: PieceId, pattern: [T]) -> Tally<T> {
+pub fn Tally.new(graph: Graph<T>, piece: Slot, pattern: [T]) -> Tally<T> {
   require graph.has(piece), 0 < pattern.size <= graph.length(piece)
   claim identical(result.graph, graph) and identical(result.pattern, pattern)
   claim result.whole == View { piece }
@@ -84,11 +84,7 @@ pub fn Tally.pattern_for(self, view: View) -> [T] {
 }
 
 // Works out the ends of these views' pieces, if the recorded ones are too narrow.
-fn wider_ends<T: Owned + Copy>(
-  graph: Graph<T>,
-  needed: [View],
-  width: Size,
-) -> Map<PieceId, Ends<T>> {
+fn wider_ends<T: Owned + Copy>(graph: Graph<T>, needed: [View], width: Size) -> Map<Slot, Ends<T>> {
   proved require every at, view in needed {
     graph.has(view.piece) and every inner: View {
       if view.is_made_from(inner, graph) { needed[..at].has(inner) }
@@ -99,7 +95,7 @@ fn wider_ends<T: Owned + Copy>(
     graph.has_inner_ends(graph.nodes[view.piece.index], result, width)
   }
 
-  var wider = Map<PieceId, Ends<T>>()
+  var wider = Map<Slot, Ends<T>>()
   if width == graph.end_size { return wider }
   for at, view in needed {
     invariant every piece, ends in wider { ends.describe(graph.expanded(piece), width) }
@@ -120,7 +116,7 @@ fn count_view<T: Owned + Copy + Equal>(
   forward: [T],
   backward: [T],
   counts: Map<View, Int>,
-  wider: Map<PieceId, Ends<T>>,
+  wider: Map<Slot, Ends<T>>,
   width: Size,
 ) -> Int {
   proved require 0 < forward.size <= width + 1 and graph.expanded(view.piece).size > 0
@@ -161,7 +157,7 @@ fn count_parts<T: Owned + Copy + Equal>(
   parts: [Part],
   pattern: [T],
   counts: Map<View, Int>,
-  wider: Map<PieceId, Ends<T>>,
+  wider: Map<Slot, Ends<T>>,
   width: Size,
 ) -> (Int, Ends<T>) {
   proved require 0 < pattern.size <= width + 1 and graph.has(view.piece)
@@ -279,7 +275,7 @@ pub proof fn inner_is_covered<T: Owned + Copy + Equal>(tally: Tally<T>, view: Vi
 proof fn inner_ends_are_known<T: Owned + Copy>(
   graph: Graph<T>,
   view: View,
-  wider: Map<PieceId, Ends<T>>,
+  wider: Map<Slot, Ends<T>>,
   width: Size,
 ) {
   require graph.has(view.piece)

@@ -1,16 +1,16 @@
 // Repeats a unit to an exact length, as the end of one copy, some whole copies and the start of
 // another. A slice of a longer repeat wouldn't do, since that repeat may be too long to build.
 import ./edges { Place, below_in_part, first_old }
-import ./graph { Graph, Part, PieceId }
+import ./graph { Graph, Part, Slot }
 import ./lists { copies_go_round, goes_round, repeated }
 import ./slices
 
 pub fn repeat_to<T: Owned + Copy>(
   edit graph: Graph<T>,
-  unit: PieceId,
+  unit: Slot,
   length: Int,
   start: Int,
-) -> PieceId {
+) -> Slot {
   require graph.has(unit), length >= 0, 0 <= start <= graph.length(unit)
   require length == 0 or graph.length(unit) > 0
   claim graph.extends(old graph) and graph.has(result)
@@ -26,7 +26,7 @@ pub fn repeat_to<T: Owned + Copy>(
   (copies, to) = (rest / size, rest % size)
   proof copies_go_round(graph.expanded(unit), start, copies, to)
 
-  var parts = List<PieceId>()
+  var parts = List<Slot>()
   if from > 0 { parts.push(slices.slice(edit graph, unit, from, size)) }
   if copies == 1 { parts.push(unit) }
   if copies > 1 { parts.push(graph.repeat(unit, copies) else never) }
@@ -54,9 +54,9 @@ pub fn repeat_to<T: Owned + Copy>(
 // position there, before it gets to any other earlier piece.
 pub spec fn keeps_whole_copies<T: Owned + Copy>(
   graph: Graph<T>,
-  piece: PieceId,
+  piece: Slot,
   earlier: Graph<T>,
-  unit: PieceId,
+  unit: Slot,
   start: Int,
 ) -> Bool {
   (length, size) = (graph.expanded(piece).size, earlier.expanded(unit).size)
@@ -84,10 +84,10 @@ proof fn whole_copies_are_together(size: Int, start: Int, copies: Int, end: Int)
 // If part n of a new concatenation is an old unit, or a new repeat of it, its paths lead there.
 proof fn copies_lead_to_unit<T: Owned + Copy>(
   graph: Graph<T>,
-  piece: PieceId,
+  piece: Slot,
   parts: [Part],
   n: Int,
-  unit: PieceId,
+  unit: Slot,
   first_new: Int,
 ) {
   require graph.has_parts(piece, parts), 0 <= n < parts.size, unit.index < first_new <= piece.index

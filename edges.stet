@@ -1,12 +1,12 @@
 // What the claims say about a slice's edges. None of this is compiled, and it shares nothing with
 // the code that takes a slice.
-import ./graph { Graph, Part, PieceId }
+import ./graph { Graph, Part, Slot }
 
 // A position in a piece.
-pub spec data Place { piece: PieceId, position: Int }
+pub spec data Place { piece: Slot, position: Int }
 
 // Where a position is in the next piece down, or none in a literal.
-pub spec fn below<T: Owned + Copy>(graph: Graph<T>, piece: PieceId, position: Int) -> Place? {
+pub spec fn below<T: Owned + Copy>(graph: Graph<T>, piece: Slot, position: Int) -> Place? {
   claim if result is some(inner) { inner.piece.index < piece.index }
 
   if not 0 <= position < graph.expanded(piece).size { return none }
@@ -28,7 +28,7 @@ pub spec fn below<T: Owned + Copy>(graph: Graph<T>, piece: PieceId, position: In
 // none if the position is in a literal that an edge passes through.
 pub spec fn first_inside<T: Owned + Copy>(
   graph: Graph<T>,
-  piece: PieceId,
+  piece: Slot,
   from: Int,
   to: Int,
   position: Int,
@@ -51,7 +51,7 @@ pub spec fn first_inside<T: Owned + Copy>(
 // position is in a newer literal.
 pub spec fn first_old<T: Owned + Copy>(
   graph: Graph<T>,
-  piece: PieceId,
+  piece: Slot,
   count: Int,
   position: Int,
 ) -> Place? {
@@ -66,9 +66,9 @@ pub spec fn first_old<T: Owned + Copy>(
 // the range, at the same position in that piece. So it only copies from literals that an edge cuts.
 pub spec fn reuses<T: Owned + Copy>(
   graph: Graph<T>,
-  slice: PieceId,
+  slice: Slot,
   earlier: Graph<T>,
-  whole: PieceId,
+  whole: Slot,
   from: Int,
   to: Int,
 ) -> Bool {
@@ -80,7 +80,7 @@ pub spec fn reuses<T: Owned + Copy>(
 
 // How many pieces a slice may build along the edge just before a position. That's one each time
 // the edge passes through a piece, and a second if that's a repeat, for the copies that are left.
-pub spec fn allowance<T: Owned + Copy>(graph: Graph<T>, piece: PieceId, edge: Int) -> Int {
+pub spec fn allowance<T: Owned + Copy>(graph: Graph<T>, piece: Slot, edge: Int) -> Int {
   claim 0 <= result <= 2 * (piece.index + 1)
   decreases piece.index
 
@@ -95,7 +95,7 @@ pub spec fn allowance<T: Owned + Copy>(graph: Graph<T>, piece: PieceId, edge: In
 
 pub proof fn below_in_part<T: Owned + Copy>(
   graph: Graph<T>,
-  piece: PieceId,
+  piece: Slot,
   parts: [Part],
   n: Int,
   position: Int,
@@ -108,7 +108,7 @@ pub proof fn below_in_part<T: Owned + Copy>(
 
 pub proof fn allowance_in_part<T: Owned + Copy>(
   graph: Graph<T>,
-  piece: PieceId,
+  piece: Slot,
   parts: [Part],
   n: Int,
   edge: Int,
@@ -122,8 +122,8 @@ pub proof fn allowance_in_part<T: Owned + Copy>(
 
 pub proof fn allowance_in_repeat<T: Owned + Copy>(
   graph: Graph<T>,
-  piece: PieceId,
-  unit: PieceId,
+  piece: Slot,
+  unit: Slot,
   times: Int,
   edge: Int,
 ) {
@@ -137,7 +137,7 @@ pub proof fn allowance_in_repeat<T: Owned + Copy>(
 pub proof fn first_old_is_kept<T: Owned + Copy>(
   earlier: Graph<T>,
   later: Graph<T>,
-  piece: PieceId,
+  piece: Slot,
   count: Int,
   position: Int,
 ) {
@@ -153,9 +153,9 @@ pub proof fn first_old_is_kept<T: Owned + Copy>(
 pub proof fn reuse_is_kept<T: Owned + Copy>(
   graph: Graph<T>,
   later: Graph<T>,
-  slice: PieceId,
+  slice: Slot,
   earlier: Graph<T>,
-  whole: PieceId,
+  whole: Slot,
   from: Int,
   to: Int,
 ) {

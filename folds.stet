@@ -1,5 +1,5 @@
 // Folds a piece with an associative function, by folding each piece inside it once.
-import ./graph { Graph, PieceId, end_of }
+import ./graph { Graph, Slot, end_of }
 import ./groupings { can_fail, failure_spreads, is_total, totals_join }
 import ./lists { Expansion, repeated, repeats_add, reversed_repeat }
 import ./views { View, list_of }
@@ -7,7 +7,7 @@ import ./views { View, list_of }
 // Returns none for an empty piece.
 pub fn fold<T: Owned + Copy, R: Owned + Copy, E>(
   graph: Graph<T>,
-  piece: PieceId,
+  piece: Slot,
   of_item: fn(T) -> R fails E,
   combine: fn(R, R) -> R fails E,
 ) -> R? fails E {
@@ -250,7 +250,7 @@ proof fn failure_rises_once<T: Owned + Copy, R: Owned, E>(
 // So each needed view's list is a stretch of the piece's.
 proof fn failure_rises<T: Owned + Copy, R: Owned, E>(
   graph: Graph<T>,
-  piece: PieceId,
+  piece: Slot,
   needed: [View],
   view: View,
   of_item: fn(T) -> R fails E,

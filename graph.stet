@@ -7,8 +7,8 @@ import ./ends { Ends }
 import ./lists { Expansion, repeated }
 import ./views { View }
 
-// Refers to a piece from inside its container.
-pub type PieceId { pub readonly index: Size }
+// A piece's place in its container, which is how the package itself refers to it.
+pub type Slot { pub readonly index: Size }
 
 // Refers to a piece from outside, so it also has what a container needs to tell if it's one of its
 // own. Use it only with the container that it came from, or with a later copy of that.
@@ -16,16 +16,16 @@ pub type Piece { pub readonly index: Size, builder_id: Int, stamp: u64 }
 
 pub Piece is Equal
 
-internal fn Piece.id(self) -> PieceId { PieceId { index: @index } }
+internal fn Piece.slot(self) -> Slot { Slot { index: @index } }
 
 // A part of a concatenation, which fills the positions start..end of it.
-pub data Part { piece: PieceId, start: Int, end: Int }
+pub data Part { piece: Slot, start: Int, end: Int }
 
 pub type Shape<T: Owned> =
   | literal(List<T>)
   | concat(List<Part>)
-  | repeat(PieceId, Int)
-  | reversal(PieceId)
+  | repeat(Slot, Int)
+  | reversal(Slot)
 
 // The expansion is the piece's whole list. Only proofs see it, and it's never worked out.
 pub data Node<T: Owned> { shape: Shape<T>, length: Int, expansion: ProofOnly<Expansion<T>> }
@@ -65,10 +65,10 @@ pub fn Graph.copy_with_id(self, id: Int) -> Graph<T> {
   Graph { ..self, id, inherited }
 }
 
-pub fn Graph.has(self, piece: PieceId) -> Bool { piece.index < @nodes.size }
+pub fn Graph.has(self, piece: Slot) -> Bool { piece.index < @nodes.size }
 
 // Returns the Piece to give to a caller.
-pub fn Graph.handle(self, piece: PieceId) -> Piece {
+pub fn Graph.handle(self, piece: Slot) -> Piece {
   require @has(piece)
 
   Piece { index: piece.index, builder_id: @builder_id(piece), stamp: @stamps[piece.index] }
@@ -76,20 +76,20 @@ pub fn Graph.handle(self, piece: PieceId) -> Piece {
 
 pub fn Graph.owns(self, piece: Piece) -> Bool {
   piece.index < @nodes.size
-    and piece.builder_id == @builder_id(piece.id())
+    and piece.builder_id == @builder_id(piece.slot())
     and piece.stamp == @stamps[piece.index]
 }
 
-fn Graph.builder_id(self, piece: PieceId) -> Int { @inherited.get(piece.index) else @id }
+fn Graph.builder_id(self, piece: Slot) -> Int { @inherited.get(piece.index) else @id }
 
-pub fn Graph.length(self, piece: PieceId) -> Int {
+pub fn Graph.length(self, piece: Slot) -> Int {
   require @has(piece)
   claim result == @expanded(piece).size
 
   @nodes[piece.index].length
 }
 
-pub fn Graph.literal(edit self, take items: List<T>) -> PieceId {
+pub fn Graph.literal(edit self, take items: List<T>) -> Slot {
   claim @added(result, old self) and identical(@expanded(result), items)
   claim @recipe(result) is :literal
 
@@ -99,7 +99,7 @@ pub fn Graph.literal(edit self, take items: List<T>) -> PieceId {
 }
 
 // Returns none if the length would overflow.
-internal fn Graph.concat(edit self, pieces: [PieceId]) -> PieceId? {
+internal fn Graph.concat(edit self, pieces: [Slot]) -> Slot? {
   proved require every piece in pieces { @has(piece) }
 
   spec joined = (old self).joined(pieces)
@@ -128,7 +128,7 @@ internal fn Graph.concat(edit self, pieces: [PieceId]) -> PieceId? {
 }
 
 // Returns none if the length would overflow.
-pub fn Graph.repeat(edit self, unit: PieceId, times: Int) -> PieceId? {
+pub fn Graph.repeat(edit self, unit: Slot, times: Int) -> Slot? {
   require @has(unit), times >= 0
 
   spec copies = repeated((old self).expanded(unit), times)
@@ -149,7 +149,7 @@ pub fn Graph.repeat(edit self, unit: PieceId, times: Int) -> PieceId? {
   })
 }
 
-pub fn Graph.reversal(edit self, piece: PieceId) -> PieceId {
+pub fn Graph.reversal(edit self, piece: Slot) -> Slot {
   require @has(piece)
 
   spec backward = (old self).expanded(piece).reversed()
@@ -163,12 +163,12 @@ pub fn Graph.reversal(edit self, piece: PieceId) -> PieceId {
   })
 }
 
-fn Graph.add(edit self, take node: Node<T>) -> PieceId {
+fn Graph.add(edit self, take node: Node<T>) -> Slot {
   proved require follows_shape(node, @nodes, @nodes.size)
   claim @added(result, old self) and identical(@nodes[result.index], node)
 
   ends = @ends_for(node, Map(), @end_size)
-  piece = PieceId { index: @nodes.size }
+  piece = Slot { index: @nodes.size }
   core = @wrapped_core(node) else View { piece }
   @stamps.push(next_stamp(node.shape, @stamps.last() else 0))
   @nodes.push(node)
@@ -194,7 +194,7 @@ fn Graph.wrapped_core(self, node: Node<T>) -> View? {
 }
 
 // Adds a name to a piece's stamp. That would disown any Piece for it that a caller already has.
-internal fn Graph.stamp_name(edit self, piece: PieceId, name: Str) {
+internal fn Graph.stamp_name(edit self, piece: Slot, name: Str) {
   proved require @has(piece)
 
   var stamp = stirred(stirred(@stamps[piece.index], 5), name.size)
@@ -221,19 +221,14 @@ fn next_stamp<T: Owned>(shape: Shape<T>, previous: u64) -> u64 {
 fn stirred(stamp: u64, number: Int) -> u64 { splitmix.mix(stamp +% u64.wrap(number)) }
 
 // Returns a piece's ends from a table of wider ones, or else those that were recorded.
-internal fn Graph.ends_of(self, piece: PieceId, wider: Map<PieceId, Ends<T>>) -> read Ends<T> {
+internal fn Graph.ends_of(self, piece: Slot, wider: Map<Slot, Ends<T>>) -> read Ends<T> {
   proved require @has(piece)
 
   wider.get(piece) else @ends[piece.index]
 }
 
 // Works out a node's ends from those of the pieces that it's built from.
-internal fn Graph.ends_for(
-  self,
-  node: Node<T>,
-  wider: Map<PieceId, Ends<T>>,
-  width: Size,
-) -> Ends<T> {
+internal fn Graph.ends_for(self, node: Node<T>, wider: Map<Slot, Ends<T>>, width: Size) -> Ends<T> {
   proved require follows_shape(node, @nodes, @nodes.size) and @has_inner_ends(node, wider, width)
   claim result.describe(node.expansion.items, width)
 
@@ -268,18 +263,16 @@ pub fn part_at(parts: [Part], position: Int) -> Size {
 // Whether the container that built a piece had one of these ids at the time.
 pub spec fn Piece.is_built_by(self, ids: [Int]) -> Bool { ids.has(@builder_id) }
 
-pub spec fn Graph.expanded(self, piece: PieceId) -> [T] {
+pub spec fn Graph.expanded(self, piece: Slot) -> [T] {
   if piece.index < @nodes.size { @nodes[piece.index].expansion.items } else { [] }
 }
 
-pub spec fn Graph.joined(self, pieces: [PieceId]) -> [T] {
-  pieces.flat_map(piece => @expanded(piece))
-}
+pub spec fn Graph.joined(self, pieces: [Slot]) -> [T] { pieces.flat_map(piece => @expanded(piece)) }
 
 // What a builder was given, apart from a literal's items.
-pub spec type Recipe = literal | concat([PieceId]) | repeat(PieceId, Int) | reversal(PieceId)
+pub spec type Recipe = literal | concat([Slot]) | repeat(Slot, Int) | reversal(Slot)
 
-pub spec fn Graph.recipe(self, piece: PieceId) -> Recipe {
+pub spec fn Graph.recipe(self, piece: Slot) -> Recipe {
   node = @nodes.get(piece.index) else return :literal
   match node.shape {
     :literal(_) => :literal
@@ -289,7 +282,7 @@ pub spec fn Graph.recipe(self, piece: PieceId) -> Recipe {
   }
 }
 
-pub spec fn Graph.has_parts(self, piece: PieceId, parts: [Part]) -> Bool {
+pub spec fn Graph.has_parts(self, piece: Slot, parts: [Part]) -> Bool {
   @nodes.get(piece.index)?.shape is some(:concat(own)) and own == parts
 }
 
@@ -303,7 +296,7 @@ pub spec fn Graph.extends(self, earlier: Graph<T>) -> Bool {
 }
 
 // Whether this is an earlier graph with just one more piece.
-pub spec fn Graph.added(self, piece: PieceId, earlier: Graph<T>) -> Bool {
+pub spec fn Graph.added(self, piece: Slot, earlier: Graph<T>) -> Bool {
   @extends(earlier) and piece.index == earlier.nodes.size and @nodes.size == piece.index + 1
 }
 
@@ -351,7 +344,7 @@ pub spec fn end_of(parts: [Part], count: Int) -> Int {
 }
 
 // Whether `ends_of` gives a piece's ends at this width.
-pub spec fn Graph.has_ends(self, piece: PieceId, wider: Map<PieceId, Ends<T>>, width: Int) -> Bool {
+pub spec fn Graph.has_ends(self, piece: Slot, wider: Map<Slot, Ends<T>>, width: Int) -> Bool {
   @has(piece) and @ends_of(piece, wider).describe(@expanded(piece), width)
 }
 
@@ -359,7 +352,7 @@ pub spec fn Graph.has_ends(self, piece: PieceId, wider: Map<PieceId, Ends<T>>, w
 pub spec fn Graph.has_inner_ends(
   self,
   node: Node<T>,
-  wider: Map<PieceId, Ends<T>>,
+  wider: Map<Slot, Ends<T>>,
   width: Int,
 ) -> Bool {
   match node.shape {

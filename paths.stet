@@ -1,5 +1,5 @@
 // Follows a position down through the pieces that hold it, to an item of a literal.
-import ./graph { Graph, Piece, PieceId, check_less, part_at }
+import ./graph { Graph, Piece, Slot, check_less, part_at }
 import ./lists { copy_of_repeat, is_stretch }
 import ./views { View, list_of }
 
@@ -15,7 +15,7 @@ pub type Turn =
 // A piece that a path passes through, the position within that piece, and where the path goes next.
 pub data Step { piece: Piece, position: Int, turn: Turn }
 
-pub fn item_at<T: Owned + Copy>(graph: Graph<T>, piece: PieceId, position: Int) -> T {
+pub fn item_at<T: Owned + Copy>(graph: Graph<T>, piece: Slot, position: Int) -> T {
   require graph.has(piece), 0 <= position < graph.length(piece)
   claim identical(result, graph.expanded(piece)[position])
 
@@ -43,7 +43,7 @@ fn Span.inner_position(self, position: Int) -> Int {
 }
 
 // Keeps the path to each item, and goes back up it only as far as the next item needs.
-pub fn items_in<T: Owned + Copy>(graph: Graph<T>, piece: PieceId, from: Int, to: Int) -> List<T> {
+pub fn items_in<T: Owned + Copy>(graph: Graph<T>, piece: Slot, from: Int, to: Int) -> List<T> {
   require graph.has(piece), 0 <= from <= to <= graph.length(piece)
 
   spec list = graph.expanded(piece)
@@ -95,7 +95,7 @@ fn span_below<T: Owned + Copy>(graph: Graph<T>, span: Span, position: Int) -> Sp
 }
 
 // Lists the steps from a piece down to a literal.
-pub fn path_to<T: Owned + Copy>(graph: Graph<T>, piece: PieceId, position: Int) -> List<Step> {
+pub fn path_to<T: Owned + Copy>(graph: Graph<T>, piece: Slot, position: Int) -> List<Step> {
   require graph.has(piece), 0 <= position < graph.length(piece)
   claim is_path_to(graph, result, piece, position)
 
@@ -106,7 +106,7 @@ pub fn path_to<T: Owned + Copy>(graph: Graph<T>, piece: PieceId, position: Int) 
 
     invariant if steps.last() is some(last) {
       leads_to(graph, last, here, at)
-        and steps[0].piece.id() == piece
+        and steps[0].piece.slot() == piece
         and steps[0].position == position
     } else {
       here == piece and at == position
@@ -125,11 +125,7 @@ pub fn path_to<T: Owned + Copy>(graph: Graph<T>, piece: PieceId, position: Int) 
 
 // Goes down one level, and returns the turn, the inner piece and the position within that. Returns
 // none for a literal.
-fn step_in<T: Owned + Copy>(
-  graph: Graph<T>,
-  piece: PieceId,
-  position: Int,
-) -> (Turn, PieceId, Int)? {
+fn step_in<T: Owned + Copy>(graph: Graph<T>, piece: Slot, position: Int) -> (Turn, Slot, Int)? {
   proved require graph.has(piece), 0 <= position < graph.expanded(piece).size
   claim if result is some((turn, inner, at)) {
     inner.index < piece.index
@@ -159,7 +155,7 @@ fn step_in<T: Owned + Copy>(
 }
 
 // Puts a path in words, from the item outward.
-internal fn in_words(steps: [Step], names: Map<PieceId, Text>) -> Text {
+internal fn in_words(steps: [Step], names: Map<Slot, Text>) -> Text {
   proved require every step in steps {
     step.position < Int.max_value()
       and not (step.turn is :part(n) | :repeat(n) and n == Int.max_value())
@@ -174,7 +170,7 @@ internal fn in_words(steps: [Step], names: Map<PieceId, Text>) -> Text {
       :reversal => "the reverse of "
     })
 
-    if names.get(step.piece.id()) is some(name) {
+    if names.get(step.piece.slot()) is some(name) {
       words.add(if depth == 0 { "\"{name}\"" } else { "\"{name}\", which is " })
     } else if depth == 0 {
       words.add("the piece")
@@ -205,27 +201,27 @@ fn ordinal(index: Int) -> Text {
 pub spec fn is_path_to<T: Owned + Copy>(
   graph: Graph<T>,
   steps: [Step],
-  piece: PieceId,
+  piece: Slot,
   position: Int,
 ) -> Bool {
   steps.first() is some(first)
-    and first.piece.id() == piece
+    and first.piece.slot() == piece
     and first.position == position
     and (every n in 1..steps.size {
-      leads_to(graph, steps[n - 1], steps[n].piece.id(), steps[n].position)
+      leads_to(graph, steps[n - 1], steps[n].piece.slot(), steps[n].position)
     })
     and (every step in steps {
       graph.owns(step.piece)
-        and is_same_item(graph, step.piece.id(), step.position, piece, position)
+        and is_same_item(graph, step.piece.slot(), step.position, piece, position)
     })
     and steps.last() is some(last)
     and last.turn is :item
-    and graph.recipe(last.piece.id()) is :literal
+    and graph.recipe(last.piece.slot()) is :literal
 }
 
 // Whether a step's turn goes to an inner piece, and puts a position of that at the step's own.
-spec fn leads_to<T: Owned + Copy>(graph: Graph<T>, step: Step, inner: PieceId, at: Int) -> Bool {
-  recipe = graph.recipe(step.piece.id())
+spec fn leads_to<T: Owned + Copy>(graph: Graph<T>, step: Step, inner: Slot, at: Int) -> Bool {
+  recipe = graph.recipe(step.piece.slot())
   size = graph.expanded(inner).size
   match step.turn {
     :item => false
@@ -243,9 +239,9 @@ spec fn leads_to<T: Owned + Copy>(graph: Graph<T>, step: Step, inner: PieceId, a
 
 spec fn is_same_item<T: Owned + Copy>(
   graph: Graph<T>,
-  a: PieceId,
+  a: Slot,
   a_at: Int,
-  b: PieceId,
+  b: Slot,
   b_at: Int,
 ) -> Bool {
   0 <= a_at < graph.expanded(a).size

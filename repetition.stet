@@ -12,7 +12,7 @@ import ./counts
 import ./cycles
 import ./edges
 import ./folds
-import ./graph { Graph, PieceId, Recipe }
+import ./graph { Graph, Recipe, Slot }
 import ./groupings { can_fail, is_total, total_is_folded }
 import ./lists { first_of, folded, goes_round, is_associative, last_of, occurrences, repeated }
 import ./matches { is_match_at, matches_in }
@@ -53,11 +53,7 @@ Refusal is Shown {
 
 // A container of pieces, each of which is built from earlier ones and never changes. Each call that
 // builds a piece can give it a name, which has to be new.
-pub type Pieces<T: Owned + Copy> {
-  graph: Graph<T>,
-  named: Map<Text, PieceId>,
-  names: Map<PieceId, Text>,
-}
+pub type Pieces<T: Owned + Copy> { graph: Graph<T>, named: Map<Text, Slot>, names: Map<Slot, Text> }
   claim every name, piece in @named { @graph.has(piece) and @names.get(piece) == name }
   claim every piece, name in @names { @named.get(name) == piece }
   claim every pub method {
@@ -111,7 +107,7 @@ pub fn Pieces.concat(edit self, parts: [Piece], name: Str? = none) -> Piece fail
   claim fails == ((old self).is_taken(name) or joined.size > Int.max_value())
   claim if succeeds { @holds(result, joined) } else { identical(self, old self) }
   claim if succeeds {
-    @is_built_as(result, :concat(parts.map(part => part.id())), old self)
+    @is_built_as(result, :concat(parts.map(part => part.slot())), old self)
   }
 
   claim if succeeds { @adds_name(name, result, old self) }
@@ -122,9 +118,9 @@ pub fn Pieces.concat(edit self, parts: [Piece], name: Str? = none) -> Piece fail
   // As a `require`, this would give every caller a warning that it runs a loop.
   if not parts.all(part => @has(part)) { foreign_part() }
   @check_free(name)
-  ids = parts.map(part => part.id())
-  proof flat_map_same(parts, part => @expanded(part), ids, id => @graph.expanded(id))
-  piece = @graph.concat(ids) else fail :too_long
+  slots = parts.map(part => part.slot())
+  proof flat_map_same(parts, part => @expanded(part), slots, slot => @graph.expanded(slot))
+  piece = @graph.concat(slots) else fail :too_long
   @give_name(piece, name)
 }
 
@@ -136,7 +132,7 @@ pub fn Pieces.repeat(edit self, unit: Piece, times: Int, name: Str? = none) -> P
   claim never panics
   claim fails == ((old self).is_taken(name) or times < 0 or copies.size > Int.max_value())
   claim if succeeds { @holds(result, copies) } else { identical(self, old self) }
-  claim if succeeds { @is_built_as(result, :repeat(unit.id(), times), old self) }
+  claim if succeeds { @is_built_as(result, :repeat(unit.slot(), times), old self) }
   claim if succeeds { @adds_name(name, result, old self) }
   claim if fails refusal {
     (old self).is_clash(refusal, name)
@@ -146,7 +142,7 @@ pub fn Pieces.repeat(edit self, unit: Piece, times: Int, name: Str? = none) -> P
 
   @check_free(name)
   if times < 0 { fail :negative_times(times) }
-  piece = @graph.repeat(unit.id(), times) else fail :too_long
+  piece = @graph.repeat(unit.slot(), times) else fail :too_long
   @give_name(piece, name)
 }
 
@@ -158,12 +154,12 @@ pub fn Pieces.reverse(edit self, original: Piece, name: Str? = none) -> Piece fa
   claim never panics
   claim fails == (old self).is_taken(name)
   claim if succeeds { @holds(result, backward) } else { identical(self, old self) }
-  claim if succeeds { @is_built_as(result, :reversal(original.id()), old self) }
+  claim if succeeds { @is_built_as(result, :reversal(original.slot()), old self) }
   claim if succeeds { @adds_name(name, result, old self) }
   claim if fails refusal { (old self).is_clash(refusal, name) }
 
   @check_free(name)
-  piece = @graph.reversal(original.id())
+  piece = @graph.reversal(original.slot())
   @give_name(piece, name)
 }
 
@@ -183,7 +179,7 @@ pub fn Pieces.slice(edit self, whole: Piece, from: Int, to: Int, name: Str? = no
   }
 
   claim if succeeds {
-    edges.reuses(@graph, result.id(), old @graph, whole.id(), from, to)
+    edges.reuses(@graph, result.slot(), old @graph, whole.slot(), from, to)
   }
 
   // An empty slice may take one piece more, and so may a name, to wrap an earlier piece.
@@ -195,7 +191,7 @@ pub fn Pieces.slice(edit self, whole: Piece, from: Int, to: Int, name: Str? = no
   @check_free(name)
   @check_range(whole, from, to)
   first_new = @piece_count()
-  piece = slices.slice(edit @graph, whole.id(), from, to)
+  piece = slices.slice(edit @graph, whole.slot(), from, to)
   @name_or_wrap(piece, name, first_new)
 }
 
@@ -219,7 +215,7 @@ pub fn Pieces.repeat_to(
   }
 
   claim if succeeds {
-    cycles.keeps_whole_copies(@graph, result.id(), old @graph, unit.id(), start)
+    cycles.keeps_whole_copies(@graph, result.slot(), old @graph, unit.slot(), start)
   }
 
   claim if succeeds { @adds_name(name, result, old self) }
@@ -240,7 +236,7 @@ pub fn Pieces.repeat_to(
   @check_range(unit, start, start)
   if length > 0 and @length(unit) == 0 { fail :nothing_to_repeat }
   first_new = @piece_count()
-  piece = cycles.repeat_to(edit @graph, unit.id(), length, start)
+  piece = cycles.repeat_to(edit @graph, unit.slot(), length, start)
   @name_or_wrap(piece, name, first_new)
 }
 
@@ -264,7 +260,7 @@ fn Pieces.check_free(self, name: Str?) fails Refusal {
   if name is some(text) and @named.has(text) { fail :name_taken(text) }
 }
 
-fn Pieces.give_name(edit self, piece: PieceId, name: Str?) -> Piece {
+fn Pieces.give_name(edit self, piece: Slot, name: Str?) -> Piece {
   proved require @graph.has(piece)
   proved require name is none or (not @names.has(piece) and not @is_taken(name))
 
@@ -278,8 +274,7 @@ fn Pieces.give_name(edit self, piece: PieceId, name: Str?) -> Piece {
 }
 
 // A piece from before `first_new` can't be renamed, so the name goes to a wrapper around it.
-fn Pieces.name_or_wrap(edit self, piece: PieceId, name: Str?, first_new: Size) -> Piece
-    fails Refusal {
+fn Pieces.name_or_wrap(edit self, piece: Slot, name: Str?, first_new: Size) -> Piece fails Refusal {
   proved require @graph.has(piece) and not @is_taken(name)
   proved require piece.index < first_new or not @names.has(piece)
 
@@ -301,7 +296,7 @@ pub fn Pieces.name_of(self, piece: Piece) -> Str? {
   require @has(piece)
   claim never panics
 
-  try @names.get(piece.id())
+  try @names.get(piece.slot())
 }
 
 // How many pieces have been built.
@@ -320,7 +315,7 @@ pub fn Pieces.length(self, piece: Piece) -> Int {
   claim never panics
   claim result == @expanded(piece).size
 
-  @graph.length(piece.id())
+  @graph.length(piece.slot())
 }
 
 pub fn Pieces.end_size(self) -> Size { @graph.end_size }
@@ -349,7 +344,7 @@ pub fn Pieces.get(self, piece: Piece, position: Int) -> T? {
   claim never panics
   claim identical(result, @expanded(piece).get(position))
 
-  if 0 <= position < @length(piece) { paths.item_at(@graph, piece.id(), position) } else { none }
+  if 0 <= position < @length(piece) { paths.item_at(@graph, piece.slot(), position) } else { none }
 }
 
 // Returns the items at positions from..to as a plain list, so keep that range small.
@@ -361,7 +356,7 @@ pub fn Pieces.items(self, piece: Piece, from: Int, to: Int) -> List<T> fails Ref
   claim if fails refusal { is_out_of_range(refusal, from, to, @expanded(piece).size) }
 
   @check_range(piece, from, to)
-  paths.items_in(@graph, piece.id(), from, to)
+  paths.items_in(@graph, piece.slot(), from, to)
 }
 
 // Turns each item into a value, and combines those in order. Returns none for an empty piece.
@@ -389,7 +384,7 @@ pub fn Pieces.fold<T: Owned + Copy, R: Owned + Copy, E>(
 
   claim if fails { can_fail(list, of_item, combine) }
 
-  answer = folds.fold(@graph, piece.id(), of_item, combine)
+  answer = folds.fold(@graph, piece.slot(), of_item, combine)
   proof if is_associative(combine) and answer is some(total) {
     total_is_folded(list, total, of_item, combine)
   }
@@ -410,7 +405,7 @@ pub fn Pieces.count<T: Owned + Copy + Equal>(self, piece: Piece, pattern: [T]) -
 
   // An empty pattern would match once more than there are items, which needn't fit in an Int.
   if pattern.is_empty() { fail :empty_pattern }
-  counts.count(@graph, piece.id(), pattern)
+  counts.count(@graph, piece.slot(), pattern)
 }
 
 // Counts the matches that lie wholly inside the positions from..to.
@@ -430,7 +425,7 @@ pub fn Pieces.count_in<T: Owned + Copy + Equal>(
   claim if fails refusal { is_bad_search(refusal, pattern, from, to, list.size) }
 
   @check_search(piece, pattern, from, to)
-  searches.count_in(@graph, piece.id(), pattern, from, to)
+  searches.count_in(@graph, piece.slot(), pattern, from, to)
 }
 
 // Returns the position of a range's match number n, counting from 0, or none if there's no such
@@ -452,7 +447,7 @@ pub fn Pieces.nth_match<T: Owned + Copy + Equal>(
   claim if fails refusal { is_bad_search(refusal, pattern, from, to, list.size) }
 
   @check_search(piece, pattern, from, to)
-  searches.nth(@graph, piece.id(), pattern, from, to, n)
+  searches.nth(@graph, piece.slot(), pattern, from, to, n)
 }
 
 // Returns the position of the first match that starts at or after a position, which may be from 0
@@ -481,7 +476,7 @@ pub fn Pieces.next_match<T: Owned + Copy + Equal>(
   }
 
   @check_search(piece, pattern, position, position)
-  searches.nth(@graph, piece.id(), pattern, position, @length(piece), 0)
+  searches.nth(@graph, piece.slot(), pattern, position, @length(piece), 0)
 }
 
 // Returns the position of the last match that starts before a position, wherever it ends. So from
@@ -510,7 +505,7 @@ pub fn Pieces.previous_match<T: Owned + Copy + Equal>(
   }
 
   @check_search(piece, pattern, position, position)
-  searches.previous(@graph, piece.id(), pattern, position)
+  searches.previous(@graph, piece.slot(), pattern, position)
 }
 
 // Returns the positions of a range's first matches in rising order, and at most `limit` of them.
@@ -532,7 +527,7 @@ pub fn Pieces.list_matches<T: Owned + Copy + Equal>(
   claim if fails refusal { is_bad_search(refusal, pattern, from, to, list.size) }
 
   @check_search(piece, pattern, from, to)
-  searches.first_few(@graph, piece.id(), pattern, from, to, limit)
+  searches.first_few(@graph, piece.slot(), pattern, from, to, limit)
 }
 
 // Returns the path from a piece down to the literal that holds a position, or none if the piece has
@@ -541,9 +536,9 @@ pub fn Pieces.explain(self, piece: Piece, position: Int) -> List<Step>? {
   require @has(piece)
   claim never panics
   claim (result is not none) == (0 <= position < @expanded(piece).size)
-  claim if result is some(steps) { paths.is_path_to(@graph, steps, piece.id(), position) }
+  claim if result is some(steps) { paths.is_path_to(@graph, steps, piece.slot(), position) }
 
-  if 0 <= position < @length(piece) { paths.path_to(@graph, piece.id(), position) } else { none }
+  if 0 <= position < @length(piece) { paths.path_to(@graph, piece.slot(), position) } else { none }
 }
 
 // Returns the same path for a person to read, counting from 1, as in: the 2nd item of "rib", which
@@ -559,7 +554,7 @@ pub fn Pieces.describe(self, piece: Piece, position: Int) -> Text? {
 // The claims above are written in terms of these definitions, which are never compiled.
 
 // The fully expanded list. Each builder's claim says what this is for the piece that it returns.
-pub spec fn Pieces.expanded(self, piece: Piece) -> [T] { @graph.expanded(piece.id()) }
+pub spec fn Pieces.expanded(self, piece: Piece) -> [T] { @graph.expanded(piece.slot()) }
 
 // Whether a piece stands for this list.
 pub spec fn Pieces.holds(self, piece: Piece, list: [T]) -> Bool {
@@ -568,12 +563,12 @@ pub spec fn Pieces.holds(self, piece: Piece, list: [T]) -> Bool {
 
 // Whether a piece is the only new one, and has this recipe, which is what paths are numbered by.
 spec fn Pieces.is_built_as(self, piece: Piece, recipe: Recipe, earlier: Pieces<T>) -> Bool {
-  @graph.added(piece.id(), earlier.graph) and @graph.recipe(piece.id()) == recipe
+  @graph.added(piece.slot(), earlier.graph) and @graph.recipe(piece.slot()) == recipe
 }
 
 // How many pieces a slice may build along an edge that's just before this position.
 spec fn Pieces.allowance(self, piece: Piece, edge: Int) -> Int {
-  edges.allowance(@graph, piece.id(), edge)
+  edges.allowance(@graph, piece.slot(), edge)
 }
 
 pub spec fn Pieces.is_taken(self, name: Str?) -> Bool {
@@ -621,7 +616,7 @@ pub spec fn Pieces.keeps_pieces_of(self, earlier: Pieces<T>) -> Bool {
     if earlier.has(piece) {
       @has(piece)
         and identical(@expanded(piece), earlier.expanded(piece))
-        and @graph.recipe(piece.id()) == earlier.graph.recipe(piece.id())
+        and @graph.recipe(piece.slot()) == earlier.graph.recipe(piece.slot())
         and @name_of(piece) == earlier.name_of(piece)
     }
   }

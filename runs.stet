@@ -5,7 +5,7 @@
 // it joins parts and compares items. So both do that in the order that each piece was built in.
 import ./counts { Tally, inner_is_covered, scan }
 import ./ends { Ends }
-import ./graph { Graph, Part, PieceId, check_less, end_of }
+import ./graph { Graph, Part, Slot, check_less, end_of }
 import ./lists {
   Expansion, first_of, last_of, occurrences, occurrences_join, occurrences_of_repeat,
   occurrences_reversed, repeated, repeats_add, reversed_repeat,
@@ -250,7 +250,7 @@ fn split_concat<T: Owned + Copy + Equal>(
 fn run_in_repeat<T: Owned + Copy + Equal>(
   tally: Tally<T>,
   view: View,
-  unit: PieceId,
+  unit: Slot,
   times: Int,
   from: Int,
   to: Int,

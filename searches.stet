@@ -1,7 +1,7 @@
 // Answers questions about where a pattern matches. A piece's matches are numbered from 0 in order
 // of position, so those in a range have consecutive numbers, which two counts of prefixes give.
 import ./counts { Tally }
-import ./graph { Graph, PieceId }
+import ./graph { Graph, Slot }
 import ./matches {
   matches_before, matches_in, numbers_follow_positions, positions_in_prefix, range_is_counted,
   range_is_numbered,
@@ -10,7 +10,7 @@ import ./runs
 
 pub fn count_in<T: Owned + Copy + Equal>(
   graph: Graph<T>,
-  piece: PieceId,
+  piece: Slot,
   pattern: [T],
   from: Int,
   to: Int,
@@ -26,7 +26,7 @@ pub fn count_in<T: Owned + Copy + Equal>(
 
 pub fn nth<T: Owned + Copy + Equal>(
   graph: Graph<T>,
-  piece: PieceId,
+  piece: Slot,
   pattern: [T],
   from: Int,
   to: Int,
@@ -54,7 +54,7 @@ pub fn nth<T: Owned + Copy + Equal>(
 
 pub fn previous<T: Owned + Copy + Equal>(
   graph: Graph<T>,
-  piece: PieceId,
+  piece: Slot,
   pattern: [T],
   position: Int,
 ) -> Int? {
@@ -77,7 +77,7 @@ pub fn previous<T: Owned + Copy + Equal>(
 
 pub fn first_few<T: Owned + Copy + Equal>(
   graph: Graph<T>,
-  piece: PieceId,
+  piece: Slot,
   pattern: [T],
   from: Int,
   to: Int,

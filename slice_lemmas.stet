@@ -52,7 +52,7 @@ proof fn part_keeps_sources<T: Owned + Copy>(
 proof fn source_in_copy<T: Owned + Copy>(
   graph: Graph<T>,
   cut: Cut,
-  unit: PieceId,
+  unit: Slot,
   times: Int,
   start: Int,
   at: Int,
@@ -91,7 +91,7 @@ proof fn edge_keeps_sources<T: Owned + Copy>(
 proof fn copies_keep_sources<T: Owned + Copy>(
   graph: Graph<T>,
   cut: Cut,
-  unit: PieceId,
+  unit: Slot,
   times: Int,
   start: Int,
   copies: Int,
@@ -111,7 +111,7 @@ proof fn copies_keep_sources<T: Owned + Copy>(
 proof fn all_reuse_is_kept<T: Owned + Copy>(
   graph: Graph<T>,
   later: Graph<T>,
-  made: Map<Cut, PieceId>,
+  made: Map<Cut, Slot>,
   earlier: Graph<T>,
 ) {
   require later.extends(graph), are_made(graph, made), all_reuse(graph, made, earlier)
@@ -124,9 +124,9 @@ proof fn all_reuse_is_kept<T: Owned + Copy>(
 
 proof fn segment_reuses<T: Owned + Copy>(
   graph: Graph<T>,
-  piece: PieceId,
+  piece: Slot,
   segment: Segment,
-  made: Map<Cut, PieceId>,
+  made: Map<Cut, Slot>,
   earlier: Graph<T>,
   at: Int,
 ) {
@@ -138,10 +138,10 @@ proof fn segment_reuses<T: Owned + Copy>(
 
 proof fn plan_reuses<T: Owned + Copy>(
   graph: Graph<T>,
-  piece: PieceId,
+  piece: Slot,
   plan: [Segment],
   cut: Cut,
-  made: Map<Cut, PieceId>,
+  made: Map<Cut, Slot>,
   earlier: Graph<T>,
 ) {
   require graph.extends(earlier), are_made(graph, made), all_reuse(graph, made, earlier)
@@ -171,10 +171,10 @@ spec fn part_holding(parts: [Part], position: Int) -> Int {
 // Each part of the concatenation that's built for a plan starts where its segment does.
 proof fn parts_follow_plan<T: Owned + Copy>(
   graph: Graph<T>,
-  piece: PieceId,
+  piece: Slot,
   parts: [Part],
   plan: [Segment],
-  made: Map<Cut, PieceId>,
+  made: Map<Cut, Slot>,
   earlier: Graph<T>,
   n: Int,
 ) {

@@ -3,24 +3,19 @@ import ./edges {
   Place, allowance, allowance_in_part, allowance_in_repeat, below_in_part, first_inside, first_old,
   reuse_is_kept, reuses,
 }
-import ./graph { Graph, Part, PieceId, are_parts_of, check_less, end_of, part_at, parts_ascend }
+import ./graph { Graph, Part, Slot, are_parts_of, check_less, end_of, part_at, parts_ascend }
 import ./lists { repeated, slice_of_repeat }
 
 part slice_lemmas
 
 // The positions from..to of a piece.
-data Cut { piece: PieceId, from: Int, to: Int }
+data Cut { piece: Slot, from: Int, to: Int }
 
 // What a cut is made of. Only the first and last segments of a cut can be cuts themselves, and
 // only if an edge of the slice passes through them.
-type Segment =
-  | whole(PieceId)
-  | copies(PieceId, Int)
-  | literal_items(Cut)
-  | edge(Cut)
-  | reversed_edge(Cut)
+type Segment = whole(Slot) | copies(Slot, Int) | literal_items(Cut) | edge(Cut) | reversed_edge(Cut)
 
-pub fn slice<T: Owned + Copy>(edit graph: Graph<T>, piece: PieceId, from: Int, to: Int) -> PieceId {
+pub fn slice<T: Owned + Copy>(edit graph: Graph<T>, piece: Slot, from: Int, to: Int) -> Slot {
   require graph.has(piece), 0 <= from <= to <= graph.length(piece)
   claim graph.extends(old graph) and graph.has(result)
   claim identical(graph.expanded(result), (old graph).expanded(piece)[from..to])
@@ -66,7 +61,7 @@ pub fn slice<T: Owned + Copy>(edit graph: Graph<T>, piece: PieceId, from: Int, t
   }
 
   // Come back up, and build a piece for each cut.
-  var made = Map<Cut, PieceId>()
+  var made = Map<Cut, Slot>()
   for at, cut in reverse cuts {
     invariant graph.extends(old graph) and are_made(graph, made)
     invariant graph.nodes.size == (old graph).nodes.size + plans[at..].sum(new_pieces)
@@ -198,7 +193,7 @@ fn plan_concat<T: Owned + Copy>(graph: Graph<T>, cut: Cut, parts: [Part]) -> Lis
 fn plan_repeat<T: Owned + Copy>(
   graph: Graph<T>,
   cut: Cut,
-  unit: PieceId,
+  unit: Slot,
   times: Int,
 ) -> List<Segment> {
   proved require cut.fits(graph) and graph.recipe(cut.piece) == :repeat(unit, times)
@@ -259,8 +254,8 @@ fn plan_repeat<T: Owned + Copy>(
 fn build_plan<T: Owned + Copy>(
   edit graph: Graph<T>,
   plan: [Segment],
-  made: Map<Cut, PieceId>,
-) -> PieceId {
+  made: Map<Cut, Slot>,
+) -> Slot {
   proved require are_made(graph, made) and every segment in plan { segment.fits(graph) }
   proved require joined(graph, plan).size <= Int.max_value()
   proved require every inner in inner_cuts(plan) { made.has(inner) }
@@ -269,7 +264,7 @@ fn build_plan<T: Owned + Copy>(
   claim graph.nodes.size == (old graph).nodes.size + new_pieces(plan)
   claim is_built(graph, result, plan, made, (old graph).nodes.size)
 
-  var parts = List<PieceId>()
+  var parts = List<Slot>()
   for at, segment in plan {
     invariant graph.extends(old graph) and every part in parts { graph.has(part) }
     invariant identical(graph.joined(parts), joined(old graph, plan[..at]))
@@ -296,8 +291,8 @@ fn build_plan<T: Owned + Copy>(
 fn build_segment<T: Owned + Copy>(
   edit graph: Graph<T>,
   segment: Segment,
-  made: Map<Cut, PieceId>,
-) -> PieceId {
+  made: Map<Cut, Slot>,
+) -> Slot {
   proved require are_made(graph, made) and segment.fits(graph)
   proved require if segment is :edge(inner) | :reversed_edge(inner) { made.has(inner) }
   claim graph.extends(old graph) and graph.has(result)
@@ -421,8 +416,8 @@ spec fn keeps_sources<T: Owned + Copy>(graph: Graph<T>, plan: [Segment], cut: Cu
 spec fn Segment.is_built<T: Owned + Copy>(
   self,
   graph: Graph<T>,
-  piece: PieceId,
-  made: Map<Cut, PieceId>,
+  piece: Slot,
+  made: Map<Cut, Slot>,
   first_new: Int,
 ) -> Bool {
   graph.has(piece)
@@ -439,9 +434,9 @@ spec fn Segment.is_built<T: Owned + Copy>(
 
 spec fn is_built<T: Owned + Copy>(
   graph: Graph<T>,
-  piece: PieceId,
+  piece: Slot,
   plan: [Segment],
-  made: Map<Cut, PieceId>,
+  made: Map<Cut, Slot>,
   first_new: Int,
 ) -> Bool {
   if plan.size == 1 { return plan[0].is_built(graph, piece, made, first_new) }
@@ -453,13 +448,13 @@ spec fn is_built<T: Owned + Copy>(
 
 spec fn all_reuse<T: Owned + Copy>(
   graph: Graph<T>,
-  made: Map<Cut, PieceId>,
+  made: Map<Cut, Slot>,
   earlier: Graph<T>,
 ) -> Bool {
   every cut, piece in made { reuses(graph, piece, earlier, cut.piece, cut.from, cut.to) }
 }
 
-spec fn are_made<T: Owned + Copy>(graph: Graph<T>, made: Map<Cut, PieceId>) -> Bool {
+spec fn are_made<T: Owned + Copy>(graph: Graph<T>, made: Map<Cut, Slot>) -> Bool {
   every cut, piece in made {
     cut.fits(graph) and graph.has(piece) and identical(graph.expanded(piece), cut.list(graph))
   }

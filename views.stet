@@ -1,12 +1,12 @@
 // Reads a piece in either direction, and lists the views that a fold or a count has to visit, so
 // that it can visit each just once.
-import ./graph { Graph, PieceId, check_less }
+import ./graph { Graph, Slot, check_less }
 
 // A piece, and the direction that it's read in. A piece may be needed in both, with a different
 // answer for each.
-pub data View { piece: PieceId, is_backward: Bool = false }
+pub data View { piece: Slot, is_backward: Bool = false }
 
-pub fn View.of(self, inner: PieceId) -> View { View { piece: inner, is_backward: @is_backward } }
+pub fn View.of(self, inner: Slot) -> View { View { piece: inner, is_backward: @is_backward } }
 
 pub fn View.reversed(self) -> View { View { piece: @piece, is_backward: not @is_backward } }
 
@@ -42,7 +42,7 @@ internal fn View.inner_views<T: Owned + Copy>(self, graph: Graph<T>) -> List<Vie
 
 // Returns each view that adds items to a piece, after all the views that it's made from. Empty
 // pieces are left out, and so is whatever only they use, such as the unit of 0 repeats.
-pub fn needed_for<T: Owned + Copy>(graph: Graph<T>, piece: PieceId) -> List<View> {
+pub fn needed_for<T: Owned + Copy>(graph: Graph<T>, piece: Slot) -> List<View> {
   require graph.has(piece)
   claim every view in result {
     view.piece.index <= piece.index and graph.expanded(view.piece).size > 0
