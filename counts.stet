@@ -1,12 +1,13 @@
 // Counts a pattern in a piece. A match is either inside one of the piece's parts, which are counted
 // first, or across a join, where it shows in the ends of the parts on either side.
 import ./ends { Ends }
-import ./graph { Graph, Part, Slot, check_less, end_of, part_at }
+import ./graph { Graph, Part, Slot, end_of, part_at }
 import ./lists {
   Expansion, first_of, last_of, occurrences, occurrences_join, occurrences_of_repeat,
   occurrences_reversed, repeated, repeats_add,
 }
 import ./matches { prefix_of_reversal }
+import ./termination { check_less }
 import ./views { View, list_of }
 
 part prefixes

@@ -249,10 +249,6 @@ internal fn Graph.ends_for(self, node: Node<T>, wider: Map<Slot, Ends<T>>, width
   }
 }
 
-// An importer that says `must terminate` has to see that each loop here ends without using a claim.
-// So a loop that only ends because of one tests its measure with this. That's proved never to fail.
-pub fn check_less(smaller: Int, larger: Int) { require smaller < larger }
-
 // Finds the part that holds a position, which is never an empty one.
 pub fn part_at(parts: [Part], position: Int) -> Size {
   parts.partition_point(part => part.end <= position)

@@ -1,6 +1,7 @@
 // Follows a position down through the pieces that hold it, to an item of a literal.
-import ./graph { Graph, Piece, Slot, check_less, part_at }
+import ./graph { Graph, Piece, Slot, part_at }
 import ./lists { copy_of_repeat, is_stretch }
+import ./termination { check_less }
 import ./views { View, list_of }
 
 // Where a path goes from a piece. Parts and repeats are counted from 0, in the order that the piece

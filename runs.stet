@@ -5,7 +5,7 @@
 // it joins parts and compares items. So both do that in the order that each piece was built in.
 import ./counts { Tally, inner_is_covered, scan }
 import ./ends { Ends }
-import ./graph { Graph, Part, Slot, check_less, end_of }
+import ./graph { Graph, Part, Slot, end_of }
 import ./lists {
   Expansion, first_of, last_of, occurrences, occurrences_join, occurrences_of_repeat,
   occurrences_reversed, repeated, repeats_add, reversed_repeat,
@@ -14,6 +14,7 @@ import ./matches {
   has_matches_of, is_match_at, match_is_mirrored, matches_are_mirrored, matches_before,
   one_position_more, position_of, positions_in_prefix, positions_join,
 }
+import ./termination { check_less }
 import ./views { View, list_of }
 
 part run_lemmas

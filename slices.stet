@@ -3,8 +3,9 @@ import ./edges {
   Place, allowance, allowance_in_part, allowance_in_repeat, below_in_part, first_inside, first_old,
   reuse_is_kept, reuses,
 }
-import ./graph { Graph, Part, Slot, are_parts_of, check_less, end_of, part_at, parts_ascend }
+import ./graph { Graph, Part, Slot, are_parts_of, end_of, part_at, parts_ascend }
 import ./lists { repeated, slice_of_repeat }
+import ./termination { check_less }
 
 part slice_lemmas
 

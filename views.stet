@@ -1,6 +1,7 @@
 // Reads a piece in either direction, and lists the views that a fold or a count has to visit, so
 // that it can visit each just once.
-import ./graph { Graph, Slot, check_less }
+import ./graph { Graph, Slot }
+import ./termination { check_less }
 
 // A piece, and the direction that it's read in. A piece may be needed in both, with a different
 // answer for each.
