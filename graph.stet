@@ -2,21 +2,12 @@
 //
 // Pieces can nest as deeply as memory allows, so nothing that walks them may recurse.
 
-import splitmix
 import ./ends { Ends }
 import ./lists { Expansion, repeated }
 import ./views { View }
 
 // A piece's place in its container, which is how the package itself refers to it.
-pub type Slot { pub readonly index: Size }
-
-// Refers to a piece from outside, so it also has what a container needs to tell if it's one of its
-// own. Use it only with the container that it came from, or with a later copy of that.
-pub type Piece { pub readonly index: Size, builder_id: Int, stamp: u64 }
-
-pub Piece is Equal
-
-internal fn Piece.slot(self) -> Slot { Slot { index: @index } }
+pub data Slot { index: Size }
 
 // A part of a concatenation, which fills the positions start..end of it.
 pub data Part { piece: Slot, start: Int, end: Int }
@@ -37,12 +28,7 @@ pub type Graph<T: Owned + Copy> {
   // A wrapper is a piece that gets all its items from one use of another. A piece's core is its
   // view of the first that isn't a wrapper, going down from the piece itself.
   pub readonly cores: List<View>,
-  pub readonly id: Int,
-  stamps: List<u64>,
-  // For each piece from before this container got its id, the id of the one that built it.
-  inherited: List<Int>,
 }
-  claim @stamps.size == @nodes.size and @inherited.size <= @nodes.size
   claim every index, node in @nodes { follows_shape(node, @nodes, index) }
   claim @ends.size == @nodes.size
     and every index, ends in @ends { ends.describe(@nodes[index].expansion.items, @end_size) }
@@ -50,37 +36,13 @@ pub type Graph<T: Owned + Copy> {
     core.piece.index <= index and gives_items_of(core, @nodes[index], @nodes)
   }
 
-pub fn Graph.new(end_size: Size, id: Int) -> Graph<T> {
-  claim result.nodes.size == 0 and result.end_size == end_size and result.id == id
+pub fn Graph.new(end_size: Size) -> Graph<T> {
+  claim result.nodes.size == 0 and result.end_size == end_size
 
-  Graph { nodes: [], end_size, ends: [], cores: [], id, stamps: [], inherited: [] }
-}
-
-pub fn Graph.copy_with_id(self, id: Int) -> Graph<T> {
-  claim identical(result.nodes, @nodes) and result.end_size == @end_size and result.id == id
-  claim every piece: Piece { result.owns(piece) == @owns(piece) }
-
-  var inherited = copy @inherited
-  inherited.grow_to(@nodes.size, @id)
-  Graph { ..self, id, inherited }
+  Graph { nodes: [], end_size, ends: [], cores: [] }
 }
 
 pub fn Graph.has(self, piece: Slot) -> Bool { piece.index < @nodes.size }
-
-// Returns the Piece to give to a caller.
-pub fn Graph.handle(self, piece: Slot) -> Piece {
-  require @has(piece)
-
-  Piece { index: piece.index, builder_id: @builder_id(piece), stamp: @stamps[piece.index] }
-}
-
-pub fn Graph.owns(self, piece: Piece) -> Bool {
-  piece.index < @nodes.size
-    and piece.builder_id == @builder_id(piece.slot())
-    and piece.stamp == @stamps[piece.index]
-}
-
-fn Graph.builder_id(self, piece: Slot) -> Int { @inherited.get(piece.index) else @id }
 
 pub fn Graph.length(self, piece: Slot) -> Int {
   require @has(piece)
@@ -170,7 +132,6 @@ fn Graph.add(edit self, take node: Node<T>) -> Slot {
   ends = @ends_for(node, Map(), @end_size)
   piece = Slot { index: @nodes.size }
   core = @wrapped_core(node) else View { piece }
-  @stamps.push(next_stamp(node.shape, @stamps.last() else 0))
   @nodes.push(node)
   @ends.push(ends)
   @cores.push(core)
@@ -192,33 +153,6 @@ fn Graph.wrapped_core(self, node: Node<T>) -> View? {
     :reversal(original) => @cores[original.index].reversed()
   }
 }
-
-// Adds a name to a piece's stamp. That would disown any Piece for it that a caller already has.
-internal fn Graph.stamp_name(edit self, piece: Slot, name: Str) {
-  proved require @has(piece)
-
-  var stamp = stirred(stirred(@stamps[piece.index], 5), name.size)
-  for byte in name.bytes { stamp = stirred(stamp, byte) }
-  @stamps[piece.index] = stamp
-}
-
-// A piece's stamp is a hash of its shape and name, and of those of all the pieces before it, so two
-// containers' stamps differ from the first call in which they differed. Items can be of any type,
-// so only their number is hashed.
-fn next_stamp<T: Owned>(shape: Shape<T>, previous: u64) -> u64 {
-  match shape {
-    :literal(items) => stirred(stirred(previous, 1), items.size)
-    :concat(parts) => {
-      var stamp = stirred(stirred(previous, 2), parts.size)
-      for part in parts { stamp = stirred(stamp, part.piece.index) }
-      stamp
-    }
-    :repeat(unit, times) => stirred(stirred(stirred(previous, 3), unit.index), times)
-    :reversal(original) => stirred(stirred(previous, 4), original.index)
-  }
-}
-
-fn stirred(stamp: u64, number: Int) -> u64 { splitmix.mix(stamp +% u64.wrap(number)) }
 
 // Returns a piece's ends from a table of wider ones, or else those that were recorded.
 internal fn Graph.ends_of(self, piece: Slot, wider: Map<Slot, Ends<T>>) -> read Ends<T> {
@@ -256,9 +190,6 @@ pub fn part_at(parts: [Part], position: Int) -> Size {
 
 // The claims above are written in terms of these definitions, which are never compiled.
 
-// Whether the container that built a piece had one of these ids at the time.
-pub spec fn Piece.is_built_by(self, ids: [Int]) -> Bool { ids.has(@builder_id) }
-
 pub spec fn Graph.expanded(self, piece: Slot) -> [T] {
   if piece.index < @nodes.size { @nodes[piece.index].expansion.items } else { [] }
 }
@@ -284,11 +215,7 @@ pub spec fn Graph.has_parts(self, piece: Slot, parts: [Part]) -> Bool {
 
 // Whether every piece of an earlier graph is still here, just as it was.
 pub spec fn Graph.extends(self, earlier: Graph<T>) -> Bool {
-  earlier.nodes.is_prefix_of(@nodes)
-    and earlier.stamps.is_prefix_of(@stamps)
-    and @end_size == earlier.end_size
-    and @id == earlier.id
-    and @inherited == earlier.inherited
+  earlier.nodes.is_prefix_of(@nodes) and @end_size == earlier.end_size
 }
 
 // Whether this is an earlier graph with just one more piece.
