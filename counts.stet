@@ -1,5 +1,6 @@
 // Counts a pattern in a piece. A match is either inside one of the piece's parts, which are counted
 // first, or across a join, where it shows in the ends of the parts on either side.
+import ./end_tables { EndTable }
 import ./ends { Ends }
 import ./graph { Graph, Part, Slot, end_of, part_at }
 import ./lists {
@@ -19,15 +20,14 @@ pub type Tally<T: Owned + Copy + Equal> {
   pub readonly pattern: [T],
   backward: List<T>,
   counts: Map<View, Int>,
-  wider: Map<Slot, Ends<T>>,
-  width: Size,
+  end_table: EndTable<T>,
 }
-  claim 0 < @pattern.size <= @width + 1 and identical(@backward, @pattern.reversed())
+  claim 0 < @pattern.size <= @end_table.width + 1 and identical(@backward, @pattern.reversed())
   claim @counts.has(@whole) and not @whole.is_backward and are_counts(@graph, @counts, @pattern)
   claim every view, _ in @counts {
     @graph.expanded(view.piece).size > 0
       and view.is_ready(@counts, @graph)
-      and @graph.has_inner_ends(@graph.nodes[view.piece.index], @wider, @width)
+      and @end_table.has_inner_ends(@graph, @graph.nodes[view.piece.index])
   }
 
 pub fn count<T: Owned + Copy + Equal>(graph: Graph<T>, piece: Slot, pattern: [T]) -> Int {
@@ -43,10 +43,10 @@ pub fn Tally.new(graph: Graph<T>, piece: Slot, pattern: [T]) -> Tally<T> {
   claim identical(result.graph, graph) and identical(result.pattern, pattern)
   claim result.whole == View { piece }
 
-  // A match across a join has at most `pattern.size - 1` items on either side.
-  width = max(pattern.size - 1, graph.end_size)
   needed = views.needed_for(graph, piece)
-  wider = wider_ends(graph, needed, width)
+
+  // A match across a join has at most `pattern.size - 1` items on either side.
+  end_table = EndTable<T>.new(graph, needed, pattern.size - 1)
 
   backward = pattern.reversed()
   var counts = Map<View, Int>()
@@ -55,10 +55,10 @@ pub fn Tally.new(graph: Graph<T>, piece: Slot, pattern: [T]) -> Tally<T> {
     invariant are_counts(graph, counts, pattern)
     invariant every done in needed[..at] { counts.has(done) }
 
-    counts[view] = count_view(graph, view, pattern, backward, counts, wider, width)
+    counts[view] = count_view(graph, view, pattern, backward, counts, end_table)
   }
 
-  Tally { graph, whole: View { piece }, pattern, backward, counts, wider, width }
+  Tally { graph, whole: View { piece }, pattern, backward, counts, end_table }
 }
 
 internal fn Tally.count(self, view: View) -> Int {
@@ -75,7 +75,7 @@ internal fn Tally.ends(self, view: View) -> Ends<T> {
   proved require @has_ends(view)
   claim result.describe(list_of(@graph, view), @pattern.size - 1)
 
-  ends = @graph.ends_of(view.piece, @wider).narrowed(@pattern.size - 1)
+  ends = @end_table.get(@graph, view.piece).narrowed(@pattern.size - 1)
   if view.is_backward { ends.reversed() } else { ends }
 }
 
@@ -84,44 +84,16 @@ pub fn Tally.pattern_for(self, view: View) -> [T] {
   if view.is_backward { @backward } else { @pattern }
 }
 
-// Works out the ends of these views' pieces, if the recorded ones are too narrow.
-fn wider_ends<T: Owned + Copy>(graph: Graph<T>, needed: [View], width: Size) -> Map<Slot, Ends<T>> {
-  proved require every at, view in needed {
-    graph.has(view.piece) and every inner: View {
-      if view.is_made_from(inner, graph) { needed[..at].has(inner) }
-    }
-  }
-
-  claim every view in needed {
-    graph.has_inner_ends(graph.nodes[view.piece.index], result, width)
-  }
-
-  var wider = Map<Slot, Ends<T>>()
-  if width == graph.end_size { return wider }
-  for at, view in needed {
-    invariant every piece, ends in wider { ends.describe(graph.expanded(piece), width) }
-    invariant every done in needed[..at] {
-      wider.has(done.piece) and graph.has_inner_ends(graph.nodes[done.piece.index], wider, width)
-    }
-
-    proof inner_ends_are_known(graph, view, wider, width)
-    wider[view.piece] = graph.ends_for(graph.nodes[view.piece.index], wider, width)
-  }
-
-  wider
-}
-
 fn count_view<T: Owned + Copy + Equal>(
   graph: Graph<T>,
   view: View,
   forward: [T],
   backward: [T],
   counts: Map<View, Int>,
-  wider: Map<Slot, Ends<T>>,
-  width: Size,
+  end_table: EndTable<T>,
 ) -> Int {
-  proved require 0 < forward.size <= width + 1 and graph.expanded(view.piece).size > 0
-  proved require graph.has_inner_ends(graph.nodes[view.piece.index], wider, width)
+  proved require 0 < forward.size <= end_table.width + 1 and graph.expanded(view.piece).size > 0
+  proved require end_table.has_inner_ends(graph, graph.nodes[view.piece.index])
   proved require view.is_ready(counts, graph)
   proved require identical(backward, forward.reversed()) and are_counts(graph, counts, forward)
   spec list = graph.expanded(view.piece)
@@ -131,13 +103,13 @@ fn count_view<T: Owned + Copy + Equal>(
   pattern = if view.is_backward { backward } else { forward }
   match graph.nodes[view.piece.index].shape {
     :literal(items) => scan(items, pattern)
-    :concat(parts) => count_parts(graph, view, parts, pattern, counts, wider, width).0
+    :concat(parts) => count_parts(graph, view, parts, pattern, counts, end_table).0
     :repeat(unit, times) => count_copies(
       counts[view.of(unit)],
-      graph.ends_of(unit, wider),
+      end_table.get(graph, unit),
       times,
       pattern,
-      width,
+      end_table.width,
       graph.nodes[unit.index].expansion,
     )
     :reversal(original) => {
@@ -158,13 +130,12 @@ fn count_parts<T: Owned + Copy + Equal>(
   parts: [Part],
   pattern: [T],
   counts: Map<View, Int>,
-  wider: Map<Slot, Ends<T>>,
-  width: Size,
+  end_table: EndTable<T>,
 ) -> (Int, Ends<T>) {
-  proved require 0 < pattern.size <= width + 1 and graph.has(view.piece)
+  proved require 0 < pattern.size <= end_table.width + 1 and graph.has(view.piece)
   proved require graph.nodes[view.piece.index].shape is :concat(all) and parts.is_prefix_of(all)
   proved require every part in parts {
-    graph.has_ends(part.piece, wider, width)
+    end_table.has_ends(graph, part.piece)
       and (part.start == part.end
         or (counts.get(view.of(part.piece)) is some(once)
           and once == occurrences(graph.expanded(part.piece), pattern)))
@@ -184,7 +155,7 @@ fn count_parts<T: Owned + Copy + Equal>(
     if part.start == part.end { continue }
     prove identical(list[..part.end], list[..part.start] + graph.expanded(part.piece))
     proof occurrences_join(list[..part.start], graph.expanded(part.piece), pattern)
-    ends = graph.ends_of(part.piece, wider)
+    ends = end_table.get(graph, part.piece)
     total += counts[view.of(part.piece)] + across(so_far, ends, pattern)
     so_far.append(ends, reach)
   }
@@ -255,7 +226,7 @@ pub fn scan<T: Owned + Copy + Equal>(items: [T], pattern: [T]) -> Int {
 // Whether a view adds items to the whole piece, and so was counted.
 pub spec fn Tally.covers(self, view: View) -> Bool { @counts.has(view) }
 
-pub spec fn Tally.has_ends(self, view: View) -> Bool { @graph.has_ends(view.piece, @wider, @width) }
+pub spec fn Tally.has_ends(self, view: View) -> Bool { @end_table.has_ends(@graph, view.piece) }
 
 spec fn are_counts<T: Owned + Copy + Equal>(
   graph: Graph<T>,
@@ -270,37 +241,4 @@ spec fn are_counts<T: Owned + Copy + Equal>(
 pub proof fn inner_is_covered<T: Owned + Copy + Equal>(tally: Tally<T>, view: View, inner: View) {
   require tally.covers(view), view.is_made_from(inner, tally.graph)
   claim tally.covers(inner) and tally.has_ends(inner)
-}
-
-// The views leave out empty pieces, whose recorded ends are right at any width.
-proof fn inner_ends_are_known<T: Owned + Copy>(
-  graph: Graph<T>,
-  view: View,
-  wider: Map<Slot, Ends<T>>,
-  width: Size,
-) {
-  require graph.has(view.piece)
-  require every piece, ends in wider { ends.describe(graph.expanded(piece), width) }
-  require every inner: View {
-    if view.is_made_from(inner, graph) { wider.has(inner.piece) }
-  }
-
-  claim graph.has_inner_ends(graph.nodes[view.piece.index], wider, width)
-
-  match graph.nodes[view.piece.index].shape {
-    :literal(_) => {}
-    :concat(parts) => {
-      prove every part in parts { graph.has_ends(part.piece, wider, width) } by {
-        cases view.is_made_from(view.of(part.piece), graph)
-      }
-    }
-    :repeat(unit, _) => {
-      prove graph.has_ends(unit, wider, width) by { cases view.is_made_from(view.of(unit), graph) }
-    }
-    :reversal(original) => {
-      prove graph.has_ends(original, wider, width) by {
-        cases view.is_made_from(view.of(original).reversed(), graph)
-      }
-    }
-  }
 }

@@ -2,6 +2,7 @@
 //
 // Pieces can nest as deeply as memory allows, so nothing that walks them may recurse.
 
+import ./end_tables { EndTable }
 import ./ends { Ends }
 import ./lists { Expansion, repeated }
 import ./views { View }
@@ -129,7 +130,7 @@ fn Graph.add(edit self, take node: Node<T>) -> Slot {
   proved require follows_shape(node, @nodes, @nodes.size)
   claim @added(result, old self) and identical(@nodes[result.index], node)
 
-  ends = @ends_for(node, Map(), @end_size)
+  ends = EndTable<T> { width: @end_size }.work_out(self, node)
   piece = Slot { index: @nodes.size }
   core = @wrapped_core(node) else View { piece }
   @nodes.push(node)
@@ -151,35 +152,6 @@ fn Graph.wrapped_core(self, node: Node<T>) -> View? {
     }
     :repeat(unit, times) => if times == 1 { @cores[unit.index] } else { none }
     :reversal(original) => @cores[original.index].reversed()
-  }
-}
-
-// Returns a piece's ends from a table of wider ones, or else those that were recorded.
-internal fn Graph.ends_of(self, piece: Slot, wider: Map<Slot, Ends<T>>) -> read Ends<T> {
-  proved require @has(piece)
-
-  wider.get(piece) else @ends[piece.index]
-}
-
-// Works out a node's ends from those of the pieces that it's built from.
-internal fn Graph.ends_for(self, node: Node<T>, wider: Map<Slot, Ends<T>>, width: Size) -> Ends<T> {
-  proved require follows_shape(node, @nodes, @nodes.size) and @has_inner_ends(node, wider, width)
-  claim result.describe(node.expansion.items, width)
-
-  match node.shape {
-    :literal(items) => Ends<T>.of(items, width)
-    :concat(parts) => {
-      var ends = Ends<T> {}
-      for at, part in parts {
-        invariant ends.describe(node.expansion.items[..end_of(parts, at)], width)
-
-        ends.append(@ends_of(part.piece, wider), width)
-      }
-
-      ends
-    }
-    :repeat(unit, times) => @ends_of(unit, wider).repeat(times, width, @nodes[unit.index].expansion)
-    :reversal(original) => @ends_of(original, wider).reversed()
   }
 }
 
@@ -224,7 +196,7 @@ pub spec fn Graph.added(self, piece: Slot, earlier: Graph<T>) -> Bool {
 }
 
 // Whether a node's expansion is what its shape makes out of the first `count` nodes.
-spec fn follows_shape<T: Owned>(node: Node<T>, nodes: [Node<T>], count: Int) -> Bool {
+pub spec fn follows_shape<T: Owned>(node: Node<T>, nodes: [Node<T>], count: Int) -> Bool {
   node.length == node.expansion.items.size and match node.shape {
     :literal(items) => identical(node.expansion.items, items)
     :concat(parts) => are_parts_of(parts, node.expansion.items, nodes, count)
@@ -264,25 +236,6 @@ pub spec fn are_parts_of<T: Owned>(
 // Where the first few parts end.
 pub spec fn end_of(parts: [Part], count: Int) -> Int {
   if 0 < count <= parts.size { parts[count - 1].end } else { 0 }
-}
-
-// Whether `ends_of` gives a piece's ends at this width.
-pub spec fn Graph.has_ends(self, piece: Slot, wider: Map<Slot, Ends<T>>, width: Int) -> Bool {
-  @has(piece) and @ends_of(piece, wider).describe(@expanded(piece), width)
-}
-
-// Whether it does for each piece that a node is built from.
-pub spec fn Graph.has_inner_ends(
-  self,
-  node: Node<T>,
-  wider: Map<Slot, Ends<T>>,
-  width: Int,
-) -> Bool {
-  match node.shape {
-    :literal(_) => true
-    :concat(parts) => every part in parts { @has_ends(part.piece, wider, width) }
-    :repeat(inner, _) | :reversal(inner) => @has_ends(inner, wider, width)
-  }
 }
 
 pub proof fn parts_ascend(parts: [Part], earlier: Int, later: Int) {

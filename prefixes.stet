@@ -58,7 +58,7 @@ fn Tally.count_one_level(self, prefix: Prefix) -> (Int, Prefix?) {
       prove @has_prefix(rest)
       prove identical(@items_of(prefix), done + @items_of(rest))
       proof occurrences_join(done, @items_of(rest), pattern)
-      (count, before) = count_parts(@graph, view, parts[..n], pattern, @counts, @wider, @width)
+      (count, before) = count_parts(@graph, view, parts[..n], pattern, @counts, @end_table)
       (count + @count_into(before, rest), rest)
     }
     :repeat(unit, times) => {
@@ -72,9 +72,9 @@ fn Tally.count_one_level(self, prefix: Prefix) -> (Int, Prefix?) {
       proof occurrences_join(done, @items_of(rest), pattern)
       if copies == 0 { return (0, rest) }
 
-      ends = @graph.ends_of(unit, @wider)
+      ends = @end_table.get(@graph, unit)
       expansion = @graph.nodes[unit.index].expansion
-      count = count_copies(@count(rest.view), ends, copies, pattern, @width, expansion)
+      count = count_copies(@count(rest.view), ends, copies, pattern, @end_table.width, expansion)
       before = ends.narrowed(reach).repeat(copies, reach, expansion)
       (count + @count_into(before, rest), rest)
     }
@@ -95,14 +95,14 @@ fn Tally.count_one_level(self, prefix: Prefix) -> (Int, Prefix?) {
 
 // Counts the matches that start before a prefix and end inside it.
 fn Tally.count_into(self, before: Ends<T>, prefix: Prefix) -> Int {
-  proved require @has_prefix(prefix) and @graph.has_ends(prefix.view.piece, @wider, @width)
+  proved require @has_prefix(prefix) and @end_table.has_ends(@graph, prefix.view.piece)
   claim result == occurrences(
     before.tail + first_of(@items_of(prefix), @pattern.size - 1),
     prefix.view.reading(@pattern),
   )
 
   pattern = @pattern_for(prefix.view)
-  ends = @graph.ends_of(prefix.view.piece, @wider)
+  ends = @end_table.get(@graph, prefix.view.piece)
   scan(before.tail + ends.head.first_items(min(prefix.size, pattern.size - 1)), pattern)
 }
 
