@@ -4,8 +4,8 @@ import ./end_tables { EndTable }
 import ./ends { Ends }
 import ./graph { Graph, Part, Slot, end_of, part_at }
 import ./lists {
-  Expansion, first_of, last_of, occurrences, occurrences_join, occurrences_of_repeat,
-  occurrences_reversed, repeated, repeats_add,
+  first_of, occurrences, occurrences_join, occurrences_of_repeat, occurrences_reversed, repeated,
+  repeats_add,
 }
 import ./matches { prefix_of_reversal }
 import ./termination { check_less }
@@ -23,12 +23,8 @@ pub type Tally<T: Owned + Copy + Equal> {
   end_table: EndTable<T>,
 }
   claim 0 < @pattern.size <= @end_table.width + 1 and identical(@backward, @pattern.reversed())
-  claim @counts.has(@whole) and not @whole.is_backward and are_counts(@graph, @counts, @pattern)
-  claim every view, _ in @counts {
-    @graph.expanded(view.piece).size > 0
-      and view.is_ready(@counts, @graph)
-      and @end_table.has_inner_ends(@graph, @graph.nodes[view.piece.index])
-  }
+  claim not @whole.is_backward and are_counts(@graph, @counts, @pattern)
+  claim every view, _ in @counts { can_count(@graph, view, @counts, @end_table) }
 
 pub fn count<T: Owned + Copy + Equal>(graph: Graph<T>, piece: Slot, pattern: [T]) -> Int {
   require graph.has(piece), pattern.size > 0
@@ -41,24 +37,30 @@ pub fn count<T: Owned + Copy + Equal>(graph: Graph<T>, piece: Slot, pattern: [T]
 pub fn Tally.new(graph: Graph<T>, piece: Slot, pattern: [T]) -> Tally<T> {
   require graph.has(piece), 0 < pattern.size <= graph.length(piece)
   claim identical(result.graph, graph) and identical(result.pattern, pattern)
-  claim result.whole == View { piece }
+  claim result.whole == View { piece } and result.is_complete()
 
   needed = views.needed_for(graph, piece)
 
   // A match across a join has at most `pattern.size - 1` items on either side.
   end_table = EndTable<T>.new(graph, needed, pattern.size - 1)
 
-  backward = pattern.reversed()
-  var counts = Map<View, Int>()
-  for at, view in needed {
-    // Each count is right because the counts that it's added up from are.
-    invariant are_counts(graph, counts, pattern)
-    invariant every done in needed[..at] { counts.has(done) }
-
-    counts[view] = count_view(graph, view, pattern, backward, counts, end_table)
+  var tally = Tally {
+    graph,
+    whole: View { piece },
+    pattern,
+    backward: pattern.reversed(),
+    counts: Map(),
+    end_table,
   }
 
-  Tally { graph, whole: View { piece }, pattern, backward, counts, end_table }
+  // Each count is right because the counts that it's added up from are.
+  for at, view in needed {
+    invariant every done in needed[..at] { tally.covers(done) }
+
+    tally.counts[view] = tally.count_view(view)
+  }
+
+  tally
 }
 
 internal fn Tally.count(self, view: View) -> Int {
@@ -79,72 +81,45 @@ internal fn Tally.ends(self, view: View) -> Ends<T> {
   if view.is_backward { ends.reversed() } else { ends }
 }
 
-// The pattern to look for in a view's piece.
+// Looking for a pattern in a backward view is looking for its reverse in the piece itself.
 pub fn Tally.pattern_for(self, view: View) -> [T] {
   if view.is_backward { @backward } else { @pattern }
 }
 
-fn count_view<T: Owned + Copy + Equal>(
-  graph: Graph<T>,
-  view: View,
-  forward: [T],
-  backward: [T],
-  counts: Map<View, Int>,
-  end_table: EndTable<T>,
-) -> Int {
-  proved require 0 < forward.size <= end_table.width + 1 and graph.expanded(view.piece).size > 0
-  proved require end_table.has_inner_ends(graph, graph.nodes[view.piece.index])
-  proved require view.is_ready(counts, graph)
-  proved require identical(backward, forward.reversed()) and are_counts(graph, counts, forward)
-  spec list = graph.expanded(view.piece)
-  claim result == occurrences(list, view.reading(forward))
+// Works out a view's count from those of the views that it's made from.
+fn Tally.count_view(self, view: View) -> Int {
+  proved require can_count(@graph, view, @counts, @end_table)
+  claim result == occurrences(@graph.expanded(view.piece), view.reading(@pattern))
 
-  // Looking for a pattern in a backward view is looking for its reverse in the piece itself.
-  pattern = if view.is_backward { backward } else { forward }
-  match graph.nodes[view.piece.index].shape {
-    :literal(items) => scan(items, pattern)
-    :concat(parts) => count_parts(graph, view, parts, pattern, counts, end_table).0
-    :repeat(unit, times) => count_copies(
-      counts[view.of(unit)],
-      end_table.get(graph, unit),
-      times,
-      pattern,
-      end_table.width,
-      graph.nodes[unit.index].expansion,
-    )
+  match @graph.nodes[view.piece.index].shape {
+    :literal(items) => scan(items, @pattern_for(view))
+    :concat(parts) => @count_parts(view, parts).0
+    :repeat(unit, times) => @count_copies(view.of(unit), times)
     :reversal(original) => {
       proof {
-        occurrences_reversed(graph.expanded(original), pattern)
-        reversed_twice(forward)
+        occurrences_reversed(@graph.expanded(original), @pattern_for(view))
+        reversed_twice(@pattern)
       }
 
-      counts[view.of(original).reversed()]
+      @counts[view.of(original).reversed()]
     }
   }
 }
 
 // Counts in the first few parts of a concatenation, and also returns the ends of those together.
-fn count_parts<T: Owned + Copy + Equal>(
-  graph: Graph<T>,
-  view: View,
-  parts: [Part],
-  pattern: [T],
-  counts: Map<View, Int>,
-  end_table: EndTable<T>,
-) -> (Int, Ends<T>) {
-  proved require 0 < pattern.size <= end_table.width + 1 and graph.has(view.piece)
-  proved require graph.nodes[view.piece.index].shape is :concat(all) and parts.is_prefix_of(all)
+fn Tally.count_parts(self, view: View, parts: [Part]) -> (Int, Ends<T>) {
+  proved require @graph.has(view.piece)
+  proved require @graph.nodes[view.piece.index].shape is :concat(all) and parts.is_prefix_of(all)
   proved require every part in parts {
-    end_table.has_ends(graph, part.piece)
-      and (part.start == part.end
-        or (counts.get(view.of(part.piece)) is some(once)
-          and once == occurrences(graph.expanded(part.piece), pattern)))
+    @has_ends(view.of(part.piece)) and (part.start == part.end or @covers(view.of(part.piece)))
   }
 
-  spec list = graph.expanded(view.piece)
+  spec list = @graph.expanded(view.piece)
   spec joined = list[..end_of(parts, parts.size)]
-  claim result.0 == occurrences(joined, pattern) and result.1.describe(joined, pattern.size - 1)
+  claim result.0 == occurrences(joined, view.reading(@pattern))
+  claim result.1.describe(joined, @pattern.size - 1)
 
+  pattern = @pattern_for(view)
   reach = pattern.size - 1
   var total = 0, so_far = Ends<T> {}
   for at, part in parts {
@@ -153,31 +128,26 @@ fn count_parts<T: Owned + Copy + Equal>(
     invariant total == occurrences(done, pattern) and so_far.describe(done, reach)
 
     if part.start == part.end { continue }
-    prove identical(list[..part.end], list[..part.start] + graph.expanded(part.piece))
-    proof occurrences_join(list[..part.start], graph.expanded(part.piece), pattern)
-    ends = end_table.get(graph, part.piece)
-    total += counts[view.of(part.piece)] + across(so_far, ends, pattern)
+    prove identical(list[..part.end], list[..part.start] + @graph.expanded(part.piece))
+    proof occurrences_join(list[..part.start], @graph.expanded(part.piece), pattern)
+    ends = @end_table.get(@graph, part.piece)
+    total += @counts[view.of(part.piece)] + across(so_far.tail, ends.head, pattern)
     so_far.append(ends, reach)
   }
 
   (total, so_far)
 }
 
-// Counts in some copies of a unit, given the count in one copy.
-fn count_copies<T: Owned + Copy + Equal>(
-  once: Int,
-  ends: Ends<T>,
-  times: Int,
-  pattern: [T],
-  width: Size,
-  expansion: ProofOnly<Expansion<T>>,
-) -> Int {
-  spec unit = expansion.items
-  proved require 0 < pattern.size <= width + 1 and ends.describe(unit, width)
-  proved require times > 0 and unit.size > 0 and once == occurrences(unit, pattern)
-  proved require repeated(unit, times).size <= Int.max_value()
-  claim result == occurrences(repeated(unit, times), pattern)
+// Counts in some copies of a view's piece.
+fn Tally.count_copies(self, view: View, times: Int) -> Int {
+  spec unit = @graph.expanded(view.piece)
+  proved require @covers(view) and @has_ends(view)
+  proved require times > 0 and repeated(unit, times).size <= Int.max_value()
+  claim result == occurrences(repeated(unit, times), view.reading(@pattern))
 
+  once = @counts[view]
+  ends = @end_table.get(@graph, view.piece)
+  pattern = @pattern_for(view)
   reach = pattern.size - 1
   var total = 0, so_far = Ends<T> {}, copies = 0
   while copies < times and so_far.tail.size < reach {
@@ -186,7 +156,7 @@ fn count_copies<T: Owned + Copy + Equal>(
     decreases times - copies
 
     proof occurrences_join(repeated(unit, copies), unit, pattern)
-    total += once + across(so_far, ends, pattern)
+    total += once + across(so_far.tail, ends.head, pattern)
     so_far.append(ends, reach)
     copies += 1
   }
@@ -194,16 +164,16 @@ fn count_copies<T: Owned + Copy + Equal>(
   // The tail is full, so each of the remaining joins looks the same.
   if copies == times { return total }
   proof occurrences_of_repeat(unit, copies, times, pattern)
-  total + (times - copies) * (once + across(so_far, ends, pattern))
+  total + (times - copies) * (once + across(so_far.tail, ends.head, pattern))
 }
 
-// Counts the matches that start before a join and end after it.
-fn across<T: Owned + Copy + Equal>(before: Ends<T>, after: Ends<T>, pattern: [T]) -> Int {
+// Counts the matches that start before a join and end after it, given the items on either side.
+fn across<T: Owned + Copy + Equal>(before: [T], after: [T], pattern: [T]) -> Int {
   require pattern.size > 0
-  claim result == occurrences(before.tail + first_of(after.head, pattern.size - 1), pattern)
+  claim result == occurrences(before + first_of(after, pattern.size - 1), pattern)
 
-  var window = copy before.tail
-  window.extend(after.head.first_items(pattern.size - 1))
+  var window = copy before
+  window.extend(after.first_items(pattern.size - 1))
   scan(window, pattern)
 }
 
@@ -223,10 +193,25 @@ pub fn scan<T: Owned + Copy + Equal>(items: [T], pattern: [T]) -> Int {
 
 // The claims above are written in terms of these definitions, which are never compiled.
 
-// Whether a view adds items to the whole piece, and so was counted.
+// Whether a view has been counted. If it has, so has each view that it's made from.
 pub spec fn Tally.covers(self, view: View) -> Bool { @counts.has(view) }
 
+// Whether every view that adds items to the whole piece has, as it has once `new` returns.
+pub spec fn Tally.is_complete(self) -> Bool { @covers(@whole) }
+
 pub spec fn Tally.has_ends(self, view: View) -> Bool { @end_table.has_ends(@graph, view.piece) }
+
+// Whether a view has items, and the counts and ends are known for all that it's made from.
+spec fn can_count<T: Owned + Copy>(
+  graph: Graph<T>,
+  view: View,
+  counts: Map<View, Int>,
+  end_table: EndTable<T>,
+) -> Bool {
+  graph.expanded(view.piece).size > 0
+    and view.is_ready(counts, graph)
+    and end_table.has_inner_ends(graph, graph.nodes[view.piece.index])
+}
 
 spec fn are_counts<T: Owned + Copy + Equal>(
   graph: Graph<T>,

@@ -7,7 +7,7 @@ data Prefix { view: View, size: Int }
 // Counts the matches in the whole piece's first `size` items.
 internal fn Tally.count_prefix(self, size: Int) -> Int {
   spec list = @graph.expanded(@whole.piece)
-  proved require 0 <= size <= list.size
+  proved require @is_complete() and 0 <= size <= list.size
   claim result == occurrences(list[..size], @pattern)
 
   if size == 0 { return 0 }
@@ -58,8 +58,8 @@ fn Tally.count_one_level(self, prefix: Prefix) -> (Int, Prefix?) {
       prove @has_prefix(rest)
       prove identical(@items_of(prefix), done + @items_of(rest))
       proof occurrences_join(done, @items_of(rest), pattern)
-      (count, before) = count_parts(@graph, view, parts[..n], pattern, @counts, @end_table)
-      (count + @count_into(before, rest), rest)
+      (count, before) = @count_parts(view, parts[..n])
+      (count + across(before.tail, @head_of(rest), pattern), rest)
     }
     :repeat(unit, times) => {
       copies = (size - 1) / @graph.length(unit)
@@ -74,9 +74,9 @@ fn Tally.count_one_level(self, prefix: Prefix) -> (Int, Prefix?) {
 
       ends = @end_table.get(@graph, unit)
       expansion = @graph.nodes[unit.index].expansion
-      count = count_copies(@count(rest.view), ends, copies, pattern, @end_table.width, expansion)
+      count = @count_copies(rest.view, copies)
       before = ends.narrowed(reach).repeat(copies, reach, expansion)
-      (count + @count_into(before, rest), rest)
+      (count + across(before.tail, @head_of(rest), pattern), rest)
     }
     // The matches that don't end by the cut are those that start before it in the original.
     :reversal(original) => {
@@ -93,17 +93,14 @@ fn Tally.count_one_level(self, prefix: Prefix) -> (Int, Prefix?) {
   }
 }
 
-// Counts the matches that start before a prefix and end inside it.
-fn Tally.count_into(self, before: Ends<T>, prefix: Prefix) -> Int {
-  proved require @has_prefix(prefix) and @end_table.has_ends(@graph, prefix.view.piece)
-  claim result == occurrences(
-    before.tail + first_of(@items_of(prefix), @pattern.size - 1),
-    prefix.view.reading(@pattern),
-  )
+// The first few items of a prefix, which are at least as many as a match can reach from before it.
+fn Tally.head_of(self, prefix: Prefix) -> [T] {
+  proved require @has_prefix(prefix) and @has_ends(prefix.view)
 
-  pattern = @pattern_for(prefix.view)
-  ends = @end_table.get(@graph, prefix.view.piece)
-  scan(before.tail + ends.head.first_items(min(prefix.size, pattern.size - 1)), pattern)
+  spec reach = @pattern.size - 1
+  claim identical(first_of(result, reach), first_of(@items_of(prefix), reach))
+
+  @end_table.get(@graph, prefix.view.piece).head.first_items(prefix.size)
 }
 
 // The claims above are written in terms of these definitions, which are never compiled.

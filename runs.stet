@@ -35,7 +35,7 @@ data Use { first: Int, offset: Int }
 // Returns the positions of the whole piece's matches numbered from..to.
 internal fn positions<T: Owned + Copy + Equal>(tally: Tally<T>, from: Int, to: Int) -> List<Int> {
   spec list = tally.graph.expanded(tally.whole.piece)
-  proved require 0 <= from <= to <= occurrences(list, tally.pattern)
+  proved require tally.is_complete() and 0 <= from <= to <= occurrences(list, tally.pattern)
   claim result.size == to - from
   claim every at, position in result { position == position_of(list, tally.pattern, from + at) }
 

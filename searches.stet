@@ -104,7 +104,7 @@ pub fn first_few<T: Owned + Copy + Equal>(
 // Counts the matches that start before a position, wherever they end.
 fn starting_before<T: Owned + Copy + Equal>(tally: Tally<T>, position: Int) -> Int {
   spec list = tally.graph.expanded(tally.whole.piece)
-  proved require 0 <= position <= list.size
+  proved require tally.is_complete() and 0 <= position <= list.size
   claim result == matches_before(list, tally.pattern, position)
 
   room = tally.graph.length(tally.whole.piece) - position
