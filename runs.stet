@@ -1,8 +1,12 @@
 // Finds matches by their numbers. A view's matches fall into runs, each of which is either inside
 // one inner view or across one join, and a Tally says how many each has without looking inside it.
 //
-// A search may only take a few times as long as a count, whose time depends on the order in which
-// it joins parts and compares items. So both do that in the order that each piece was built in.
+// Match numbers and positions here are as read, so in a backward view they start from the far end
+// of its piece. Those whose names begin with `built` start from the piece's own start instead.
+//
+// Items always stay as built. A search may only take a few times as long as a count, and joining
+// parts or comparing items can be far slower in one order than in the other. A count does each in
+// the order that the piece was built in, so a search has to as well, even in a backward view.
 import ./counts { Tally, inner_is_covered, scan }
 import ./ends { Ends }
 import ./graph { Graph, Part, Slot, end_of }
@@ -182,6 +186,7 @@ fn split<T: Owned + Copy + Equal>(
   }
 }
 
+// Goes through the parts as built, and has `view.range` renumber each wanted run as it's read.
 fn split_concat<T: Owned + Copy + Equal>(
   tally: Tally<T>,
   view: View,
@@ -195,54 +200,54 @@ fn split_concat<T: Owned + Copy + Equal>(
 
   pattern = tally.pattern_for(view)
   (total, length) = (tally.count(view), tally.graph.length(view.piece))
-  (wanted_from, wanted_to) = view.range(from, to, total)
+  (built_from, built_to) = view.range(from, to, total)
 
-  spec built = tally.graph.expanded(view.piece)
-  var runs = List<Run>(), number = 0, so_far = Ends<T> {}
+  // `built_count` is how many matches the parts so far have.
+  var runs = List<Run>(), built_count = 0, so_far = Ends<T> {}
   for at, part in parts {
-    spec done = built[..end_of(parts, at)]
+    spec done = tally.graph.expanded(view.piece)[..end_of(parts, at)]
 
-    invariant number == occurrences(done, pattern) and so_far.describe(done, pattern.size - 1)
+    invariant built_count == occurrences(done, pattern) and so_far.describe(done, pattern.size - 1)
     invariant every run in runs { run.is_part_of(tally, view) and run.needs() == 0 }
-    invariant (runs.size > 0) == (number > wanted_from)
+    invariant (runs.size > 0) == (built_count > built_from)
     invariant runs.size == 0
       or if view.is_backward {
-        runs[runs.size - 1].has(max(from, total - number))
+        runs[runs.size - 1].has(max(from, total - built_count))
       } else {
         runs[0].has(from)
       }
 
-    if number >= wanted_to { break }
+    if built_count >= built_to { break }
     if part.start == part.end { continue }
 
     inner = view.of(part.piece)
     proof matches_of_part(tally, view, parts, at)
     ends = tally.ends(View { piece: part.piece })
     join = copy so_far.tail + ends.head
-    first = number + scan(join, pattern)
-    end = first + tally.count(inner)
 
-    if max(number, wanted_from) < min(first, wanted_to) {
-      (low, high) = view.range(number, first, total)
-      start = part.start - so_far.tail.size
-      runs.push(Run {
-        first: max(low, from),
-        end: min(high, to),
-        offset: view.range(start, start + join.size, length).0,
-        source: :listed(scan_for(tally, view, join, max(low, from) - low, min(high, to) - low)),
-      })
+    // As built, the matches across the join come first, and then those inside the part.
+    built_inside = built_count + scan(join, pattern)
+    built_end = built_inside + tally.count(inner)
+
+    if max(built_count, built_from) < min(built_inside, built_to) {
+      (first, end) = view.range(built_count, built_inside, total)
+      built_offset = part.start - so_far.tail.size
+      offset = view.range(built_offset, built_offset + join.size, length).0
+      listed = scan_for(tally, view, join, max(first, from) - first, min(end, to) - first)
+      runs.push(Run { first: max(first, from), end: min(end, to), offset, source: :listed(listed) })
     }
 
-    if max(first, wanted_from) < min(end, wanted_to) {
-      (low, high) = view.range(first, end, total)
+    if max(built_inside, built_from) < min(built_end, built_to) {
+      (first, end) = view.range(built_inside, built_end, total)
       offset = view.range(part.start, part.end, length).0
-      runs.push(Run { first: low, end: high, offset, source: :inside(inner) })
+      runs.push(Run { first, end, offset, source: :inside(inner) })
     }
 
     so_far.append(ends, pattern.size - 1)
-    number = end
+    built_count = built_end
   }
 
+  // A backward view comes to the last part's runs first.
   if view.is_backward { runs.reverse() }
   runs
 }
@@ -273,17 +278,10 @@ fn run_in_repeat<T: Owned + Copy + Equal>(
     matches_recur(items, times, tally.pattern)
   }
 
-  ends = tally.ends(inner)
-  expansion: ProofOnly<Expansion<T>> = proof_only(Expansion { items })
-  var join = ends.tail + ends.repeat(times - 1, tally.pattern.size - 1, expansion).head
-  spec as_read = join
-  if view.is_backward { join.reverse() }
-
   // The same matches start in each copy, until they run off the end of the last.
   once = tally.count(inner)
+  join = join_after_first_copy(tally, inner, times)
   per_copy = once + scan(join, tally.pattern_for(view))
-  prove identical(as_read, first_join(items, times, tally.pattern))
-  prove identical(view.reading(join), as_read)
   proof occurrences_reversed(join, tally.pattern)
   prove per_copy == period_of(items, times, tally.pattern) and per_copy > 0
   if per_copy <= min(from, known) {
@@ -306,12 +304,32 @@ fn run_in_repeat<T: Owned + Copy + Equal>(
 
   end = first + min(per_copy, to - first)
   listed = scan_for(tally, view, join, from - first - once, end - first - once)
-  join_start = offset + (tally.graph.length(unit) - ends.tail.size)
+  join_start = offset + max(tally.graph.length(unit) - (tally.pattern.size - 1), 0)
   Run { first: from, end, offset: join_start, source: :listed(listed) }
 }
 
-// Returns the positions of the matches numbered from..to among some items of a view's piece. In a
-// backward view, both numbers and positions are counted from the far end.
+// Returns the items around the join that follows the first copy to be read, as built.
+fn join_after_first_copy<T: Owned + Copy + Equal>(
+  tally: Tally<T>,
+  unit: View,
+  times: Int,
+) -> List<T> {
+  proved require tally.has_ends(unit) and times > 0
+
+  spec items = list_of(tally.graph, unit)
+  claim identical(unit.reading(result), first_join(items, times, tally.pattern))
+
+  // A join has one copy before it and all the rest after, so it has to be put together as read.
+  ends = tally.ends(unit)
+  expansion: ProofOnly<Expansion<T>> = proof_only(Expansion { items })
+  var join = ends.tail + ends.repeat(times - 1, tally.pattern.size - 1, expansion).head
+
+  // But it's scanned as built, or each comparison could go much further than the count's did.
+  if unit.is_backward { join.reverse() }
+  join
+}
+
+// Returns the positions of the matches numbered from..to among some items of a view's piece.
 fn scan_for<T: Owned + Copy + Equal>(
   tally: Tally<T>,
   view: View,
@@ -333,11 +351,11 @@ fn scan_for<T: Owned + Copy + Equal>(
     invariant every at, earlier in found { earlier == position_of(list, tally.pattern, from + at) }
 
     if number == to { break }
-    start = if view.is_backward { last - position } else { position }
+    built_position = if view.is_backward { last - position } else { position }
     proof one_position_more(list, tally.pattern, position)
     proof if view.is_backward { match_is_mirrored(items, tally.pattern, position) }
-    prove is_match_at(list, tally.pattern, position) == is_match_at(items, pattern, start)
-    if items[start..start + pattern.size] == pattern {
+    prove is_match_at(list, tally.pattern, position) == is_match_at(items, pattern, built_position)
+    if items[built_position..built_position + pattern.size] == pattern {
       if number >= from { found.push(position) }
       number += 1
     }
