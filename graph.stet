@@ -214,12 +214,7 @@ spec fn gives_items_of<T: Owned>(view: View, node: Node<T>, nodes: [Node<T>]) ->
   identical(node.expansion.items, view.reading(inner.expansion.items))
 }
 
-pub spec fn are_parts_of<T: Owned>(
-  parts: [Part],
-  whole: [T],
-  nodes: [Node<T>],
-  count: Int,
-) -> Bool {
+spec fn are_parts_of<T: Owned>(parts: [Part], whole: [T], nodes: [Node<T>], count: Int) -> Bool {
   (if parts.size == 0 {
     whole.size == 0
   } else {

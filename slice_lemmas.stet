@@ -1,5 +1,151 @@
-// The lemmas that the proofs in slices.stet use.
+// The definitions and lemmas for the claims in slices.stet. None of this is compiled.
 part of slices
+
+// Whether a cut has some of its piece's items, but not all.
+spec fn Cut.fits<T: Owned + Copy>(self, graph: Graph<T>) -> Bool {
+  size = graph.expanded(@piece).size
+  graph.has(@piece) and 0 <= @from < @to <= size and @to - @from < size
+}
+
+spec fn Cut.list<T: Owned + Copy>(self, graph: Graph<T>) -> [T] {
+  if @fits(graph) { graph.expanded(@piece)[@from..@to] } else { [] }
+}
+
+spec fn Segment.fits<T: Owned + Copy>(self, graph: Graph<T>) -> Bool {
+  match self {
+    :whole(piece) => graph.has(piece)
+    :copies(unit, times) =>
+      graph.has(unit) and times >= 0 and graph.expanded(unit).size * times <= Int.max_value()
+    :literal_items(cut) => cut.fits(graph) and graph.recipe(cut.piece) is :literal
+    :edge(cut) | :reversed_edge(cut) => cut.fits(graph)
+  }
+}
+
+spec fn Segment.list<T: Owned + Copy>(self, graph: Graph<T>) -> [T] {
+  match self {
+    :whole(piece) => graph.expanded(piece)
+    :copies(unit, times) => repeated(graph.expanded(unit), times)
+    :literal_items(cut) | :edge(cut) => cut.list(graph)
+    :reversed_edge(cut) => cut.list(graph).reversed()
+  }
+}
+
+spec fn joined<T: Owned + Copy>(graph: Graph<T>, plan: [Segment]) -> [T] {
+  plan.flat_map(segment => segment.list(graph))
+}
+
+spec fn is_plan_for<T: Owned + Copy>(graph: Graph<T>, plan: [Segment], cut: Cut) -> Bool {
+  (every segment in plan { segment.fits(graph) })
+    and identical(joined(graph, plan), cut.list(graph))
+}
+
+// Whether a segment takes a new piece of its own.
+spec fn Segment.is_new(self) -> Bool {
+  self is :copies(_, _) | :literal_items(_) | :reversed_edge(_)
+}
+
+spec fn new_pieces(plan: [Segment]) -> Int {
+  plan.count(segment => segment.is_new()) + Int(plan.size != 1)
+}
+
+spec fn inner_cuts(plan: [Segment]) -> [Cut] {
+  plan.flat_map(segment => if segment is :edge(inner) | :reversed_edge(inner) {
+    [inner]
+  } else {
+    []
+  })
+}
+
+spec fn allowance_for<T: Owned + Copy>(graph: Graph<T>, cuts: [Cut]) -> Int {
+  claim result >= 0
+
+  cuts.sum(cut => allowance(graph, cut.piece, cut.from) + allowance(graph, cut.piece, cut.to))
+}
+
+// Whether a plan leaves enough of a cut's allowance for the cuts inside it. It uses up at least
+// one, which is why the way down ends.
+spec fn keeps_to_edges<T: Owned + Copy>(graph: Graph<T>, plan: [Segment], cut: Cut) -> Bool {
+  max(new_pieces(plan), 1) + allowance_for(graph, inner_cuts(plan)) <= allowance_for(graph, [cut])
+}
+
+// The piece that a position of a cut should come from, which is the first that's wholly inside it.
+spec fn Cut.source<T: Owned + Copy>(self, graph: Graph<T>, at: Int) -> Place? {
+  first_inside(graph, @piece, @from, @to, @from + at)
+}
+
+spec fn Segment.source<T: Owned + Copy>(self, graph: Graph<T>, at: Int) -> Place? {
+  match self {
+    :whole(piece) => Place { piece, position: at }
+    :copies(unit, _) => Place { piece: unit, position: at % max(graph.expanded(unit).size, 1) }
+    :literal_items(_) => none
+    :edge(cut) => cut.source(graph, at)
+    :reversed_edge(cut) => cut.source(graph, cut.to - cut.from - 1 - at)
+  }
+}
+
+// Whether a segment's items come from where they should, if it starts at this position of a cut.
+spec fn Segment.keeps_sources<T: Owned + Copy>(
+  self,
+  graph: Graph<T>,
+  cut: Cut,
+  start: Int,
+) -> Bool {
+  every at in 0..@list(graph).size { @source(graph, at) == cut.source(graph, start + at) }
+}
+
+spec fn keeps_sources<T: Owned + Copy>(graph: Graph<T>, plan: [Segment], cut: Cut) -> Bool {
+  every n, segment in plan {
+    segment.keeps_sources(graph, cut, joined(graph, plan[..n]).size)
+  }
+}
+
+// Whether a piece is the one for a segment. The pieces from `first_new` on are new.
+spec fn Segment.is_built<T: Owned + Copy>(
+  self,
+  graph: Graph<T>,
+  piece: Slot,
+  made: Map<Cut, Slot>,
+  first_new: Int,
+) -> Bool {
+  graph.has(piece)
+    and (piece.index >= first_new or not @is_new())
+    and match self {
+      :whole(whole) => piece == whole
+      :copies(unit, times) => graph.recipe(piece) == :repeat(unit, times)
+      :literal_items(_) => graph.recipe(piece) is :literal
+      :edge(cut) => made.get(cut) == piece
+      :reversed_edge(cut) => graph.recipe(piece) is :reversal(inner) and made.get(cut) == inner
+    }
+    and graph.expanded(piece).size == @list(graph).size
+}
+
+spec fn is_built<T: Owned + Copy>(
+  graph: Graph<T>,
+  piece: Slot,
+  plan: [Segment],
+  made: Map<Cut, Slot>,
+  first_new: Int,
+) -> Bool {
+  if plan.size == 1 { return plan[0].is_built(graph, piece, made, first_new) }
+  piece.index >= first_new
+    and graph.recipe(piece) is :concat(parts)
+    and parts.size == plan.size
+    and every n, part in parts { plan[n].is_built(graph, part, made, first_new) }
+}
+
+spec fn all_reuse<T: Owned + Copy>(
+  graph: Graph<T>,
+  made: Map<Cut, Slot>,
+  earlier: Graph<T>,
+) -> Bool {
+  every cut, piece in made { reuses(graph, piece, earlier, cut.piece, cut.from, cut.to) }
+}
+
+spec fn are_made<T: Owned + Copy>(graph: Graph<T>, made: Map<Cut, Slot>) -> Bool {
+  every cut, piece in made {
+    cut.fits(graph) and graph.has(piece) and identical(graph.expanded(piece), cut.list(graph))
+  }
+}
 
 // Adding pieces doesn't change what a plan stands for.
 proof fn plan_is_kept<T: Owned + Copy>(earlier: Graph<T>, later: Graph<T>, plan: [Segment]) {
