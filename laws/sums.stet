@@ -1,5 +1,6 @@
-// Adding isn't associative where it overflows, so this proves that the usual way to take a total,
-// which the demo and README.md use, gives the exact one.
+// Adding isn't associative where it overflows, so this proves that a fold which adds with
+// `checked_add` still gives the exact total. It's only proved where the items are Ints, so it
+// doesn't cover the sums in the demo and README.md, though they add in the same way.
 part of proved
 
 // This is a record, since a bare Int in a lemma's signature would have no limits.
