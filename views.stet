@@ -12,8 +12,8 @@ pub fn View.of(self, inner: Slot) -> View { View { piece: inner, is_backward: @i
 pub fn View.reversed(self) -> View { View { piece: @piece, is_backward: not @is_backward } }
 
 // The index, among `count` things, of the one that this view comes to after `skipped` others.
-pub fn View.index(self, skipped: Int, count: Int) -> Int {
-  require 0 <= skipped < count
+internal fn View.index(self, skipped: Int, count: Int) -> Int {
+  proved require 0 <= skipped < count
 
   if @is_backward { count - 1 - skipped } else { skipped }
 }
