@@ -5,6 +5,7 @@
 import ./end_tables { EndTable }
 import ./ends { Ends }
 import ./lists { Expansion, repeated }
+import ./ownership { Owner, Piece }
 import ./views { View }
 
 // A piece's place in its container, which is how the package itself refers to it.
@@ -29,7 +30,10 @@ pub type Graph<T: Owned + Copy> {
   // A wrapper is a piece that gets all its items from one use of another. A piece's core is its
   // view of the first that isn't a wrapper, going down from the piece itself.
   pub readonly cores: List<View>,
+  // This is told of each piece as it's added, since stamping them afterward slows a slice down.
+  pub readonly owner: Owner,
 }
+  claim @owner.stamp_count() == @nodes.size
   claim every index, node in @nodes { follows_shape(node, @nodes, index) }
   claim @ends.size == @nodes.size
     and every index, ends in @ends { ends.describe(@nodes[index].expansion.items, @end_size) }
@@ -37,10 +41,23 @@ pub type Graph<T: Owned + Copy> {
     core.piece.index <= index and gives_items_of(core, @nodes[index], @nodes)
   }
 
-pub fn Graph.new(end_size: Size) -> Graph<T> {
-  claim result.nodes.size == 0 and result.end_size == end_size
+pub fn Graph.new(end_size: Size, id: Int) -> Graph<T> {
+  claim result.nodes.size == 0 and result.end_size == end_size and result.owner.id == id
 
-  Graph { nodes: [], end_size, ends: [], cores: [] }
+  Graph { nodes: [], end_size, ends: [], cores: [], owner: Owner.new(id) }
+}
+
+pub fn Graph.copy_with_id(self, id: Int) -> Graph<T> {
+  claim identical(result.nodes, @nodes) and result.end_size == @end_size and result.owner.id == id
+  claim every piece: Piece { result.owner.owns(piece) == @owner.owns(piece) }
+
+  Graph { ..self, owner: @owner.copy_with_id(id) }
+}
+
+internal fn Graph.stamp_name(edit self, piece: Slot, name: Str) {
+  proved require @has(piece)
+
+  @owner.stamp_name(piece, name)
 }
 
 pub fn Graph.has(self, piece: Slot) -> Bool { piece.index < @nodes.size }
@@ -133,6 +150,7 @@ fn Graph.add(edit self, take node: Node<T>) -> Slot {
   ends = EndTable<T> { width: @end_size }.work_out(self, node)
   piece = Slot { index: @nodes.size }
   core = @wrapped_core(node) else View { piece }
+  @owner.stamp_next(node.shape)
   @nodes.push(node)
   @ends.push(ends)
   @cores.push(core)
@@ -187,7 +205,9 @@ pub spec fn Graph.has_parts(self, piece: Slot, parts: [Part]) -> Bool {
 
 // Whether every piece of an earlier graph is still here, just as it was.
 pub spec fn Graph.extends(self, earlier: Graph<T>) -> Bool {
-  earlier.nodes.is_prefix_of(@nodes) and @end_size == earlier.end_size
+  earlier.nodes.is_prefix_of(@nodes)
+    and @end_size == earlier.end_size
+    and @owner.extends(earlier.owner)
 }
 
 // Whether this is an earlier graph with just one more piece.

@@ -1,6 +1,6 @@
 // Hands out a container's Pieces, and tells them apart from another container's.
 import splitmix
-import ./graph { Graph, Shape, Slot }
+import ./graph { Shape, Slot }
 
 // Refers to a piece from outside, so it also has what a container needs to tell if it's one of its
 // own. Use it only with the container that it came from, or with a later copy of that.
@@ -21,16 +21,9 @@ pub type Owner {
 }
   claim @inherited.size <= @stamps.size
 
-pub fn Owner.new(id: Int) -> Owner {
-  claim result.id == id
-
-  Owner { id, stamps: [], inherited: [] }
-}
+pub fn Owner.new(id: Int) -> Owner { Owner { id, stamps: [], inherited: [] } }
 
 pub fn Owner.copy_with_id(self, id: Int) -> Owner {
-  claim result.id == id
-  claim every piece: Piece { result.owns(piece) == @owns(piece) }
-
   var inherited = copy @inherited
   inherited.grow_to(@stamps.size, @id)
   Owner { id, stamps: @stamps, inherited }
@@ -54,14 +47,9 @@ pub fn Owner.owns(self, piece: Piece) -> Bool {
 
 fn Owner.builder_id(self, piece: Slot) -> Int { @inherited.get(piece.index) else @id }
 
-// Stamps each of a graph's pieces that has no stamp yet.
-pub fn Owner.stamp_new_pieces<T: Owned + Copy>(edit self, graph: Graph<T>) {
-  claim @stamps.size == max((old @stamps).size, graph.nodes.size)
-  claim (old @stamps).is_prefix_of(@stamps)
-
-  for index in @stamps.size..graph.nodes.size {
-    @stamps.push(next_stamp(graph.nodes[index].shape, @stamps.last() else 0))
-  }
+// Gives a stamp to the piece that's being added.
+pub fn Owner.stamp_next<T: Owned>(edit self, shape: Shape<T>) {
+  @stamps.push(next_stamp(shape, @stamps.last() else 0))
 }
 
 // Adds a name to a piece's stamp. That would disown any Piece for it that a caller already has.
@@ -101,5 +89,12 @@ fn tagged(stamp: u64, tag: Tag) -> u64 { stirred(stamp, tag.number) }
 
 fn stirred(stamp: u64, number: Int) -> u64 { splitmix.mix(stamp +% u64.wrap(number)) }
 
+// These definitions are for other modules' claims, and are never compiled.
+
 // Whether the container that built a piece had one of these ids at the time.
 pub spec fn Piece.is_built_by(self, ids: [Int]) -> Bool { ids.has(@builder_id) }
+
+// Whether this is an earlier Owner that has only stamped more pieces since.
+pub spec fn Owner.extends(self, earlier: Owner) -> Bool {
+  earlier.stamps.is_prefix_of(@stamps) and @id == earlier.id and @inherited == earlier.inherited
+}

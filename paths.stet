@@ -1,7 +1,7 @@
 // Follows a position down through the pieces that hold it, to an item of a literal.
 import ./graph { Graph, Slot, part_at }
 import ./lists { copy_of_repeat, is_stretch }
-import ./ownership { Owner, Piece }
+import ./ownership { Piece }
 import ./termination { check_less }
 import ./views { View, list_of }
 
@@ -97,20 +97,14 @@ fn span_below<T: Owned + Copy>(graph: Graph<T>, span: Span, position: Int) -> Sp
 }
 
 // Lists the steps from a piece down to a literal.
-pub fn path_to<T: Owned + Copy>(
-  graph: Graph<T>,
-  owner: Owner,
-  piece: Slot,
-  position: Int,
-) -> List<Step> {
+pub fn path_to<T: Owned + Copy>(graph: Graph<T>, piece: Slot, position: Int) -> List<Step> {
   require graph.has(piece), 0 <= position < graph.length(piece)
-  require piece.index < owner.stamp_count()
-  claim is_path_to(graph, owner, result, piece, position)
+  claim is_path_to(graph, result, piece, position)
 
   var steps = List<Step>(), here = piece, at = position
   while step_in(graph, here, at) is some((turn, inner, inner_at)) {
     // The steps so far are a path to the same item, which leads on to here.
-    invariant here.index <= piece.index and is_same_item(graph, here, at, piece, position)
+    invariant is_same_item(graph, here, at, piece, position)
 
     invariant if steps.last() is some(last) {
       leads_to(graph, last, here, at)
@@ -123,11 +117,11 @@ pub fn path_to<T: Owned + Copy>(
     decreases here.index
 
     check_less(inner.index, here.index)
-    steps.push(Step { piece: owner.handle(here), position: at, turn })
+    steps.push(Step { piece: graph.owner.handle(here), position: at, turn })
     (here, at) = (inner, inner_at)
   }
 
-  steps.push(Step { piece: owner.handle(here), position: at, turn: :item })
+  steps.push(Step { piece: graph.owner.handle(here), position: at, turn: :item })
   steps
 }
 
@@ -137,7 +131,7 @@ fn step_in<T: Owned + Copy>(graph: Graph<T>, piece: Slot, position: Int) -> (Tur
   proved require graph.has(piece), 0 <= position < graph.expanded(piece).size
   claim if result is some((turn, inner, at)) {
     inner.index < piece.index
-      and is_turn(graph, piece, position, turn, inner, at)
+      and leads_to(graph, Step { piece: graph.owner.handle(piece), position, turn }, inner, at)
       and is_same_item(graph, inner, at, piece, position)
       and if turn is :reversal {
         identical(graph.expanded(piece), graph.expanded(inner).reversed())
@@ -208,7 +202,6 @@ fn ordinal(index: Int) -> Text {
 // Whether some steps start at a position, each lead to the next, and end at that position's item.
 pub spec fn is_path_to<T: Owned + Copy>(
   graph: Graph<T>,
-  owner: Owner,
   steps: [Step],
   piece: Slot,
   position: Int,
@@ -220,7 +213,7 @@ pub spec fn is_path_to<T: Owned + Copy>(
       leads_to(graph, steps[n - 1], steps[n].piece.slot(), steps[n].position)
     })
     and (every step in steps {
-      owner.owns(step.piece)
+      graph.owner.owns(step.piece)
         and is_same_item(graph, step.piece.slot(), step.position, piece, position)
     })
     and steps.last() is some(last)
@@ -228,31 +221,21 @@ pub spec fn is_path_to<T: Owned + Copy>(
     and graph.recipe(last.piece.slot()) is :literal
 }
 
+// Whether a step's turn goes to an inner piece, and puts a position of that at the step's own.
 spec fn leads_to<T: Owned + Copy>(graph: Graph<T>, step: Step, inner: Slot, at: Int) -> Bool {
-  is_turn(graph, step.piece.slot(), step.position, step.turn, inner, at)
-}
-
-// Whether a turn goes from a position of a piece to the position `at` of an inner one.
-spec fn is_turn<T: Owned + Copy>(
-  graph: Graph<T>,
-  piece: Slot,
-  position: Int,
-  turn: Turn,
-  inner: Slot,
-  at: Int,
-) -> Bool {
-  recipe = graph.recipe(piece)
+  recipe = graph.recipe(step.piece.slot())
   size = graph.expanded(inner).size
-  match turn {
+  match step.turn {
     :item => false
     :part(n) => recipe is :concat(parts)
       and parts.get(n) == inner
-      and position == graph.joined(parts[..n]).size + at
+      and step.position == graph.joined(parts[..n]).size + at
     :repeat(n) => recipe is :repeat(unit, times)
       and unit == inner
       and 0 <= n < times
-      and position == n * size + at
-    :reversal => recipe is :reversal(original) and original == inner and position == size - 1 - at
+      and step.position == n * size + at
+    :reversal =>
+      recipe is :reversal(original) and original == inner and step.position == size - 1 - at
   }
 }
 

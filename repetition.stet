@@ -16,7 +16,7 @@ import ./graph { Graph, Recipe, Slot }
 import ./groupings { can_fail, is_total, total_is_folded }
 import ./lists { first_of, folded, goes_round, is_associative, last_of, occurrences, repeated }
 import ./matches { is_match_at, matches_in }
-import ./ownership { Owner }
+import ./ownership
 import ./paths
 import ./searches
 import ./slices
@@ -54,17 +54,8 @@ Refusal is Shown {
 
 // A container of pieces, each of which is built from earlier ones and never changes. Each call that
 // builds a piece can give it a name, which has to be new.
-pub type Pieces<T: Owned + Copy> {
-  graph: Graph<T>,
-  owner: Owner,
-  named: Map<Text, Slot>,
-  names: Map<Slot, Text>,
-}
-  // A call stamps the pieces that it has built just before it hands one out.
-  claim @owner.stamp_count() <= @graph.nodes.size
-  claim every name, piece in @named {
-    piece.index < @owner.stamp_count() and @names.get(piece) == name
-  }
+pub type Pieces<T: Owned + Copy> { graph: Graph<T>, named: Map<Text, Slot>, names: Map<Slot, Text> }
+  claim every name, piece in @named { @graph.has(piece) and @names.get(piece) == name }
   claim every piece, name in @names { @named.get(name) == piece }
   claim every pub method {
     @descends_from(old self, [@id()])
@@ -81,7 +72,7 @@ pub fn Pieces.new(end_size: Size = 8, id: Int = 0) -> Pieces<T> {
   claim result.piece_count() == 0 and result.end_size() == end_size and result.id() == id
   claim every name: Text { result.find(name) is none }
 
-  Pieces { graph: Graph<T>.new(end_size), owner: Owner.new(id), named: Map(), names: Map() }
+  Pieces { graph: Graph<T>.new(end_size, id), named: Map(), names: Map() }
 }
 
 // Returns a copy that has all the pieces and names so far, and an id of its own. If that id has
@@ -92,7 +83,7 @@ pub fn Pieces.copy_with_id(self, id: Int) -> Pieces<T> {
   claim result.id() == id and result.descends_from(self, [])
   claim every name: Text { result.find(name) == @find(name) }
 
-  Pieces { graph: @graph, owner: @owner.copy_with_id(id), named: @named, names: @names }
+  Pieces { graph: @graph.copy_with_id(id), named: @named, names: @names }
 }
 
 // Builds a piece that has just these items.
@@ -106,7 +97,7 @@ pub fn Pieces.literal(edit self, take items: List<T>, name: Str? = none) -> Piec
 
   @check_free(name)
   piece = @graph.literal(items)
-  @hand_out(piece, name)
+  @give_name(piece, name)
 }
 
 // Builds a piece out of others, one after another.
@@ -131,7 +122,7 @@ pub fn Pieces.concat(edit self, parts: [Piece], name: Str? = none) -> Piece fail
   slots = parts.map(part => part.slot())
   proof flat_map_same(parts, part => @expanded(part), slots, slot => @graph.expanded(slot))
   piece = @graph.concat(slots) else fail :too_long
-  @hand_out(piece, name)
+  @give_name(piece, name)
 }
 
 // Builds a piece out of some copies of another. With 0 copies, it's empty.
@@ -153,7 +144,7 @@ pub fn Pieces.repeat(edit self, unit: Piece, times: Int, name: Str? = none) -> P
   @check_free(name)
   if times < 0 { fail :negative_times(times) }
   piece = @graph.repeat(unit.slot(), times) else fail :too_long
-  @hand_out(piece, name)
+  @give_name(piece, name)
 }
 
 // Builds a piece that has another's items from last to first.
@@ -170,7 +161,7 @@ pub fn Pieces.reverse(edit self, original: Piece, name: Str? = none) -> Piece fa
 
   @check_free(name)
   piece = @graph.reversal(original.slot())
-  @hand_out(piece, name)
+  @give_name(piece, name)
 }
 
 // Returns a piece that has the positions from..to of another. It reuses every piece that lies
@@ -270,29 +261,26 @@ fn Pieces.check_free(self, name: Str?) fails Refusal {
   if name is some(text) and @named.has(text) { fail :name_taken(text) }
 }
 
-// Stamps all that a call has built, and returns the Piece for one, with its name if it has one.
-fn Pieces.hand_out(edit self, piece: Slot, name: Str?) -> Piece {
+fn Pieces.give_name(edit self, piece: Slot, name: Str?) -> Piece {
   proved require @graph.has(piece)
-  proved require name is none or (piece.index >= @owner.stamp_count() and not @is_taken(name))
+  proved require name is none or (not @names.has(piece) and not @is_taken(name))
 
-  @owner.stamp_new_pieces(@graph)
   if name is some(text) {
-    @owner.stamp_name(piece, text)
+    @graph.stamp_name(piece, text)
     @named[text] = piece
     @names[piece] = text
   }
 
-  @owner.handle(piece)
+  @graph.owner.handle(piece)
 }
 
 // A piece from before `first_new` can't be renamed, so the name goes to a wrapper around it.
 fn Pieces.name_or_wrap(edit self, piece: Slot, name: Str?, first_new: Size) -> Piece fails Refusal {
   proved require @graph.has(piece) and not @is_taken(name)
-  proved require first_new >= @owner.stamp_count()
+  proved require piece.index < first_new or not @names.has(piece)
 
-  if name is none or piece.index >= first_new { return @hand_out(piece, name) }
-  earlier = @hand_out(piece, none)
-  @concat([earlier], name)
+  if name is none or piece.index >= first_new { return @give_name(piece, name) }
+  @concat([@graph.owner.handle(piece)], name)
 }
 
 // Returns the piece that has this name.
@@ -302,7 +290,7 @@ pub fn Pieces.find(self, name: Str) -> Piece? {
     (result == piece) == (@has(piece) and @name_of(piece) == name)
   }
 
-  @owner.handle(try @named.get(name))
+  @graph.owner.handle(try @named.get(name))
 }
 
 pub fn Pieces.name_of(self, piece: Piece) -> Str? {
@@ -319,9 +307,11 @@ pub fn Pieces.piece_count(self) -> Size { @graph.nodes.size }
 //
 // A copy has the pieces from before it was made. Any other piece only passes if both containers
 // built that one under the same id, and had the same shapes and names up to it, whatever the items.
-pub fn Pieces.has(self, piece: Piece) -> Bool { @graph.has(piece.slot()) and @owner.owns(piece) }
+pub fn Pieces.has(self, piece: Piece) -> Bool {
+  @graph.has(piece.slot()) and @graph.owner.owns(piece)
+}
 
-pub fn Pieces.id(self) -> Int { @owner.id }
+pub fn Pieces.id(self) -> Int { @graph.owner.id }
 
 pub fn Pieces.length(self, piece: Piece) -> Int {
   require @has(piece)
@@ -549,15 +539,9 @@ pub fn Pieces.explain(self, piece: Piece, position: Int) -> List<Step>? {
   require @has(piece)
   claim never panics
   claim (result is not none) == (0 <= position < @expanded(piece).size)
-  claim if result is some(steps) {
-    paths.is_path_to(@graph, @owner, steps, piece.slot(), position)
-  }
+  claim if result is some(steps) { paths.is_path_to(@graph, steps, piece.slot(), position) }
 
-  if 0 <= position < @length(piece) {
-    paths.path_to(@graph, @owner, piece.slot(), position)
-  } else {
-    none
-  }
+  if 0 <= position < @length(piece) { paths.path_to(@graph, piece.slot(), position) } else { none }
 }
 
 // Returns the same path for a person to read, counting from 1, as in: the 2nd item of "rib", which
