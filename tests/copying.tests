@@ -1,7 +1,10 @@
-// Draws families of containers, in which no id is used twice, and no plain copy is built in.
+// What a container shares with its copies, whether they're plain or have ids of their own.
 import repetition { Pieces }
+import sim
 import ./model { Call, Model, build_all, names }
+import ./owning { panics }
 
+// These make families of containers, in which no id is used twice, and no plain copy is built in.
 // A u8 picks one of the containers. Making a call in all of them keeps their shapes alike.
 type Event = start | save(u8) | branch(u8) | build(u8, Call) | build_in_all(Call)
 type Events = List<Event> where it.size <= 14
@@ -58,6 +61,69 @@ test "a container has just the pieces that it built or inherited, and reads each
       }
     }
   }
+}
+
+test "a copy has the pieces from before it was made, and not those that differ afterward" {
+  var chart = Pieces<Text>.new()
+  rib = chart.literal(["knit", "purl"])
+  var draft = copy chart
+  twice = chart.repeat(rib, 2)
+  out_and_back = draft.concat([rib, draft.reverse(rib)])
+  expect draft.has(rib) and not draft.has(twice) and not chart.has(out_and_back)
+
+  // These two calls are alike, but what came before them isn't.
+  _ = chart.reverse(twice)
+  expect not draft.has(chart.reverse(rib)) and not chart.has(draft.reverse(rib))
+}
+
+test "a piece doesn't pass for one of the same shape that has another name" {
+  var chart = Pieces<Text>.new(id: 12_345)
+  var draft = copy chart
+  rib = chart.literal(["knit", "purl"], name: "rib")
+  lace = draft.literal(["over", "together"], name: "lace")
+  expect not draft.has(rib) and not chart.has(lace)
+}
+
+test "after an undo, a piece isn't taken for the one that was built in its place" {
+  var chart = Pieces<Text>.new(id: 1)
+  edge = chart.literal(["slip"], name: "edge")
+  saved = copy chart
+  knit = chart.literal(["knit"])
+
+  var undone = saved.copy_with_id(2)
+  purl = undone.literal(["purl"])
+  expect undone.id() == 2 and chart.id() == 1
+  expect not undone.has(knit) and not chart.has(purl)
+  sim.allow_panics(1)
+  expect panics(undone, edge, knit, :items)
+
+  expect chart.find("edge") == edge and undone.find("edge") == edge
+  expect chart.items(edge, 0, 1) == ["slip"] and undone.items(edge, 0, 1) == ["slip"]
+  row = undone.concat([edge, purl])
+  expect undone.items(row, 0, 2) == ["slip", "purl"]
+}
+
+test "copies with ids of their own, and copies of those, share only what was built before" {
+  var first = Pieces<Int>.new(end_size: 3, id: 1)
+  whole = first.literal([1, 2, 3, 4])
+  var second = first.copy_with_id(2)
+  (front, back) = (first.slice(whole, 0, 2), second.slice(whole, 2, 4))
+  expect first.items(front, 0, 2) == [1, 2] and second.items(back, 0, 2) == [3, 4]
+  expect not first.has(back) and not second.has(front)
+
+  var third = second.copy_with_id(3)
+  expect third.end_size() == 3 and third.head(whole) == [1, 2, 3]
+  expect third.items(back, 0, 2) == [3, 4] and not third.has(front)
+
+  (second_five, third_five) = (second.literal([5]), third.literal([5]))
+  expect not second.has(third_five) and not third.has(second_five)
+}
+
+test "plain copies can confuse even different calls, as README.md warns" {
+  var first = Pieces<Int>.new(id: 1)
+  whole = first.literal([1, 2, 3, 4])
+  var second = copy first
+  expect first.slice(whole, 0, 2) == second.slice(whole, 2, 4)
 }
 
 test "a copy that's given its original's id is a plain copy" {

@@ -75,6 +75,35 @@ fn in_words(model: Model, path: [Step]) -> Text {
   words
 }
 
+test "a position is explained as a path, and in words" {
+  var pieces = Pieces<Char>.new()
+  edge = pieces.literal(['e'])
+  rib = pieces.literal(['k', 'p'], name: "rib")
+  ribbing = pieces.repeat(rib, 5)
+  row = pieces.concat([edge, ribbing, edge], name: "row")
+  expect pieces.explain(row, 6) == [
+    Step { piece: row, position: 6, turn: :part(1) },
+    Step { piece: ribbing, position: 5, turn: :repeat(2) },
+    Step { piece: rib, position: 1, turn: :item },
+  ]
+
+  expect pieces.describe(row, 6)
+    == `the 2nd item of "rib", which is the 3rd repeat of the 2nd part of "row"`
+
+  back = pieces.reverse(row)
+  expect pieces.describe(back, 0)
+    == `the 1st item of the 3rd part of "row", which is the reverse of the piece`
+
+  expect pieces.explain(row, each(-1, 12)) is none and pieces.describe(row, each(-1, 12)) is none
+}
+
+test "the last position that there can be is described" {
+  var pieces = Pieces<Int>.new()
+  longest = pieces.repeat(pieces.literal([0]), Int.max_value())
+  expect pieces.describe(longest, Int.max_value() - 1)
+    == "the 1st item of the 9,223,372,036,854,775,807th repeat of the piece"
+}
+
 test "reversing twice builds two pieces, and a path goes through both" {
   var pieces = Pieces<Int>.new()
   rib = pieces.literal([1, 2], name: "rib")

@@ -1,9 +1,10 @@
+// How a container tells its own pieces from another's. copying.tests covers what a copy inherits.
 import repetition { Piece, Pieces }
 import sim
 import tasks
 import ./model { Builds, Call, build_all }
 
-type Use =
+pub type Use =
   | length
   | head
   | tail
@@ -25,7 +26,7 @@ type Use =
   | slice
   | repeat_to
 
-fn panics(pieces: Pieces<Text>, own: Piece, piece: Piece, use: Use) -> Bool {
+pub fn panics(pieces: Pieces<Text>, own: Piece, piece: Piece, use: Use) -> Bool {
   tasks.isolated(() => {
     var chart = copy pieces
     match use {
@@ -67,14 +68,6 @@ test "each call panics if it's given another container's piece" {
   expect not panics(chart, edge, edge, use)
 }
 
-test "a piece doesn't pass for one of the same shape that has another name" {
-  var chart = Pieces<Text>.new(id: 12_345)
-  var draft = copy chart
-  rib = chart.literal(["knit", "purl"], name: "rib")
-  lace = draft.literal(["over", "together"], name: "lace")
-  expect not draft.has(rib) and not chart.has(lace)
-}
-
 test "containers with different ids share no piece, even if they're built alike" (builds: Builds) {
   (first, second) = (build_all(builds, id: 1), build_all(builds, id: 2))
   for built in first.built {
@@ -109,59 +102,4 @@ test "and its names, even if nothing else tells the two apart" (builds: Builds, 
         == first.pieces.describe(built.piece, position)
     }
   }
-}
-
-test "a copy has the pieces from before it was made, and not those that differ afterward" {
-  var chart = Pieces<Text>.new()
-  rib = chart.literal(["knit", "purl"])
-  var draft = copy chart
-  twice = chart.repeat(rib, 2)
-  out_and_back = draft.concat([rib, draft.reverse(rib)])
-  expect draft.has(rib) and not draft.has(twice) and not chart.has(out_and_back)
-
-  // These two calls are alike, but what came before them isn't.
-  _ = chart.reverse(twice)
-  expect not draft.has(chart.reverse(rib)) and not chart.has(draft.reverse(rib))
-}
-
-test "after an undo, a piece isn't taken for the one that was built in its place" {
-  var chart = Pieces<Text>.new(id: 1)
-  edge = chart.literal(["slip"], name: "edge")
-  saved = copy chart
-  knit = chart.literal(["knit"])
-
-  var undone = saved.copy_with_id(2)
-  purl = undone.literal(["purl"])
-  expect undone.id() == 2 and chart.id() == 1
-  expect not undone.has(knit) and not chart.has(purl)
-  sim.allow_panics(1)
-  expect panics(undone, edge, knit, :items)
-
-  expect chart.find("edge") == edge and undone.find("edge") == edge
-  expect chart.items(edge, 0, 1) == ["slip"] and undone.items(edge, 0, 1) == ["slip"]
-  row = undone.concat([edge, purl])
-  expect undone.items(row, 0, 2) == ["slip", "purl"]
-}
-
-test "copies with ids of their own, and copies of those, share only what was built before" {
-  var first = Pieces<Int>.new(end_size: 3, id: 1)
-  whole = first.literal([1, 2, 3, 4])
-  var second = first.copy_with_id(2)
-  (front, back) = (first.slice(whole, 0, 2), second.slice(whole, 2, 4))
-  expect first.items(front, 0, 2) == [1, 2] and second.items(back, 0, 2) == [3, 4]
-  expect not first.has(back) and not second.has(front)
-
-  var third = second.copy_with_id(3)
-  expect third.end_size() == 3 and third.head(whole) == [1, 2, 3]
-  expect third.items(back, 0, 2) == [3, 4] and not third.has(front)
-
-  (second_five, third_five) = (second.literal([5]), third.literal([5]))
-  expect not second.has(third_five) and not third.has(second_five)
-}
-
-test "plain copies can confuse even different calls, as README.md warns" {
-  var first = Pieces<Int>.new(id: 1)
-  whole = first.literal([1, 2, 3, 4])
-  var second = copy first
-  expect first.slice(whole, 0, 2) == second.slice(whole, 2, 4)
 }

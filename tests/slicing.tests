@@ -1,4 +1,4 @@
-import repetition { Piece, Pieces, Step, Turn }
+import repetition { Bounds, Piece, Pieces, Step, Turn }
 import ./model { Build, Builds, Call, Letter, build_all }
 
 // The steps of a position's path, split where it first enters a piece that's wholly inside a range.
@@ -246,4 +246,39 @@ test "turning a row and dropping a stitch takes a few pieces, however often it's
 
   expect pieces.items(row, 0, 3) == [3, 1, 2]
   expect pieces.piece_count() < 10 * 1000
+}
+
+test "a slice of a huge piece takes a few new pieces" {
+  var pieces = Pieces<Int>.new()
+  row = pieces.repeat(pieces.literal([1, 2, 3]), 1_000_000_000)
+  chart = pieces.repeat(row, 1_000_000_000)
+  inner = pieces.slice(chart, 1, pieces.length(chart) - 1)
+  length = pieces.length(inner)
+  expect length == 2_999_999_999_999_999_998
+  expect pieces.items(inner, 0, 4) == [2, 3, 1, 2]
+  expect pieces.items(inner, length - 4, length) == [2, 3, 1, 2]
+
+  // Each edge cuts the literal and a row. Each cut repeat takes a shorter repeat and a join.
+  expect pieces.piece_count() == 3 + 2 + 3 * 2
+}
+
+test "a slice that's exactly an earlier piece is that piece, unless it needs a name" {
+  var pieces = Pieces<Int>.new()
+  rib = pieces.literal([1, 2], name: "rib")
+  row = pieces.repeat(rib, 5)
+  expect pieces.slice(row, 0, 10) == row and pieces.slice(row, 4, 6) == rib
+  expect pieces.piece_count() == 2
+
+  middle = pieces.slice(row, 4, 6, name: "middle")
+  expect pieces.describe(middle, 0) == `the 1st item of "rib", which is the 1st part of "middle"`
+  expect pieces.slice(row, 1, 4, name: "middle") fails :name_taken("middle")
+  expect pieces.piece_count() == 3
+}
+
+test "a slice that isn't inside the piece is refused" {
+  var pieces = Pieces<Int>.new()
+  piece = pieces.literal([1, 2, 3])
+  (from, to) = each((-1, 2), (2, 1), (0, 4), (4, 4), (Int.min_value(), Int.max_value()))
+  expect pieces.slice(piece, from, to) fails :out_of_range(Bounds { from, to, length: 3 })
+  expect pieces.piece_count() == 1
 }
