@@ -1,14 +1,5 @@
 import repetition { Pieces }
-import ./model { Builds, EndSize, Letter, Word, build_all }
-
-fn count_in(list: [Letter], pattern: [Letter]) -> Int {
-  var total = 0
-  for start in 0..list.size {
-    if list[start..].starts_with(pattern) { total += 1 }
-  }
-
-  total
-}
+import ./model { Builds, EndSize, Letter, Word, all_matches, build_all }
 
 test "any pattern is counted as in the expanded list" (
   builds: Builds,
@@ -19,7 +10,7 @@ test "any pattern is counted as in the expanded list" (
   model = build_all(builds, end_size)
   pattern = [first].list() + rest
   for built in model.built {
-    expect model.pieces.count(built.piece, pattern) == count_in(built.list, pattern)
+    expect model.pieces.count(built.piece, pattern) == all_matches(built.list, pattern).size
   }
 }
 
@@ -31,7 +22,7 @@ test "so is a stretch of the list" (builds: Builds, end_size: EndSize, a: u16, b
     if from == to { continue }
     for size in [2, end_size + 1, end_size + 2, to - from] {
       pattern = built.list[from..to].first_items(size)
-      expect model.pieces.count(built.piece, pattern) == count_in(built.list, pattern)
+      expect model.pieces.count(built.piece, pattern) == all_matches(built.list, pattern).size
     }
   }
 }

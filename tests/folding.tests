@@ -1,5 +1,5 @@
 import repetition { Pieces }
-import ./model { Builds, Letter, build_all }
+import ./model { Builds, all_matches, build_all }
 
 // Joining lists keeps every item and its place, so any slip in a fold shows in this one.
 test "a fold that joins lists gives the expanded list" (builds: Builds) {
@@ -8,14 +8,6 @@ test "a fold that joins lists gives the expanded list" (builds: Builds) {
     joined = model.pieces.fold(built.piece, letter => [letter].list(), (a, b) => a + b)
     expect joined == if built.list.is_empty() { none } else { some(built.list) }
   }
-}
-
-fn is_stretch_of(stretch: [Letter], list: [Letter]) -> Bool {
-  for start in 0..list.size {
-    if list[start..].starts_with(stretch) { return true }
-  }
-
-  false
 }
 
 test "each call is for an item of the list, or two stretches that are side by side in it" (
@@ -30,7 +22,7 @@ test "each call is for an item of the list, or two stretches that are side by si
         [letter].list()
       },
       (left, right) => {
-        expect is_stretch_of(left + right, built.list)
+        expect not all_matches(built.list, left + right).is_empty()
         left + right
       },
     )

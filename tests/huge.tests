@@ -5,7 +5,7 @@ import ./model { EndSize, Letter, Picks, Word }
 
 type Power = Int where 0 <= it <= 62
 
-type Build =
+type HugeBuild =
   | literal(Word)
   | concat(Picks)
   | repeat(u8, Power, u8)
@@ -13,11 +13,11 @@ type Build =
   | slice(u8, u64, u64)
   | repeat_to(u8, u64, u64)
 
-type Builds = List<Build> where it.size <= 16
+type HugeBuilds = List<HugeBuild> where it.size <= 16
 
 data Huge { pieces: Pieces<Letter>, built: List<Piece> }
 
-fn build_all(builds: Builds, end_size: EndSize) -> Huge {
+fn build_huge(builds: HugeBuilds, end_size: EndSize) -> Huge {
   var huge = Huge { pieces: Pieces<Letter>.new(end_size), built: [] }
   huge.built.push(huge.pieces.repeat(huge.pieces.literal([:a, :a, :b, :c]), 1_000_000_000_000))
   for build in builds {
@@ -32,7 +32,7 @@ fn Huge.pick(self, pick: u8) -> Piece { @built[@built.size - 1 - Int(pick) % @bu
 
 fn position_in(length: Int, number: u64) -> Int { Int(number % (u64(length) + 1)) }
 
-fn Huge.build(edit self, build: Build) -> Piece fails Refusal {
+fn Huge.build(edit self, build: HugeBuild) -> Piece fails Refusal {
   match build {
     :literal(word) => @pieces.literal(word)
     :concat(picks) => @pieces.concat(picks.map(pick => @pick(pick)))
@@ -51,11 +51,11 @@ fn Huge.build(edit self, build: Build) -> Piece fails Refusal {
 }
 
 test "a huge piece's matches are those of its two halves, and those across the cut" (
-  builds: Builds,
+  builds: HugeBuilds,
   end_size: EndSize,
   number: u64,
 ) {
-  Huge { pieces: earlier, built } = build_all(builds, end_size)
+  Huge { pieces: earlier, built } = build_huge(builds, end_size)
   var pieces = earlier
   for piece in built {
     length = pieces.length(piece)
@@ -73,10 +73,10 @@ test "a huge piece's matches are those of its two halves, and those across the c
 }
 
 test "a huge piece is folded in a few calls for each piece, and agrees with a count" (
-  builds: Builds,
+  builds: HugeBuilds,
   letter: Letter,
 ) {
-  huge = build_all(builds, 2)
+  huge = build_huge(builds, 2)
   for piece in huge.built {
     var calls = 0
     total = huge.pieces.fold(
@@ -96,13 +96,13 @@ test "a huge piece is folded in a few calls for each piece, and agrees with a co
 }
 
 test "a huge piece's matches are where its items and the counts of its slices say they are" (
-  builds: Builds,
+  builds: HugeBuilds,
   end_size: EndSize,
   number: u64,
   a: u64,
   b: u64,
 ) {
-  Huge { pieces: earlier, built } = build_all(builds, end_size)
+  Huge { pieces: earlier, built } = build_huge(builds, end_size)
   var pieces = earlier
   for piece in built {
     length = pieces.length(piece)
@@ -130,12 +130,12 @@ test "a huge piece's matches are where its items and the counts of its slices sa
 }
 
 test "a huge unit is repeated to any length, and each item is the unit's" (
-  builds: Builds,
+  builds: HugeBuilds,
   a: u64,
   b: u64,
   number: u64,
 ) {
-  Huge { pieces: earlier, built } = build_all(builds, 2)
+  Huge { pieces: earlier, built } = build_huge(builds, 2)
   var pieces = earlier
   for unit in built {
     size = pieces.length(unit)

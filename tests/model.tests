@@ -114,3 +114,17 @@ fn Model.call(edit self, build: Build, inner: [Piece], name: Str?) -> Piece {
       @pieces.repeat_to(inner[0], length, @pick(pick).start(number), name)
   }
 }
+
+// The positions of the matches that lie wholly inside from..to, found by trying each in turn.
+pub fn matches_in(list: [Letter], pattern: [Letter], from: Int, to: Int) -> List<Int> {
+  var found = List<Int>()
+  for start in from..to {
+    if list[start..to].starts_with(pattern) { found.push(start) }
+  }
+
+  found
+}
+
+pub fn all_matches(list: [Letter], pattern: [Letter]) -> List<Int> {
+  matches_in(list, pattern, 0, list.size)
+}

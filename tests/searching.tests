@@ -1,16 +1,9 @@
 import repetition { Bounds, Piece, Pieces }
-import ./model { Build, Builds, Built, Call, EndSize, Letter, Word, build_all }
+import ./model {
+  Build, Builds, Built, Call, EndSize, Letter, Word, all_matches, build_all, matches_in,
+}
 
 const most = Int.max_value()
-
-fn matches_in(list: [Letter], pattern: [Letter], from: Int, to: Int) -> List<Int> {
-  var found = List<Int>()
-  for start in from..to {
-    if list[start..to].starts_with(pattern) { found.push(start) }
-  }
-
-  found
-}
 
 fn check_search(pieces: Pieces<Letter>, built: Built, pattern: [Letter], from: Int, to: Int) {
   inside = matches_in(built.list, pattern, from, to)
@@ -23,7 +16,7 @@ fn check_search(pieces: Pieces<Letter>, built: Built, pattern: [Letter], from: I
     expect pieces.list_matches(built.piece, pattern, from, to, limit) == inside.first_items(limit)
   }
 
-  all = matches_in(built.list, pattern, 0, built.list.size)
+  all = all_matches(built.list, pattern)
   for position in [from, to] {
     expect pieces.next_match(built.piece, pattern, position)
       == all.first_where(at => at >= position)
