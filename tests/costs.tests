@@ -136,7 +136,7 @@ fn hide(edit pieces: Pieces<Int>, hiding: Hiding) -> Piece {
 // The ways in which a piece can be used many times.
 type Reuse = repeated | side_by_side | doubled | nested_repeats
 
-test "a list doesn't search a piece again each time that it's used" {
+test "a list of matches doesn't search a piece again each time that it's used" {
   var pieces = Pieces<Int>.new()
   var piece = hide(edit pieces, each(Hiding.all))
   size = pieces.length(piece)
@@ -152,7 +152,7 @@ test "a list doesn't search a piece again each time that it's used" {
   expect listed == List.filled_by(1 << 16, n => n * size + size / 2)
 }
 
-test "nor does it search each join of a repeat for a long pattern" {
+test "a list of matches doesn't search each join of a repeat for a long pattern" {
   var pieces = Pieces<Int>.new()
   zeros = pieces.repeat(pieces.literal([0]), Int.max_value())
   pattern = List.filled(1000, 0)

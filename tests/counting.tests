@@ -15,7 +15,12 @@ test "any pattern is counted as in the expanded list" (
 }
 
 // A long pattern seldom matches by chance, so these are taken from the list itself.
-test "so is a stretch of the list" (builds: Builds, end_size: EndSize, a: u16, b: u16) {
+test "a pattern that's taken from the expanded list is counted as it is there" (
+  builds: Builds,
+  end_size: EndSize,
+  a: u16,
+  b: u16,
+) {
   model = build_all(builds, end_size)
   for built in model.built {
     (from, to) = built.range(a, b)
@@ -45,13 +50,13 @@ test "a reversal matches the reversed pattern" {
   expect pieces.count(out_and_back, "bccb".char_list()) == 1
 }
 
-test "an empty pattern is refused" {
+test "a count refuses an empty pattern" {
   var pieces = Pieces<Int>.new()
   piece = pieces.literal([1])
   expect pieces.count(piece, []) fails :empty_pattern
 }
 
-test "items are compared by ==, so the two zeros match and NaN matches nothing" {
+test "a count compares items by ==, so the two zeros match and NaN matches nothing" {
   var pieces = Pieces<F64>.new()
   piece = pieces.repeat(pieces.literal([-0.0, 0.0 / 0.0, 0.0]), 10)
   expect pieces.count(piece, [0.0, 0.0]) == 9 and pieces.count(piece, [0.0 / 0.0]) == 0

@@ -10,7 +10,7 @@ test "a fold that joins lists gives the expanded list" (builds: Builds) {
   }
 }
 
-test "each call is for an item of the list, or two stretches that are side by side in it" (
+test "a fold only calls its functions on the list's items, and on stretches that are side by side" (
   builds: Builds,
 ) {
   model = build_all(builds)
@@ -52,7 +52,7 @@ test "a total of weights overflows exactly when the list's does" (builds: Builds
   }
 }
 
-test "a plain + gives the list's total too, right up to the greatest" (builds: Builds) {
+test "a fold with a plain + gives the list's total, right up to the greatest Int" (builds: Builds) {
   model = build_all(builds)
   for built in model.built {
     total = built.list.sum(letter => Int(letter))

@@ -91,7 +91,10 @@ test "with the same id, a piece that passes for another's has that one's length 
   }
 }
 
-test "and its names, even if nothing else tells the two apart" (builds: Builds, others: Builds) {
+test "with the same id and shapes, a piece that passes for another's has that one's names" (
+  builds: Builds,
+  others: Builds,
+) {
   renamed = List.filled_by(builds.size, at => Call { ..builds[at], name: others.get(at)?.name })
   (first, second) = (build_all(builds), build_all(renamed))
   for built in first.built {

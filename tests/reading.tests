@@ -32,7 +32,7 @@ test "a repeat of a repeat is read at its far end, from either direction" {
   expect pieces.get(backward, 0) == 'c' and pieces.get(backward, 2_999_999_999_999_999_999) == 'a'
 }
 
-test "so is every range" (builds: Builds, a: u16, b: u16) {
+test "every range of items is the expanded list's" (builds: Builds, a: u16, b: u16) {
   model = build_all(builds)
   for built in model.built {
     (from, to) = built.range(a, b)

@@ -164,7 +164,7 @@ fn check_repeat_to(earlier: Pieces<Letter>, unit: Built, length: Int, start: Int
   }
 }
 
-test "it's like a slice of enough repeats, and each whole copy is the unit" (
+test "repeating to a length is like slicing enough repeats, and each whole copy is the unit" (
   builds: Builds,
   length: u8,
   number: u16,
@@ -183,7 +183,7 @@ test "it's like a slice of enough repeats, and each whole copy is the unit" (
   }
 }
 
-test "so it is for every start and short length, of a named unit with each kind of nesting" {
+test "repeating a nested unit to any short length, from any start, is like slicing enough repeats" {
   builds: List<Build> = [:repeat(0, 2), :reverse(0), :slice(2, 1, 1)]
   model =
     build_all(builds.map(build => Call { build }) + [Call { build: :concat([1, 0]), name: 4 }])

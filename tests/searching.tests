@@ -41,7 +41,13 @@ test "any pattern is found as in the expanded list" (
 }
 
 // A long pattern seldom matches by chance, so these are taken from the list itself.
-test "so is a stretch of the list" (builds: Builds, end_size: EndSize, start: u16, a: u16, b: u16) {
+test "a pattern that's taken from the expanded list is found wherever it is there" (
+  builds: Builds,
+  end_size: EndSize,
+  start: u16,
+  a: u16,
+  b: u16,
+) {
   model = build_all(builds, end_size)
   for built in model.built {
     if built.list.is_empty() { continue }
@@ -149,7 +155,7 @@ test "a piece of the greatest length is searched to its end" {
   expect pieces.list_matches(piece, "aa", most - 4, most, most) == [most - 4, most - 3]
 }
 
-test "an empty pattern is refused before its range is" {
+test "a search refuses an empty pattern before a bad range" {
   Sample { pieces, piece } = four_of_ab()
   (from, to) = each((0, 8), (3, 3), (5, 99))
   expect pieces.count_in(piece, "", from, to) fails :empty_pattern
@@ -159,7 +165,7 @@ test "an empty pattern is refused before its range is" {
   expect pieces.list_matches(piece, "", from, to, each(0, 1)) fails :empty_pattern
 }
 
-test "a range that isn't inside the piece is refused" {
+test "a search refuses a range that isn't inside the piece" {
   Sample { pieces, piece } = four_of_ab()
   (from, to) = each((5, 99), (5, 4), (-1, 3), (Int.min_value(), most))
   bounds = Bounds { from, to, length: 8 }
@@ -186,7 +192,7 @@ test "an empty piece has no matches" {
   expect pieces.list_matches(empty, "a", 0, 0, 1) == []
 }
 
-test "items are compared by ==, so the two zeros match and NaN matches nothing" {
+test "a search compares items by ==, so the two zeros match and NaN matches nothing" {
   var pieces = Pieces<F64>.new()
   piece = pieces.repeat(pieces.literal([0.0, 0.0 / 0.0]), 3)
   expect pieces.list_matches(piece, [-0.0], 0, 6, 6) == [0, 2, 4]

@@ -136,7 +136,7 @@ test "a slice reuses what's inside it, and builds only along its edges" (
   }
 }
 
-test "so does every slice of a piece that has each kind of nesting" {
+test "with each kind of nesting, every slice reuses what's inside it and builds only at its edges" {
   builds: List<Build> = [
     :concat([]),
     :slice(1, 1, 1),
