@@ -5,7 +5,6 @@ import ./ends { Ends }
 import ./graph { Graph, Part, Slot, end_of, part_at }
 import ./lists {
   first_of, occurrences, occurrences_join, occurrences_of_repeat, occurrences_reversed, repeated,
-  repeats_add,
 }
 import ./matches { prefix_of_reversal }
 import ./termination { check_less }

@@ -176,8 +176,8 @@ fn total_of<R: Owned + Copy>(totals: Map<View, R>, view: View) -> read R {
   totals.get(view) else not_as_listed()
 }
 
-// No fold gets here (proved.stet). It stands in for guards, which claims can't prove in a function
-// that takes its caller's closures.
+// No fold gets here (laws/folding.stet). It stands in for guards, which claims can't prove in a
+// function that takes its caller's closures.
 fn not_as_listed() -> never {
   panic("a fold's views aren't empty, and come after those that they're made from")
 }

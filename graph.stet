@@ -1,4 +1,5 @@
-// The pieces of a container, and how each one is made from earlier ones.
+// The pieces of a container, and how each one is made from earlier ones. Each piece's ends and its
+// stamp are recorded here too, but end_tables.stet and ownership.stet work those out.
 //
 // Pieces can nest as deeply as memory allows, so nothing that walks them may recurse.
 

@@ -5,7 +5,7 @@ pub module
 
 // A `must` line about panics would also bind each importer's release, which doesn't use the claims
 // that the guards here need. So that line is in proved.stet, which no importer reads. Panics are
-// ruled out by `claim never panics`, on each call here and, for a fold, in proved.stet.
+// ruled out by `claim never panics`, on each call here and, for a fold, in laws/folding.stet.
 must terminate
 
 import ./counts

@@ -9,7 +9,7 @@
 // the order that the piece was built in, so a search has to as well, even in a backward view.
 import ./counts { Tally, inner_is_covered, scan }
 import ./ends { Ends }
-import ./graph { Graph, Part, Slot, end_of }
+import ./graph { Part, Slot, end_of }
 import ./lists {
   Expansion, first_of, last_of, occurrences, occurrences_join, occurrences_of_repeat,
   occurrences_reversed, repeated, repeats_add, reversed_repeat,
